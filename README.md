@@ -1,0 +1,3 @@
+# slitmask
+
+Designs slit masks for a multi-object spectrograph, on the terminal.

@@ -1,0 +1,56 @@
+const header = "name,ra,dec,kind,priority,blue_nm,red_nm,slit_arcsec\n"
+
+fn complaint(text: Str) -> Text {
+  _ = Catalog.parse(text) catch e { return e.message }
+  "accepted"
+}
+
+test "targets and stars are read" {
+  parsed =
+    Catalog.parse(header + "a,150,2,target,7,500,700.5,14\n,,,,,,,\nb,10:00:00,-1,Star,,,,\n")
+  expect parsed.sources == [
+    Source {
+      name: "a",
+      position: Position { ra: 150, dec: 2 },
+      priority: 7,
+      colors: Band { blue: 500, red: 700.5 },
+      slit_length: 14,
+    },
+    Source { name: "b", position: Position { ra: 150, dec: -1 }, kind: :star },
+  ]
+  expect parsed.find("b") == 1 and parsed.find("c") is none
+}
+
+test "four columns are enough, in any order and as a spreadsheet writes them" {
+  parsed =
+    Catalog.parse("\u{feff}Priority, Name ,RA,Dec,#mag\r\n3,\" NGC 1, core\", 1 , 2,19.5\r\n")
+  expect parsed.sources
+    == [Source { name: "NGC 1, core", position: Position { ra: 1, dec: 2 }, priority: 3 }]
+}
+
+test "a mistake is refused, with its line" {
+  expect complaint(header + "a,1,2,,3,,,\na,1,2,,3,,,") == "line 3: a is listed twice"
+  expect complaint(header + " ,1,2,,3,,,") == "line 2: the name is blank"
+  expect complaint(header + "a,400,2,,3,,,").starts_with("line 2: ra must")
+  expect complaint(header + "a,1,91,,3,,,").starts_with("line 2: dec must")
+  expect complaint(header + "a,1,2,comet,3,,,").starts_with("line 2: kind must")
+  expect complaint(header + "a,1,2,,{each("", "-1", "1.5", "1000000001")},,,")
+    .starts_with("line 2: priority must")
+  expect complaint(header + "a,1,2,,3,700,500,") == "line 2: blue_nm is above red_nm"
+  expect complaint(header + "a,1,2,,3,500,,").starts_with("line 2: red_nm must")
+  expect complaint(header + "a,1,2,,3,,,0").starts_with("line 2: slit_arcsec must")
+  expect complaint(header + "a,1,2").contains("line 2")
+}
+
+test "a file with no targets or the wrong columns is refused" {
+  expect complaint(header) == "it lists no targets"
+  expect complaint("name,ra,dec\na,1,2") == "the first line has no column called priority"
+  expect complaint("name,ra,dec,priority,blue\na,1,2,3,500")
+    .starts_with("blue isn't a known column")
+}
+
+test "a damaged file is read or refused, and never panics" (at: u8, new_byte: u8) {
+  var damaged = (header + "a,10:00:28.6,-02:12:00,target,7,500,700.5,14\n").into_bytes()
+  damaged[Int(at) % damaged.size] = new_byte
+  _ = complaint(damaged.utf8_lossy())
+}
