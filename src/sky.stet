@@ -7,6 +7,11 @@ pub type Declination = Degrees where -90 <= it <= 90
 
 pub data Position { ra: RightAscension, dec: Declination }
 
+pub fn Position.from_degrees(ra: F64, dec: F64) -> Position {
+  rounded = Degrees.from_float(dec, :half_even) else panic("it's finite")
+  Position { ra: right_ascension(ra), dec: rounded }
+}
+
 // Reads degrees, or hours as in 10:00:28.6.
 pub fn parse_ra(text: Str) -> RightAscension? {
   degrees = if is_sexagesimal(text) {
