@@ -1,0 +1,50 @@
+import ./sky { Position }
+
+const usual = Instrument {}
+
+fn galaxy(colors: Band? = none) -> Source {
+  Source { name: "a", position: Position { ra: 0, dec: 0 }, priority: 1, colors }
+}
+
+fn rows(source: Source, at: Offset, device: Instrument = usual) -> (Int, Int) {
+  slit = cut(device, source, at)
+  (slit.first_row, slit.end_row)
+}
+
+test "a stripe takes every row that its slit touches, and the spill" {
+  expect rows(galaxy(), Offset { x: 0, y: 0 }) == (997, 1051)
+  expect rows(galaxy(), Offset { x: 0, y: 0.0001 }) == (997, 1052)
+  expect rows(Source { ..galaxy(), slit_length: 20 }, Offset { x: 0, y: -100 }) == (472, 576)
+  expect rows(Source { ..galaxy(), kind: :star }, Offset { x: 0, y: 0 }) == (1012, 1036)
+}
+
+test "the whole slit has to be on the plate, and its rows on the detector" {
+  expect rows(galaxy(), Offset { x: -119.5, y: 195 }) == (1972, 2026)
+  expect rows(galaxy(), Offset { x: -119.5001, y: 0 }) fails :off_plate
+  expect rows(galaxy(), Offset { x: 0, y: 195.0001 }) fails :off_plate
+  expect rows(
+    galaxy(),
+    Offset { x: 0, y: each(95, -95) },
+    Instrument { rows: 1000 },
+  ) fails :off_rows
+}
+
+// The detector spans 630 ± 204.8 nm from the middle of the plate, and each arcsecond moves that by
+// 1 nm.
+test "a slit to one side loses one end of its colors" {
+  wide = galaxy(Band { blue: 500, red: 780 })
+  expect cut(usual, wide, Offset { x: 54.3, y: 0 }).at.x == 54.3
+  expect cut(usual, wide, Offset { x: 54.3001, y: 0 }) fails :loses_red
+  expect cut(usual, wide, Offset { x: -74.3, y: 0 }).at.x == -74.3
+  expect cut(usual, wide, Offset { x: -74.3001, y: 0 }) fails :loses_blue
+  expect cut(usual, galaxy(Band { blue: 440, red: 500 }), Offset { x: 0, y: 0 }) fails :filtered
+  expect column_of(usual, Offset { x: 10, y: 0 }, 650).is_near(1174.0, 1e-9)
+}
+
+test "no instrument or source overflows the arithmetic" (
+  device: Instrument,
+  source: Source,
+  at: Offset,
+) {
+  _ = cut(device, source, at) catch _ { return }
+}
