@@ -1,0 +1,140 @@
+// The slits for a plate where it now lies: first the pins, and then the best of the rest.
+import ./catalog { Source }
+import ./instrument { Instrument, StarCount }
+import ./optics { Obstacle, Slit, is_sound }
+import ./picker { are_apart, beats, share_a_row, stars_in }
+import ./projection { Offset }
+
+// A source that's behind the plate, and where.
+pub data Sighting { source: Source, at: Offset }
+
+pub type Trouble = blocked(Obstacle) | clashes_with(Text)
+pub data BrokenPin { name: Text, trouble: Trouble }
+
+pub type Layout {
+  pub readonly device: Instrument,
+  pub readonly pins: List<Text>,
+  pub readonly slits: List<Slit>,
+  pub readonly broken_pins: List<BrokenPin>,
+}
+  claim are_apart(@slits)
+  claim every slit in @slits { is_sound(@device, slit) }
+
+  // No pin is dropped silently.
+  claim every pin in @pins {
+    is_cut(@slits, pin) or @broken_pins.any(broken => broken.name == pin)
+  }
+
+pub spec fn is_cut(slits: [Slit], name: Str) -> Bool { slits.any(slit => slit.source.name == name) }
+
+// Where two pins clash, the earlier one is held. `observed` has the targets that earlier plates
+// took.
+pub fn Layout.arrange(
+  device: Instrument,
+  sightings: [Sighting],
+  pins: [Text],
+  observed: Map<Text, Size>,
+) -> Layout {
+  claim result.device == device and result.pins == pins
+  claim every slit in result.slits { is_sighted(sightings, slit) }
+  claim every slit in result.slits {
+    pins.has(slit.source.name) or not observed.has(slit.source.name)
+  }
+
+  // Nothing else that could go with the pins that are held is better.
+  claim every rival: List<Slit> {
+    held = hold_pins(device, sightings, pins).0
+    if are_apart(rival)
+        and every slit in rival { is_open(device, sightings, observed, held, slit) } {
+      not beats(held + rival, result.slits, device.required_stars)
+    }
+  }
+
+  (held, broken_pins) = hold_pins(device, sightings, pins)
+  wanted: StarCount = max(device.required_stars - count_stars(held), 0)
+  picked = picker.pick(open_slits(device, sightings, observed, held), wanted)
+  Layout { device, pins, slits: held + picked, broken_pins }
+}
+
+pub fn Layout.star_count(self) -> Size { count_stars(@slits) }
+pub fn Layout.value(self) -> Int { @slits.sum(slit => Int(slit.source.priority)) }
+
+fn count_stars(slits: [Slit]) -> Size { slits.count(slit => slit.source.kind is :star) }
+
+fn hold_pins(
+  device: Instrument,
+  sightings: [Sighting],
+  pins: [Text],
+) -> (List<Slit>, List<BrokenPin>) {
+  claim are_apart(result.0)
+  claim every slit in result.0 {
+    is_sound(device, slit) and is_sighted(sightings, slit) and pins.has(slit.source.name)
+  }
+
+  claim every pin in pins {
+    is_cut(result.0, pin) or result.1.any(broken => broken.name == pin)
+  }
+
+  var held = List<Slit>(), broken = List<BrokenPin>()
+  for name in pins {
+    slit = pinned_slit(device, sightings, name) catch obstacle {
+      broken.push(BrokenPin { name, trouble: :blocked(obstacle) })
+      continue
+    }
+
+    if held.first_where(other => share_a_row(slit, other)) is some(earlier) {
+      broken.push(BrokenPin { name, trouble: :clashes_with(earlier.source.name) })
+    } else {
+      held.push(slit)
+    }
+  }
+
+  (held, broken)
+}
+
+fn pinned_slit(device: Instrument, sightings: [Sighting], name: Str) -> Slit {
+  sighting = sightings.first_where(each => each.source.name == name) else fail Obstacle.off_plate
+  optics.cut(device, sighting.source, sighting.at)
+}
+
+// Returns the slits that could be added to those that are held.
+fn open_slits(
+  device: Instrument,
+  sightings: [Sighting],
+  observed: Map<Text, Size>,
+  held: [Slit],
+) -> List<Slit> {
+  claim every slit: Slit {
+    result.has(slit) == is_open(device, sightings, observed, held, slit)
+  }
+
+  var open = List<Slit>()
+  for done, sighting in sightings {
+    invariant every slit: Slit {
+      open.has(slit) == is_open(device, sightings[..done], observed, held, slit)
+    }
+
+    if observed.has(sighting.source.name) { continue }
+    slit = optics.cut(device, sighting.source, sighting.at) catch _ { continue }
+    if not held.any(other => share_a_row(slit, other)) { open.push(slit) }
+  }
+
+  open
+}
+
+spec fn is_sighted(sightings: [Sighting], slit: Slit) -> Bool {
+  sightings.any(sighting => sighting.source == slit.source and sighting.at == slit.at)
+}
+
+spec fn is_open(
+  device: Instrument,
+  sightings: [Sighting],
+  observed: Map<Text, Size>,
+  held: [Slit],
+  slit: Slit,
+) -> Bool {
+  is_sound(device, slit)
+    and is_sighted(sightings, slit)
+    and not observed.has(slit.source.name)
+    and every other in held { not share_a_row(slit, other) }
+}

@@ -1,0 +1,65 @@
+import ./projection { Coordinate }
+import ./sky { Position }
+import ./units { Band }
+
+fn target(name: Str, priority: catalog.Priority, y: Coordinate, x: Coordinate = 0) -> Sighting {
+  colors = Band { blue: 500, red: 780 }
+  source = Source { name, position: Position { ra: 0, dec: 0 }, priority, colors }
+  Sighting { source, at: Offset { x, y } }
+}
+
+fn star(name: Str, y: Coordinate) -> Sighting {
+  source = Source { name, position: Position { ra: 0, dec: 0 }, kind: :star }
+  Sighting { source, at: Offset { x: 0, y } }
+}
+
+fn arranged(sightings: [Sighting], pins: [Text] = [], observed: [Text] = []) -> Layout {
+  plates = Map.of(observed, name => (name, Size(1)))
+  Layout.arrange(Instrument { required_stars: 1 }, sightings, pins, plates)
+}
+
+fn Layout.names(self) -> Text { @slits.map(slit => slit.source.name).sorted().join(" ") }
+
+test "a pin beats a better target" {
+  sightings = [target("a", 9, 0), target("b", 1, 5), target("c", 2, 50)]
+  expect arranged(sightings).names() == "a c" and arranged(sightings).value() == 11
+  expect arranged(sightings, ["b"]).names() == "b c"
+}
+
+test "a pin that can't be held is reported with its reason, and takes no rows" {
+  sightings = [target("a", 9, 0), target("b", 1, 5), target("c", 2, 50, 90), target("d", 1, 50)]
+  layout = arranged(sightings, ["b", "a", "c", "far"])
+  expect layout.names() == "b d"
+  expect layout.broken_pins == [
+    BrokenPin { name: "a", trouble: :clashes_with("b") },
+    BrokenPin { name: "c", trouble: :blocked(:loses_red) },
+    BrokenPin { name: "far", trouble: :blocked(:off_plate) },
+  ]
+}
+
+test "a pinned star counts toward those required, and a star never displaces a pin" {
+  sightings = [target("a", 9, 0), star("s", 2), target("b", 1, 50), star("t", 52)]
+  expect arranged(sightings).names() == "a t"
+  expect arranged(sightings, ["s"]).names() == "b s"
+  expect arranged(sightings, ["a", "b"]).star_count() == 0
+}
+
+test "an observed target gives way, unless it's pinned" {
+  sightings = [target("a", 9, 0), target("b", 1, 5)]
+  expect arranged(sightings, [], ["a"]).names() == "b"
+  expect arranged(sightings, ["a"], ["a"]).names() == "a"
+}
+
+// These slits are 10 arcseconds long, and their light spills 0.4 past each end.
+test "a pin is held just when it's clear of the earlier ones that are" (heights: List<i8>) {
+  var sightings = List<Sighting>(), pins = List<Text>(), held = List<Int>(), broken = List<Text>()
+  for i, height in heights {
+    sightings.push(target("{i}", 1, Coordinate.units(Int(height) * 10_000)))
+    pins.push("{i}")
+    is_clear = held.all(other => (other - height).abs() >= 11)
+    if is_clear { held.push(height) } else { broken.push("{i}") }
+  }
+
+  layout = arranged(sightings, pins)
+  expect layout.broken_pins.map(pin => pin.name) == broken and layout.slits.size == held.size
+}
