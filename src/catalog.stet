@@ -1,6 +1,7 @@
 // The observer's list of targets and alignment stars, read from CSV.
 import csv
 import unicode
+import ./projection { Direction }
 import ./sky { Position }
 import ./units { Arcseconds, Band, Length, Nanometers, Wavelength }
 
@@ -17,8 +18,15 @@ pub data Source {
   slit_length: Length? = none,  // in place of the instrument's usual one
 }
 
-pub type Catalog { pub readonly sources: List<Source>, index_by_name: Map<Text, Size> }
-  claim @sources.size > 0
+pub type Catalog {
+  pub readonly sources: List<Source>,
+  pub readonly directions: List<Direction>,  // of each source, so that a move needs no trigonometry
+  index_by_name: Map<Text, Size>,
+}
+  claim @sources.size > 0 and @directions.size == @sources.size
+  claim every name, index in @index_by_name {
+    index < @sources.size and @sources[index].name == name
+  }
 
 pub data CatalogError { message: Text }
 
@@ -42,10 +50,15 @@ pub fn Catalog.parse(text: Str) -> Catalog {
   }
 
   if sources.is_empty() { fail CatalogError { message: "it lists no targets" } }
-  Catalog { sources, index_by_name }
+  directions = sources.map(source => Direction.toward(source.position))
+  Catalog { sources, directions, index_by_name }
 }
 
-pub fn Catalog.find(self, name: Str) -> Size? { @index_by_name.get(name) }
+pub fn Catalog.find(self, name: Str) -> Size? {
+  claim if result is some(index) { index < @sources.size and @sources[index].name == name }
+
+  @index_by_name.get(name)
+}
 
 // An unknown column is refused, since a misspelled blue_nm would otherwise lift a requirement
 // without a word.

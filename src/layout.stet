@@ -1,9 +1,9 @@
 // The slits for a plate where it now lies: first the pins, and then the best of the rest.
-import ./catalog { Source }
+import ./catalog { Catalog, Source }
 import ./instrument { Instrument, StarCount }
 import ./optics { Obstacle, Slit, is_sound }
 import ./picker { are_apart, beats, share_a_row, stars_in }
-import ./projection { Offset }
+import ./projection { Offset, Plane, Pose }
 
 // A source that's behind the plate, and where.
 pub data Sighting { source: Source, at: Offset }
@@ -26,6 +26,21 @@ pub type Layout {
   }
 
 pub spec fn is_cut(slits: [Slit], name: Str) -> Bool { slits.any(slit => slit.source.name == name) }
+
+// Returns the sources whose centers are behind a plate with this pose.
+pub fn sight(device: Instrument, sources: Catalog, pose: Pose) -> List<Sighting> {
+  plane = Plane.at(pose)
+  var sightings = List<Sighting>()
+  for index, direction in sources.directions {
+    at = plane.offset(direction) else continue
+    if at.x.abs() * 2 <= device.plate_width_arcsec
+        and at.y.abs() * 2 <= device.plate_height_arcsec {
+      sightings.push(Sighting { source: sources.sources[index], at })
+    }
+  }
+
+  sightings
+}
 
 // Where two pins clash, the earlier one is held. `observed` has the targets that earlier plates
 // took.

@@ -37,6 +37,12 @@ pub fn Direction.position(self) -> Position {
   Position.from_degrees(@y.atan2(@x).to_degrees(), @z.atan2(@x.hypot(@y)).to_degrees())
 }
 
+// In arcseconds along the chord, which is as good as the arc for places that are close.
+pub fn Direction.distance_to(self, other: Direction) -> F64 {
+  between = mix(1.0, self, -1.0, other)
+  dot(between, between).sqrt() * arcseconds_per_radian
+}
+
 // Returns the index of the direction that's nearest to their average, or none if there are none.
 pub fn find_most_central(directions: [Direction]) -> Size? {
   var total = Direction { x: 0.0, y: 0.0, z: 0.0 }

@@ -1,0 +1,44 @@
+import ./samples { design_for, field, middle, names_in, with_plates }
+
+test "the targets that were left out carry over, and the stars are used again" {
+  expect names_in(design_for(with_plates(0))) == "best north s1 s2 s3"
+  expect names_in(design_for(with_plates(1))) == "rival s1 s2 s3"
+  expect with_plates(2).observed(Catalog.parse(field))
+    == Map.of_pairs([("best", 1), ("north", 1), ("rival", 2)])
+  expect with_plates(3) fails :no_targets
+}
+
+test "turning the plate reaches another target, and parts two that clashed" {
+  expect names_in(design_for(Survey.new(middle.turned(-60)))) == "best far north rival s1 s2 s3"
+}
+
+test "a plate isn't ready with a star too few, or a pin that isn't held" {
+  var work = Survey.new(middle)
+  expect work.mark_ready(design_for(work, device: Instrument {
+    required_stars: 4,
+  })) fails :too_few_stars
+
+  work.toggle_pin("far")
+  expect work.mark_ready(design_for(work)) fails :broken_pin
+  expect work.plates.is_empty() and work.pins == ["far"]
+}
+
+test "a target whose coordinates were wrong is still to be observed" {
+  expect names_in(design_for(with_plates(1), field.replace("best,150,", "best,150.0002,")))
+    == "rival s1 s2 s3"
+  expect names_in(design_for(with_plates(1), field.replace("best,150,", "best,150.001,")))
+    == "best s1 s2 s3"
+}
+
+test "reopening a plate brings back its place, its targets and its pins, and keeps newer pins" {
+  var work = Survey.new(middle)
+  work.toggle_pin("rival")
+  work.mark_ready(design_for(work))
+  expect work.pins.is_empty()
+
+  work.move_to(middle.turned(90))
+  work.toggle_pin("far")
+  work.toggle_pin("rival")
+  work.reopen()
+  expect work == Survey { pose: middle, pins: ["rival", "far"] }
+}
