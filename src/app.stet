@@ -1,11 +1,90 @@
-// What the observer is working on. This module knows nothing about the screen.
-import ./catalog { Catalog }
+// What the observer is doing at the bench. This module knows nothing about the screen.
+import ./bench { Bench }
+import ./catalog { Catalog, Source }
+import ./instrument { Instrument }
+import ./projection { Plane, Pose, Tenths }
+import ./survey { Survey }
 
-pub type App { pub readonly catalog: Frozen<Catalog>, pub readonly selected: Size = 0 }
+// How far one key slides or turns the plate.
+pub table Step | arcseconds: F64 | degrees: Tenths {
+  coarse       | 20.0            | 5
+  medium       | 4.0             | 1
+  fine         | 0.5             | 0.1
+}
 
-pub fn App.new(take sources: Catalog) -> App { App { catalog: Frozen.of(sources) } }
+pub type App {
+  pub readonly bench: Bench,
+  pub readonly list: Frozen<List<Size>>,  // each source's index in the catalog, in the order shown
+  pub readonly line: Size = 0,            // the one in the list that's selected
+  pub readonly step: Step = :coarse,
+}
 
-// Moves the selection down the list, or up if `rows` is negative, and stops at its ends.
-pub fn App.select_by(edit self, rows: Int) {
-  @selected = (@selected + rows).clamp(0, @catalog.sources.size - 1)
+// With no saved survey, the plate starts in the middle of the field.
+pub fn App.new(take sources: Catalog, device: Instrument, take saved: Survey?) -> App {
+  work = saved else Survey.new(Pose { center: sources.most_central().position })
+  started = Bench.new(sources, device, work)
+  App { list: Frozen.of(list_order(started)), bench: started }
+}
+
+pub fn App.selected(self) -> Size { @list[@line] }
+pub fn App.selected_source(self) -> read Source { @bench.catalog.sources[@selected()] }
+
+// Moves the selection down the list, or up if `lines` is negative, and stops at its ends.
+pub fn App.select_by(edit self, lines: Int) { @line = (@line + lines).clamp(0, @list.size - 1) }
+
+pub fn App.next_step(edit self) { @step = Step.all[(Int(@step) + 1) % Step.all.size] }
+
+// Slides the plate by so many steps to the west and north.
+pub fn App.slide(edit self, right: F64, up: F64) {
+  pose = @bench.survey.pose
+  chart = Plane.at(Pose { center: pose.center })
+  center = chart.unproject(right * @step.arcseconds, up * @step.arcseconds).position()
+  @move_to(Pose { center, angle: pose.angle })
+}
+
+// Turns the plate by so many steps toward the east, which is counterclockwise.
+pub fn App.turn(edit self, steps: Int) {
+  @move_to(@bench.survey.pose.turned(@step.degrees * steps))
+}
+
+pub fn App.center_on_selected(edit self) {
+  @move_to(Pose { center: @selected_source().position, angle: @bench.survey.pose.angle })
+}
+
+pub fn App.toggle_pin(edit self) { @bench.toggle_pin(@bench.catalog.sources[@selected()].name) }
+
+// Gives up the first pin that isn't held, which is the one that the screen names.
+pub fn App.unpin_broken(edit self) {
+  if @bench.design.broken_pins.first() is some(pin) { @bench.toggle_pin(pin.name) }
+}
+
+fn App.move_to(edit self, pose: Pose) {
+  @bench.move_to(pose)
+  @sort_list()
+}
+
+// The selection stays with its source.
+fn App.sort_list(edit self) {
+  selected = @selected()
+  @list = Frozen.of(list_order(@bench))
+  @line = @list.find(selected) else panic("every source is listed")
+}
+
+// The sources behind the plate come first, from its top down as on the detector. The others follow
+// by priority, with the observed ones last.
+fn list_order(work: Bench) -> List<Size> {
+  plane = Plane.at(work.survey.pose)
+  var behind = List<(Int, Size)>(), waiting = List<Size>(), done = List<Size>()
+  for index in work.catalog.by_priority {
+    if plane.offset(work.catalog.directions[index]) is some(at) and work.device.covers(at) {
+      behind.push((at.y.units, index))
+    } else if work.observed.has(work.catalog.sources[index].name) {
+      done.push(index)
+    } else {
+      waiting.push(index)
+    }
+  }
+
+  behind.sort_by_int(entry => -entry.0)
+  behind.map(entry => entry.1) + waiting + done
 }

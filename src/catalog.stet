@@ -21,6 +21,7 @@ pub data Source {
 pub type Catalog {
   pub readonly sources: List<Source>,
   pub readonly directions: List<Direction>,  // of each source, so that a move needs no trigonometry
+  pub readonly by_priority: List<Size>,      // each source's index, the most valuable first
   index_by_name: Map<Text, Size>,
 }
   claim @sources.size > 0 and @directions.size == @sources.size
@@ -51,13 +52,19 @@ pub fn Catalog.parse(text: Str) -> Catalog {
 
   if sources.is_empty() { fail CatalogError { message: "it lists no targets" } }
   directions = sources.map(source => Direction.toward(source.position))
-  Catalog { sources, directions, index_by_name }
+  by_priority =
+    List.filled_by(sources.size, index => Size(index)).sorted_by(index => -sources[index].priority)
+  Catalog { sources, directions, by_priority, index_by_name }
 }
 
 pub fn Catalog.find(self, name: Str) -> Size? {
   claim if result is some(index) { index < @sources.size and @sources[index].name == name }
 
   @index_by_name.get(name)
+}
+
+pub fn Catalog.most_central(self) -> read Source {
+  @sources[projection.find_most_central(@directions) else panic("it has a source")]
 }
 
 // An unknown column is refused, since a misspelled blue_nm would otherwise lift a requirement

@@ -1,4 +1,5 @@
 // The spectrograph that the plates are for.
+import ./projection { Offset }
 import ./units { Band, Length, Wavelength }
 
 pub type Pixels = Int where 1 <= it <= 1_000_000
@@ -22,4 +23,8 @@ pub data Instrument {
   nm_per_pixel: Dispersion = 0.2,
   central_nm: Wavelength = 630,                    // the color that isn't bent aside
   filter_nm: Band = Band { blue: 450, red: 800 },  // the colors that get through
+}
+
+pub fn Instrument.covers(self, at: Offset) -> Bool {
+  at.x.abs() * 2 <= @plate_width_arcsec and at.y.abs() * 2 <= @plate_height_arcsec
 }

@@ -33,8 +33,7 @@ pub fn sight(device: Instrument, sources: Catalog, pose: Pose) -> List<Sighting>
   var sightings = List<Sighting>()
   for index, direction in sources.directions {
     at = plane.offset(direction) else continue
-    if at.x.abs() * 2 <= device.plate_width_arcsec
-        and at.y.abs() * 2 <= device.plate_height_arcsec {
+    if device.covers(at) {
       sightings.push(Sighting { source: sources.sources[index], at })
     }
   }

@@ -9,6 +9,7 @@ import terminal
 import extra/term_ui as ui
 import ./app { App }
 import ./catalog { Catalog }
+import ./instrument { Instrument }
 import ./view
 
 // Designs slit masks for the targets in a CSV file.
@@ -42,7 +43,7 @@ fn load_catalog(path: Path) -> Catalog {
 }
 
 fn run(options: Options) -> ui.Ending {
-  var state = App.new(load_catalog(options.targets.path()))
+  var state = App.new(load_catalog(options.targets.path()), Instrument {}, none)
   run_on_screen(edit state) catch e { fail Failure { message: "can't use the terminal: {e}" } }
 }
 

@@ -12,6 +12,19 @@ pub fn Position.from_degrees(ra: F64, dec: F64) -> Position {
   Position { ra: right_ascension(ra), dec: rounded }
 }
 
+// As in 10:00:28.61 +02:12:20.9.
+pub fn Position.sexagesimal(self) -> Text {
+  hundredths = ((@ra.units * 24 + 5000) / 10_000) % (24 * 360_000)  // of a second of time
+  tenths = (@dec.units.abs() * 36 + 5000) / 10_000                  // of an arcsecond
+  sign = if @dec < 0 { "-" } else { "+" }
+  hours = "{in_sixtieths(hundredths / 100)}.{(hundredths % 100).zero_pad(2)}"
+  "{hours} {sign}{in_sixtieths(tenths / 10)}.{tenths % 10}"
+}
+
+fn in_sixtieths(seconds: Int) -> Text {
+  "{(seconds / 3600).zero_pad(2)}:{(seconds / 60 % 60).zero_pad(2)}:{(seconds % 60).zero_pad(2)}"
+}
+
 // Reads degrees, or hours as in 10:00:28.6.
 pub fn parse_ra(text: Str) -> RightAscension? {
   degrees = if is_sexagesimal(text) {

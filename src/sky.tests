@@ -11,3 +11,8 @@ test "a declination just south of the equator keeps its sign" {
   expect parse_dec("-90") == -90
   expect parse_dec(each("", "90.1", "nan", "1e300", "--1:00:00", "1:-2:00", "1:00:60")) is none
 }
+
+test "a position is shown as astronomers write it, and rounding carries" {
+  expect Position { ra: 150.1192, dec: 2.2058 }.sexagesimal() == "10:00:28.61 +02:12:20.9"
+  expect Position { ra: 359.9999999, dec: -0.9999999 }.sexagesimal() == "00:00:00.00 -01:00:00.0"
+}

@@ -1,19 +1,71 @@
 // What the screen shows, and what each key does.
 import extra/term_ui as ui
+import extra/tui { Key, Style }
 import ./app { App }
 import ./list_view
+import ./wording
+
+const alarm = Style { color: :red, bold: true }
 
 // This runs again after every key or timer, so it changes the state only inside a handler.
 pub fn show(edit state: App) {
+  header(state)
   ui.panel("Targets", () => ui.canvas((edit frame) => list_view.draw(edit frame, state)))
-  ui.label("j k select  q quit")
-  handle_keys(edit state)
+  ui.label(wording.describe(state.bench, state.selected()))
+  verdict(state)
+  ui.label("←↑↓→ slide  [ ] turn  s step  j k select  Space pin  q quit", style: Style {
+    dim: true,
+  })
+
+  ui.on_event(event => {
+    :key(key, :plain) = event else return false
+    handle_key(edit state, key)
+    true
+  })
 }
 
-fn handle_keys(edit state: App) {
-  if ui.is_pressed(:char('j')) { state.select_by(1) }
-  if ui.is_pressed(:char('k')) { state.select_by(-1) }
-  if ui.is_pressed(:page_down) { state.select_by(10) }
-  if ui.is_pressed(:page_up) { state.select_by(-10) }
-  if ui.is_pressed(:char('q')) { ui.quit() }
+fn handle_key(edit state: App, key: Key) {
+  match key {
+    :left => state.slide(-1.0, 0.0)
+    :right => state.slide(1.0, 0.0)
+    :up => state.slide(0.0, 1.0)
+    :down => state.slide(0.0, -1.0)
+    :char('[' | ',') => state.turn(1)
+    :char(']' | '.') => state.turn(-1)
+    :char('s') => state.next_step()
+    :char('c') => state.center_on_selected()
+    :char('j') => state.select_by(1)
+    :char('k') => state.select_by(-1)
+    :page_down => state.select_by(10)
+    :page_up => state.select_by(-10)
+    :home => state.select_by(-state.list.size)
+    :end => state.select_by(state.list.size)
+    :char(' ' | 'p') => state.toggle_pin()
+    :char('u') => state.unpin_broken()
+    :char('q') => ui.quit()
+    else => {}
+  }
+}
+
+fn header(state: App) {
+  work = state.bench.survey
+  ui.row(gap: 2, () => {
+    ui.label("Plate {work.plates.size + 1}", style: Style { bold: true })
+    ui.label(work.pose.center.sexagesimal())
+    ui.label("PA {work.pose.angle}°")
+    ui.label(
+      "step {state.step.arcseconds}\" {state.step.degrees.text().without_trailing_zeros()}°",
+      style: Style { dim: true },
+    )
+  })
+}
+
+// A pin that isn't held takes this line for as long as that lasts.
+fn verdict(state: App) {
+  if wording.broken_pin_alert(state.bench) is some(alert) { return ui.label(alert, style: alarm) }
+  design = state.bench.design
+  targets = design.slits.size - design.star_count()
+  ui.label(
+    "{targets.with_noun("target", "targets")} worth {design.value()}, and {design.star_count()} of {design.device.required_stars} stars."
+  )
 }

@@ -1,19 +1,81 @@
 import extra/tui { Frame }
 import ./catalog { Catalog }
+import ./instrument { Instrument }
+import ./samples { field, middle, names_in }
+import ./survey { Survey }
 
-const field = """
-  name,ra,dec,priority,kind
-  a,150,0,5,
-  s1,150,0.01,,star
-  """
+const up = "\x1b[A"
+const right = "\x1b[C"
+const left = "\x1b[D"
+const end = "\x1b[F"
 
-fn frame_after(keys: Str) -> Frame {
-  var state = App.new(Catalog.parse(field)), session = ui.Session.new((80, 24))
+// The list starts as north, s1, rival, best, s2, s3, far.
+fn fresh() -> App {
+  App.new(Catalog.parse(field), Instrument {}, Survey.new(middle))
+}
+
+fn type_into(edit state: App, keys: Str, size: (Int, Int) = (80, 24)) -> Frame {
+  var session = ui.Session.new(size)
   session.send_keys(keys)
   session.render((edit provider) => with ui.View = edit provider { show(edit state) })
 }
 
-test "j and k move the selection, which stops at the ends" {
-  expect ui.highlighted_text(frame_after("k")).contains("a 5")
-  expect ui.highlighted_text(frame_after("jjj")).contains("s1 star")
+fn screen_after(keys: Str) -> Text {
+  var state = fresh()
+  type_into(edit state, keys).text()
+}
+
+fn state_after(keys: Str) -> App {
+  var state = fresh()
+  _ = type_into(edit state, keys)
+  state
+}
+
+test "j and k move the selection, which stops at the ends and stays with its source" {
+  var state = fresh()
+  expect ui.highlighted_text(type_into(edit state, "k")).contains("north")
+  expect ui.highlighted_text(type_into(edit state, "{end}j")).contains("far")
+  expect ui.highlighted_text(type_into(edit state, "]".repeat(12))).contains("far")
+  expect state.line == 0
+}
+
+test "the arrows slide the plate and the brackets turn it, by the step" {
+  expect screen_after("").contains("Plate 1  10:00:00.00 +00:00:00.0  PA 0.0°")
+  expect screen_after("{left}{left}{left}{up}]").contains("10:00:04.00 +00:00:20.0  PA 355.0°")
+  expect screen_after("ss{up}[").contains("+00:00:00.5  PA 0.1°  step 0.5\" 0.1°")
+  expect screen_after("{end}c").contains("09:59:48.00 +00:00:00.0")
+}
+
+test "the screen says why each source has a slit or doesn't" {
+  expect screen_after("").contains("2 targets worth 11, and 3 of 3 stars.")
+  expect screen_after("jj").contains("rival loses its rows to best.")
+  expect screen_after("jjj").contains("best (500-780 nm) has rows 997-1050.")
+  expect screen_after("jjj{left}{left}{left}").contains("best (500-780 nm) would lose its red end")
+  expect screen_after(end).contains("far is off the plate.")
+}
+
+test "Space pins a slit, and unpins it" {
+  expect names_in(state_after("jj ").bench.design) == "north rival s1 s2 s3"
+  expect names_in(state_after("jj  ").bench.design) == "best north s1 s2 s3"
+}
+
+test "a pin that's slid away is announced, and is held again when the plate comes back" {
+  away = "jjj {right}{right}{right}{right}kk"
+  expect screen_after(away).contains("Pin not held (u unpins): best would lose its blue end")
+  expect screen_after(away + left).contains("pinned")
+    and not screen_after(away + left).contains("not held")
+}
+
+test "u gives up just the pin that's named" {
+  expect screen_after("jj j {end} ")
+    .contains("2 pins not held (u unpins): best shares rows with the pin on rival.")
+  expect state_after("jj j {end} u").bench.survey.pins == ["rival", "far"]
+  expect state_after("jj uu").bench.survey.pins == ["rival"]
+}
+
+test "a pin on a target that has left the catalog is announced" {
+  var work = Survey.new(middle)
+  work.toggle_pin("gone")
+  var state = App.new(Catalog.parse(field), Instrument {}, work)
+  expect type_into(edit state, "").text().contains("gone is no longer in the catalog.")
 }

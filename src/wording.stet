@@ -1,0 +1,57 @@
+// The sentences that explain the plate to the observer.
+import ./bench { Bench }
+import ./catalog { Source }
+import ./layout { BrokenPin, Trouble }
+import ./optics { Slit }
+import ./picker
+
+// Says what's wrong with the first pin that isn't held, or none if they all are.
+pub fn broken_pin_alert(work: Bench) -> Text? {
+  pin = try work.design.broken_pins.first()
+  count = work.design.broken_pins.size
+  heading = if count == 1 { "Pin not held" } else { "{count} pins not held" }
+  "{heading} (u unpins): {pin.name} {reason(work, pin)}."
+}
+
+// Says what a source is, and why it has a slit or doesn't.
+pub fn describe(work: Bench, index: Size) -> Text {
+  source = work.catalog.sources[index]
+  fate = match work.status(index) {
+    :chosen(slit) => "has {rows(slit)}"
+    :pinned(slit) => "is pinned on {rows(slit)}"
+    :broken_pin(trouble) => "is pinned, but {trouble_text(trouble)}"
+    :observed(plate) => "is on plate {plate}. Pin it to observe it again"
+    :blocked(obstacle) => "{obstacle.message}"
+    :passed_over(slit) => why_passed_over(work, slit)
+  }
+
+  "{source.name}{needs(source)} {fate}."
+}
+
+fn reason(work: Bench, pin: BrokenPin) -> Text {
+  if work.catalog.find(pin.name) is none { return "is no longer in the catalog" }
+  trouble_text(pin.trouble)
+}
+
+fn trouble_text(trouble: Trouble) -> Text {
+  match trouble {
+    :blocked(obstacle) => obstacle.message
+    :clashes_with(name) => "shares rows with the pin on {name}"
+  }
+}
+
+fn why_passed_over(work: Bench, slit: Slit) -> Text {
+  rivals = work.design.slits.filter(other => picker.share_a_row(slit, other))
+  if rivals.is_empty() {
+    return if slit.source.kind is :star { "is a spare star" } else { "is cut only if it's pinned" }
+  }
+
+  "loses its rows to {rivals.map(other => other.source.name).join(" and ")}"
+}
+
+fn needs(source: Source) -> Text {
+  band = source.colors else return ""
+  " ({band.blue.text().without_trailing_zeros()}-{band.red.text().without_trailing_zeros()} nm)"
+}
+
+fn rows(slit: Slit) -> Text { "rows {slit.first_row}-{slit.end_row - 1}" }
