@@ -1,8 +1,10 @@
 // What the observer is doing at the bench. This module knows nothing about the screen.
 import ./bench { Bench }
+import ./camera { Camera }
 import ./catalog { Catalog, Source }
 import ./instrument { Instrument }
 import ./projection { Plane, Pose, Tenths }
+import ./sky { Position }
 import ./survey { Survey }
 
 // How far one key slides or turns the plate.
@@ -16,23 +18,33 @@ pub type App {
   pub readonly bench: Bench,
   pub readonly list: Frozen<List<Size>>,  // each source's index in the catalog, in the order shown
   pub readonly line: Size = 0,            // the one in the list that's selected
+  pub readonly camera: Camera,
   pub readonly step: Step = :coarse,
 }
 
 // With no saved survey, the plate starts in the middle of the field.
 pub fn App.new(take sources: Catalog, device: Instrument, take saved: Survey?) -> App {
   work = saved else Survey.new(Pose { center: sources.most_central().position })
+  camera = Camera.new(work.pose.center)
   started = Bench.new(sources, device, work)
-  App { list: Frozen.of(list_order(started)), bench: started }
+  App { list: Frozen.of(list_order(started)), bench: started, camera }
 }
 
 pub fn App.selected(self) -> Size { @list[@line] }
 pub fn App.selected_source(self) -> read Source { @bench.catalog.sources[@selected()] }
 
 // Moves the selection down the list, or up if `lines` is negative, and stops at its ends.
-pub fn App.select_by(edit self, lines: Int) { @line = (@line + lines).clamp(0, @list.size - 1) }
+pub fn App.select_by(edit self, lines: Int) {
+  @line = (@line + lines).clamp(0, @list.size - 1)
+  @camera.follow(@subject(), @bench.device)
+}
 
 pub fn App.next_step(edit self) { @step = Step.all[(Int(@step) + 1) % Step.all.size] }
+
+pub fn App.zoom_by(edit self, steps: Int) {
+  @camera.zoom_by(steps)
+  @camera.center_on(@subject())
+}
 
 // Slides the plate by so many steps to the west and north.
 pub fn App.slide(edit self, right: F64, up: F64) {
@@ -61,6 +73,15 @@ pub fn App.unpin_broken(edit self) {
 fn App.move_to(edit self, pose: Pose) {
   @bench.move_to(pose)
   @sort_list()
+  @camera.follow(@subject(), @bench.device)
+}
+
+// The chart follows the plate, but from close up it follows the selected source across the plate.
+fn App.subject(self) -> Position {
+  pose = @bench.survey.pose
+  at = Plane.at(pose).offset(@bench.catalog.directions[@selected()])
+  is_behind_plate = at is some(offset) and @bench.device.covers(offset)
+  if @camera.is_close() and is_behind_plate { @selected_source().position } else { pose.center }
 }
 
 // The selection stays with its source.

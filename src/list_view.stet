@@ -17,9 +17,9 @@ pub fn draw(edit frame: Frame, state: App) {
 fn draw_line(edit frame: Frame, row: Int, state: App, line: Size) {
   source = state.bench.catalog.sources[state.list[line]]
   status = state.bench.status(state.list[line])
-  mark = Mark.of(source.kind, status)
+  mark = Mark.of(state.bench, state.list[line])
   style = Style {
-    color: if mark is :target | :star { :usual } else { mark.color },
+    color: if mark is :target | :prized | :star { :usual } else { mark.color },
     dim: status is :blocked(_),
     reverse: line == state.line,
   }

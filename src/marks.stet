@@ -1,12 +1,13 @@
 // The symbol and color of a source, which are the same in each panel. The symbols differ enough to
 // be read with no color.
 import extra/tui { Color, Style }
-import ./bench { Status }
-import ./catalog { Kind }
+import ./bench { Bench }
+import ./catalog { Catalog, Source }
 
 pub table Mark | symbol: Str | color: Color   | meaning: Str {
   observed     | "✓"         | :numbered(242) | "on an earlier plate"
   target       | "·"         | :numbered(110) | "target"
+  prized       | "•"         | :numbered(153) | "target in the top quarter"
   star         | "*"         | :numbered(178) | "alignment star"
   slit         | "▮"         | :numbered(41)  | "slit"
   star_box     | "⊠"         | :numbered(220) | "star's box"
@@ -14,14 +15,21 @@ pub table Mark | symbol: Str | color: Color   | meaning: Str {
   broken_pin   | "!"         | :numbered(196) | "pin not held"
 }
 
-pub fn Mark.of(kind: Kind, status: Status) -> Mark {
-  match status {
-    :chosen(_) => if kind is :star { :star_box } else { :slit }
+pub fn Mark.of(work: Bench, index: Size) -> Mark {
+  source = work.catalog.sources[index]
+  match work.status(index) {
+    :chosen(_) => if source.kind is :star { :star_box } else { :slit }
     :pinned(_) => :pinned
     :broken_pin(_) => :broken_pin
     :observed(_) => :observed
-    :blocked(_) | :passed_over(_) => if kind is :star { :star } else { :target }
+    :blocked(_) | :passed_over(_) => Mark.without_slit(work.catalog, source)
   }
+}
+
+pub fn Mark.without_slit(sources: Catalog, source: Source) -> Mark {
+  if source.kind is :star { return :star }
+  upper_quartile = sources.sources[sources.by_priority[sources.by_priority.size / 4]].priority
+  if source.priority >= upper_quartile { :prized } else { :target }
 }
 
 pub fn Mark.style(self) -> Style { Style { color: @color } }

@@ -3,6 +3,7 @@ import extra/term_ui as ui
 import extra/tui { Key, Style }
 import ./app { App }
 import ./list_view
+import ./sky_view
 import ./wording
 
 const alarm = Style { color: :red, bold: true }
@@ -10,7 +11,16 @@ const alarm = Style { color: :red, bold: true }
 // This runs again after every key or timer, so it changes the state only inside a handler.
 pub fn show(edit state: App) {
   header(state)
-  ui.panel("Targets", () => ui.canvas((edit frame) => list_view.draw(edit frame, state)))
+  ui.row(() => {
+    ui.panel("Sky: north up, east left", width: :weighted(5), () => {
+      ui.canvas((edit frame) => sky_view.draw(edit frame, state))
+    })
+
+    ui.panel("Targets", width: :fixed(28), () => {
+      ui.canvas((edit frame) => list_view.draw(edit frame, state))
+    })
+  })
+
   ui.label(wording.describe(state.bench, state.selected()))
   verdict(state)
   ui.label("←↑↓→ slide  [ ] turn  s step  j k select  Space pin  q quit", style: Style {
@@ -33,6 +43,8 @@ fn handle_key(edit state: App, key: Key) {
     :char('[' | ',') => state.turn(1)
     :char(']' | '.') => state.turn(-1)
     :char('s') => state.next_step()
+    :char('+' | '=') => state.zoom_by(1)
+    :char('-') => state.zoom_by(-1)
     :char('c') => state.center_on_selected()
     :char('j') => state.select_by(1)
     :char('k') => state.select_by(-1)

@@ -79,3 +79,30 @@ test "a pin on a target that has left the catalog is announced" {
   var state = App.new(Catalog.parse(field), Instrument {}, work)
   expect type_into(edit state, "").text().contains("gone is no longer in the catalog.")
 }
+
+// Returns the column and row of each place where the sky's panel shows the symbol.
+fn on_sky(symbol: Char, keys: Str) -> List<(Int, Int)> {
+  var state = fresh(), frame = Frame.new((41, 21)), places = List<(Int, Int)>()
+  _ = type_into(edit state, keys)
+  sky_view.draw(edit frame, state)
+  for row, line in frame.text().lines() {
+    for column, char in line.char_list() {
+      if char == symbol { places.push((column, row)) }
+    }
+  }
+
+  places
+}
+
+// A column is 14.8 arcseconds here, and a row twice that.
+test "the chart has north up and east left, and its stars stay still while the plate slides" {
+  expect on_sky('▮', "") == [(20, 8), (20, 10)]
+  expect on_sky('·', "") == [(18, 10)] and on_sky('•', "") == [(32, 10)]
+  expect on_sky('⊠', "") == on_sky('⊠', "{right}{up}[")
+  expect on_sky('!', "{end} ") == [(32, 10)]
+}
+
+test "the chart follows a plate that goes far, and zooms in on the selected source" {
+  expect on_sky('*', right.repeat(16)).all(place => place.0 < 10)
+  expect on_sky('▮', "++") == [(20, 10), (20, 15)]
+}
