@@ -2,6 +2,7 @@
 import extra/term_ui as ui
 import extra/tui { Key, Style }
 import ./app { App }
+import ./detector_view
 import ./list_view
 import ./sky_view
 import ./wording
@@ -12,11 +13,15 @@ const alarm = Style { color: :red, bold: true }
 pub fn show(edit state: App) {
   header(state)
   ui.row(() => {
-    ui.panel("Sky: north up, east left", width: :weighted(5), () => {
+    ui.panel("Sky: north up, east left", width: :weighted(2), () => {
       ui.canvas((edit frame) => sky_view.draw(edit frame, state))
     })
 
-    ui.panel("Targets", width: :fixed(28), () => {
+    ui.panel("Detector", width: :weighted(1), () => {
+      ui.canvas((edit frame) => detector_view.draw(edit frame, state))
+    })
+
+    ui.panel("Targets", width: :fixed(26), () => {
       ui.canvas((edit frame) => list_view.draw(edit frame, state))
     })
   })
