@@ -5,7 +5,7 @@ import ./catalog { Catalog, Source }
 import ./instrument { Instrument }
 import ./projection { Plane, Pose, Tenths }
 import ./sky { Position }
-import ./survey { Survey }
+import ./survey { Survey, Unready }
 
 // How far one key slides or turns the plate.
 pub table Step | arcseconds: F64 | degrees: Tenths {
@@ -14,12 +14,19 @@ pub table Step | arcseconds: F64 | degrees: Tenths {
   fine         | 0.5             | 0.1
 }
 
+pub type Dialog = help | mark_ready | reopen
+
+// The answer to the last key, which shows until the next.
+pub type Notice = marked_ready | unready(Unready) | nothing_to_reopen
+
 pub type App {
   pub readonly bench: Bench,
   pub readonly list: Frozen<List<Size>>,  // each source's index in the catalog, in the order shown
   pub readonly line: Size = 0,            // the one in the list that's selected
   pub readonly camera: Camera,
   pub readonly step: Step = :coarse,
+  pub readonly dialog: Dialog? = none,
+  pub readonly notice: Notice? = none,
 }
 
 // With no saved survey, the plate starts in the middle of the field.
@@ -70,10 +77,42 @@ pub fn App.unpin_broken(edit self) {
   if @bench.design.broken_pins.first() is some(pin) { @bench.toggle_pin(pin.name) }
 }
 
+pub fn App.open_help(edit self) { @dialog = :help }
+
+pub fn App.ask_to_mark_ready(edit self) {
+  if survey.why_unready(@bench.design) is some(reason) {
+    @notice = :unready(reason)
+  } else {
+    @dialog = :mark_ready
+  }
+}
+
+pub fn App.ask_to_reopen(edit self) {
+  if @bench.survey.plates.is_empty() { @notice = :nothing_to_reopen } else { @dialog = :reopen }
+}
+
+// Does what the open dialog asks about.
+pub fn App.confirm(edit self) {
+  match @dialog.take() else return {
+    :help => {}
+    :mark_ready => @mark_ready()
+    :reopen => @bench.reopen()
+  }
+
+  @catch_up()
+}
+
+// Closes the dialog, and clears the notice.
+pub fn App.dismiss(edit self) { (@dialog, @notice) = (none, none) }
+
+fn App.mark_ready(edit self) {
+  @notice = :marked_ready
+  @bench.mark_ready() catch reason { @notice = :unready(reason) }
+}
+
 fn App.move_to(edit self, pose: Pose) {
   @bench.move_to(pose)
-  @sort_list()
-  @camera.follow(@subject(), @bench.device)
+  @catch_up()
 }
 
 // The chart follows the plate, but from close up it follows the selected source across the plate.
@@ -84,11 +123,12 @@ fn App.subject(self) -> Position {
   if @camera.is_close() and is_behind_plate { @selected_source().position } else { pose.center }
 }
 
-// The selection stays with its source.
-fn App.sort_list(edit self) {
+// Brings the list and the chart up to date with the plate. The selection stays with its source.
+fn App.catch_up(edit self) {
   selected = @selected()
   @list = Frozen.of(list_order(@bench))
   @line = @list.find(selected) else panic("every source is listed")
+  @camera.follow(@subject(), @bench.device)
 }
 
 // The sources behind the plate come first, from its top down as on the detector. The others follow

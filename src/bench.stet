@@ -45,6 +45,27 @@ pub fn Bench.toggle_pin(edit self, name: Str) {
   @design = design_for(@catalog, @device, @survey.pose, @survey.pins, @observed)
 }
 
+pub fn Bench.mark_ready(edit self) {
+  claim if succeeds {
+    @survey.plates.last() is some(plate) and plate.slits == old @design.slits
+  }
+
+  @survey.mark_ready(@design)
+  @observed = @survey.observed(@catalog)
+  @design = design_for(@catalog, @device, @survey.pose, @survey.pins, @observed)
+}
+
+pub fn Bench.reopen(edit self) {
+  require @survey.plates.size > 0
+
+  @survey.reopen()
+  @observed = @survey.observed(@catalog)
+  @design = design_for(@catalog, @device, @survey.pose, @survey.pins, @observed)
+}
+
+// How many of the catalog's targets no ready plate has taken.
+pub fn Bench.unobserved_count(self) -> Int { @catalog.target_count - @observed.size }
+
 pub fn Bench.status(self, index: Size) -> Status {
   source = @catalog.sources[index]
   if @design.slits.first_where(slit => slit.source.name == source.name) is some(slit) {

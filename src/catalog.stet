@@ -22,6 +22,7 @@ pub type Catalog {
   pub readonly sources: List<Source>,
   pub readonly directions: List<Direction>,  // of each source, so that a move needs no trigonometry
   pub readonly by_priority: List<Size>,      // each source's index, the most valuable first
+  pub readonly target_count: Size,
   index_by_name: Map<Text, Size>,
 }
   claim @sources.size > 0 and @directions.size == @sources.size
@@ -54,7 +55,8 @@ pub fn Catalog.parse(text: Str) -> Catalog {
   directions = sources.map(source => Direction.toward(source.position))
   by_priority =
     List.filled_by(sources.size, index => Size(index)).sorted_by(index => -sources[index].priority)
-  Catalog { sources, directions, by_priority, index_by_name }
+  target_count = sources.count(source => source.kind is :target)
+  Catalog { sources, directions, by_priority, target_count, index_by_name }
 }
 
 pub fn Catalog.find(self, name: Str) -> Size? {

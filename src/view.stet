@@ -1,12 +1,15 @@
 // What the screen shows, and what each key does.
 import extra/term_ui as ui
-import extra/tui { Key, Style }
+import extra/tui { Color, Key, Style }
 import ./app { App }
 import ./detector_view
+import ./dialogs
 import ./list_view
 import ./sky_view
+import ./survey
 import ./wording
 
+const key_hints = "←↑↓→ slide  [ ] turn  j k select  Space pin  Enter ready  ? help  q quit"
 const alarm = Style { color: :red, bold: true }
 
 // This runs again after every key or timer, so it changes the state only inside a handler.
@@ -26,12 +29,15 @@ pub fn show(edit state: App) {
     })
   })
 
-  ui.label(wording.describe(state.bench, state.selected()))
-  verdict(state)
-  ui.label("←↑↓→ slide  [ ] turn  s step  j k select  Space pin  q quit", style: Style {
-    dim: true,
-  })
+  if state.notice is some(notice) {
+    ui.label(wording.notice(state.bench, notice), style: Style { bold: true })
+  } else {
+    ui.label(wording.describe(state.bench, state.selected()))
+  }
 
+  verdict(state)
+  ui.label(key_hints, style: Style { dim: true })
+  dialogs.show(edit state)
   ui.on_event(event => {
     :key(key, :plain) = event else return false
     handle_key(edit state, key)
@@ -40,6 +46,7 @@ pub fn show(edit state: App) {
 }
 
 fn handle_key(edit state: App, key: Key) {
+  state.dismiss()
   match key {
     :left => state.slide(-1.0, 0.0)
     :right => state.slide(1.0, 0.0)
@@ -59,6 +66,9 @@ fn handle_key(edit state: App, key: Key) {
     :end => state.select_by(state.list.size)
     :char(' ' | 'p') => state.toggle_pin()
     :char('u') => state.unpin_broken()
+    :enter => state.ask_to_mark_ready()
+    :char('b') => state.ask_to_reopen()
+    :char('?') => state.open_help()
     :char('q') => ui.quit()
     else => {}
   }
@@ -74,6 +84,8 @@ fn header(state: App) {
       "step {state.step.arcseconds}\" {state.step.degrees.text().without_trailing_zeros()}°",
       style: Style { dim: true },
     )
+    ui.spacer()
+    ui.label("{state.bench.unobserved_count()} to observe")
   })
 }
 
@@ -81,8 +93,11 @@ fn header(state: App) {
 fn verdict(state: App) {
   if wording.broken_pin_alert(state.bench) is some(alert) { return ui.label(alert, style: alarm) }
   design = state.bench.design
-  targets = design.slits.size - design.star_count()
-  ui.label(
-    "{targets.with_noun("target", "targets")} worth {design.value()}, and {design.star_count()} of {design.device.required_stars} stars."
-  )
+  (color, advice): (Color, Str) = match survey.why_unready(design) {
+    none => (:green, "Enter marks it ready.")
+    some(:too_few_stars) => (:yellow, "It needs more stars.")
+    some(_) => (:yellow, "Move it over some targets.")
+  }
+
+  ui.label("{wording.contents(design)}. {advice}", style: Style { color })
 }

@@ -106,3 +106,82 @@ test "the chart follows a plate that goes far, and zooms in on the selected sour
   expect on_sky('*', right.repeat(16)).all(place => place.0 < 10)
   expect on_sky('▮', "++") == [(20, 10), (20, 15)]
 }
+
+test "Enter asks, and y marks the plate ready and starts the next" {
+  expect screen_after("\r").contains("Mark plate 1 ready?")
+  expect state_after(each("\r\r\r", "\rny", "y")).bench.survey.plates.is_empty()
+  expect screen_after("\ry").contains("Plate 1 is ready, and 2 targets carry over.")
+  expect names_in(state_after("\ry").bench.design) == "rival s1 s2 s3"
+  expect screen_after("\ryk").contains("north is on plate 1.")
+}
+
+test "the plate doesn't move while a question is open" {
+  expect state_after("\r{left}[ y").bench.survey == state_after("\ry").bench.survey
+}
+
+test "a plate that can't be marked ready says why" {
+  expect screen_after("{end}c\r").contains("can't be marked ready: it needs more alignment stars.")
+  expect screen_after("{end} \r").contains("can't be marked ready: move it to hold every pin")
+  expect screen_after("\ry\ry\r").contains("can't be marked ready: it has no targets.")
+}
+
+test "b reopens the last plate, after asking" {
+  expect screen_after("b").contains("There's no ready plate to reopen.")
+  expect state_after("\rybn").bench.survey.plates.size == 1
+  expect state_after("jj \ry{up}by").bench.survey == state_after("jj ").bench.survey
+}
+
+test "the help fits on the screen, and closes" {
+  expect screen_after("?").contains("reopen the last")
+    and screen_after("?").contains("selection's rows")
+  expect screen_after("??") == screen_after("")
+}
+
+table Press | keys: Str {
+  west      | "\x1b[C\x1b[C"
+  east      | "\x1b[D\x1b[D"
+  north     | "\x1b[A\x1b[A\x1b[A"
+  south     | "\x1b[B\x1b[B\x1b[B"
+  turn      | "[[["
+  step      | "s"
+  next      | "j"
+  previous  | "k"
+  center    | "c"
+  pin       | " "
+  unpin     | "u"
+  zoom_in   | "+++"
+  zoom_out  | "---"
+  ready     | "\ry"
+  reopen    | "by"
+}
+
+type Presses = List<Press> where it.size <= 20
+
+test "whatever is pressed, a pin is cut or announced, and goes only when she says" (
+  presses: Presses,
+) {
+  set_time_limit(120s)
+  var state = fresh()
+  for press in presses {
+    earlier = copy state.bench.survey
+    text = type_into(edit state, press.keys, (80, 10)).text()
+    (now, design) = (state.bench.survey, state.bench.design)
+    is_all_cut = now.pins.all(pin => design.slits.any(slit => slit.source.name == pin))
+    expect is_all_cut != text.contains("not held")
+
+    gone = earlier.pins.filter(pin => not now.pins.has(pin))
+    if now.plates.size > earlier.plates.size {
+      slits = now.plates[earlier.plates.size].slits
+      expect gone.all(pin => slits.any(slit => slit.source.name == pin))
+    } else {
+      expect gone.size <= if press is :pin | :unpin { 1 } else { 0 }
+    }
+  }
+}
+
+test "it draws on a screen of any size, at any zoom" {
+  var state = fresh()
+  keys = each("?", "\r", "+".repeat(15), "-".repeat(25))
+  size = each((0, 0), (1, 1), (30, 6), (33, 7), (200, 60))
+  expect type_into(edit state, keys, size).rows == size.1
+}

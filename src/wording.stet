@@ -1,9 +1,11 @@
 // The sentences that explain the plate to the observer.
+import ./app { Notice }
 import ./bench { Bench }
 import ./catalog { Source }
-import ./layout { BrokenPin, Trouble }
+import ./layout { BrokenPin, Layout, Trouble }
 import ./optics { Slit }
 import ./picker
+import ./survey { Unready }
 
 // Says what's wrong with the first pin that isn't held, or none if they all are.
 pub fn broken_pin_alert(work: Bench) -> Text? {
@@ -11,6 +13,28 @@ pub fn broken_pin_alert(work: Bench) -> Text? {
   count = work.design.broken_pins.size
   heading = if count == 1 { "Pin not held" } else { "{count} pins not held" }
   "{heading} (u unpins): {pin.name} {reason(work, pin)}."
+}
+
+pub fn contents(design: Layout) -> Text {
+  targets = (design.slits.size - design.star_count()).with_noun("target", "targets")
+  "{targets} worth {design.value()}, and {design.star_count()} of {design.device.required_stars} stars"
+}
+
+pub fn notice(work: Bench, what: Notice) -> Text {
+  match what {
+    :marked_ready => {
+      left = work.unobserved_count().with_noun("target carries", "targets carry")
+      "Plate {work.survey.plates.size} is ready, and {left} over."
+    }
+    :unready(why) => "This plate can't be marked ready: {remedy(why)}."
+    :nothing_to_reopen => "There's no ready plate to reopen."
+  }
+}
+
+table remedy(why: Unready) -> Str {
+  :broken_pin    => "move it to hold every pin, or unpin"
+  :too_few_stars => "it needs more alignment stars"
+  :no_targets    => "it has no targets"
 }
 
 // Says what a source is, and why it has a slit or doesn't.

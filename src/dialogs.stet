@@ -1,0 +1,68 @@
+// The questions that have to be answered first, and the help.
+import extra/term_ui as ui
+import ./app { App }
+import ./marks { Mark }
+import ./wording
+
+const keys = [
+  ("arrows", "slide the plate"),
+  ("[ ] or , .", "turn it counterclockwise or clockwise"),
+  ("s", "change the step: coarse, medium or fine"),
+  ("j k", "select in the list, as do PgUp, PgDn, Home and End"),
+  ("c", "center the plate on the selection"),
+  ("Space or p", "pin or unpin the selection"),
+  ("u", "unpin the pin that's named as not held"),
+  ("+ -", "zoom the sky in or out"),
+  ("Enter", "mark the plate ready, and start the next"),
+  ("b", "go back, and reopen the last ready plate"),
+  ("q", "quit"),
+]
+
+pub fn show(edit state: App) {
+  match state.dialog else return {
+    :help => help(edit state)
+    :mark_ready => ask(
+      edit state,
+      "Mark plate {state.bench.survey.plates.size + 1} ready?",
+      "It has {wording.contents(state.bench.design)}.",
+    )
+    :reopen => ask(
+      edit state,
+      "Reopen plate {state.bench.survey.plates.size}?",
+      "Its cutting list is deleted, its targets go back in the pool, and its slits are picked afresh. Don't do this if the metal has been cut.",
+    )
+  }
+}
+
+// Enter doesn't answer, so holding it down can't mark one plate after another.
+fn ask(edit state: App, question: Str, detail: Str) {
+  ui.dialog("question", question, gap: 1, () => {
+    ui.text(detail)
+    ui.label("y yes  n no")
+    if ui.is_pressed(:char('y')) { state.confirm() }
+    if ui.is_pressed(:char('n')) or ui.is_pressed(:escape) { state.dismiss() }
+  })
+}
+
+fn help(edit state: App) {
+  ui.dialog("help", "Keys (Esc closes this)", width: :fixed(68), () => {
+    for (key, action) in keys { ui.label("{key.pad_end(12)}{action}") }
+    ui.separator()
+    for pair in Mark.all.chunks(2) {
+      ui.row(
+        () => for mark in pair {
+          ui.label(mark.symbol, style: mark.style(), width: :fixed(2))
+          ui.label(mark.meaning, width: :fixed(30))
+        }
+      )
+    }
+
+    ui.separator()
+    ui.text(
+      "A stripe is dim where it isn't needed, and gray for a star.\nThe arrow beside the detector points at the selection's rows."
+    )
+    if ui.is_pressed(:escape) or ui.is_pressed(:char('?')) or ui.is_pressed(:char('q')) {
+      state.dismiss()
+    }
+  })
+}
