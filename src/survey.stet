@@ -1,4 +1,5 @@
 // The plates that are ready, and the place and pins of the one that's being designed.
+import json { Json }
 import ./catalog { Catalog, Source }
 import ./instrument { Instrument }
 import ./layout { Layout, is_cut }
@@ -14,8 +15,10 @@ pub type Plate {
   pub readonly pins: List<Text>,
   pub readonly slits: List<Slit>,
 }
+  // allow(slow-guard): a plate has room for few slits, since each needs rows of its own.
   claim are_apart(@slits)
   claim every slit in @slits { is_sound(@device, slit) }
+  // allow(slow-guard): as above.
   claim every pin in @pins { is_cut(@slits, pin) }
   claim stars_in(@slits) >= @device.required_stars
 
@@ -24,6 +27,10 @@ pub type Survey {
   pub readonly pose: Pose,
   pub readonly pins: List<Text> = [],  // by name, the earliest first
 }
+
+// Reading a survey tests the claims on Plate, so a file that breaks them is refused.
+pub Survey is Json { is_saved = true }
+pub Plate is Json
 
 pub type Unready = broken_pin | too_few_stars | no_targets
 

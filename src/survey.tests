@@ -42,3 +42,16 @@ test "reopening a plate brings back its place, its targets and its pins, and kee
   work.reopen()
   expect work == Survey { pose: middle, pins: ["rival", "far"] }
 }
+
+test "a survey reads back, unless one of its plates has been made to break a rule" {
+  saved = json.encode(with_plates(2))
+  expect json.decode_saved<Survey>(saved) == with_plates(2)
+
+  (from, to) = each(
+    (`"required_stars":3`, `"required_stars":4`),
+    (`"pins":[]`, `"pins":["far"]`),
+    (`"central_nm":630`, `"central_nm":500`),
+    (`"y":72.0000},"first_row":1357,"end_row":1411`, `"y":0},"first_row":997,"end_row":1051`),
+  )
+  expect json.decode_saved<Survey>(saved.replace(from, to)) fails json.Error { .. }
+}
