@@ -1,0 +1,85 @@
+// A survey's folder. survey.json is the record, and each ready plate's cutting list is made from
+// it.
+//
+// A list is written after its plate is in the record, and removed before its plate is taken out. So
+// whenever the program stops, every list is for a ready plate, and the next run writes any that
+// are missing.
+import io
+import json
+import ./cutting_list
+import ./survey { Plate, Survey }
+
+// Only one Archive may use a folder at a time. See `lock`.
+pub type Archive {
+  folder: Path,
+
+  // An entry for each list that may be in the folder, with its plate if it's known to be there.
+  lists: List<Plate?>,
+  saved: Survey? = none,  // none unless the record and all its lists are known to be there
+}
+
+pub type Refusal = in_use | damaged(json.Error) | stray_list(Text)
+
+// Makes the folder if it's missing, and keeps other runs out of it until the result is dropped.
+pub fn lock(folder: Path) -> io.Lock {
+  io.make_folders(folder)
+  io.lock("{folder}/", 0s) catch io.Error { reason: :busy, .. } { fail Refusal.in_use }
+}
+
+// Returns the survey too, unless the folder has none yet.
+pub fn Archive.open(folder: Path) -> (Archive, Survey?) {
+  found = read_record(folder)
+  plates: [Plate] = if found is some(work) { work.plates } else { [] }
+  var lists = List<Plate?>.filled(plates.size, none)
+  for name in io.list_names(folder) {
+    number = cutting_list.number_of(name) else continue
+
+    // It may be all that's left of a plate that was cut, so it mustn't be written over.
+    if number > plates.size { fail Refusal.stray_list(name) }
+    lists[number - 1] = plates[number - 1]
+  }
+
+  (Archive { folder, lists }, found)
+}
+
+pub fn Archive.holds(self, work: Survey) -> Bool { @saved is some(saved) and saved == work }
+
+// After a failure, call it again, with the same survey or a later one.
+pub fn Archive.save(edit self, work: Survey) {
+  claim before write_list(_, _, _) { write_record(_, work) returned _ }
+  claim before remove_list(_, _) { write_record never called }
+
+  @saved = none
+  for index in reverse 0..@lists.size {
+    if index < work.plates.size and @lists[index] == work.plates[index] { continue }
+    @lists[index] = none
+    remove_list(@folder, index + 1)
+  }
+
+  @lists.truncate(work.plates.size)
+  write_record(@folder, work)
+  for index, plate in work.plates {
+    if index == @lists.size { @lists.push(none) }
+    if @lists[index] is none {
+      write_list(@folder, index + 1, plate)
+      @lists[index] = plate
+    }
+  }
+
+  @saved = work
+}
+
+pub fn record_text(work: Survey) -> Text { json.pretty(json.encode(work)) + "\n" }
+
+fn read_record(folder: Path) -> Survey? {
+  saved = io.read("{folder}/survey.json") catch io.Error { reason: :missing, .. } { return none }
+  json.decode_saved<Survey>(saved) catch e { fail Refusal.damaged(e) }
+}
+
+fn write_record(folder: Path, work: Survey) { io.save("{folder}/survey.json", record_text(work)) }
+
+fn write_list(folder: Path, number: Int, plate: Plate) {
+  io.save("{folder}/{cutting_list.file_name(number)}", cutting_list.text(plate))
+}
+
+fn remove_list(folder: Path, number: Int) { io.remove("{folder}/{cutting_list.file_name(number)}") }

@@ -1,0 +1,108 @@
+import sim
+import system { FakeDisk }
+import ./samples { design_for, middle, with_plates }
+
+// Counts the saves that have ended, and outlives a crash.
+port Progress {
+  ended() -> Size
+  end_one()
+}
+
+shared type Counter { count: Size = 0 }
+
+Counter is Progress {
+  fn ended(self) -> Size { @count }
+  fn end_one(edit self) { @count += 1 }
+}
+
+with Progress = Counter {}, Fs, Disk, FileInfo, FileControl = FakeDisk.new()
+
+fn opened() -> Archive {
+  io.make_folders("out")
+  Archive.open("out").0
+}
+
+// Whether each list in the folder is the whole list of that plate in the record.
+fn lists_match_record() -> Bool {
+  var plates = List<Plate>()
+  if Fs.files.get("out/survey.json") is some(saved) {
+    plates = (json.try_decode<Survey>(saved.utf8_lossy()) else return false).plates
+  }
+
+  [1, 2].all(number => {
+    list = Fs.files.get("out/{cutting_list.file_name(number)}") else return true
+    plates.get(number - 1) is some(plate) and list == cutting_list.text(plate).bytes
+  })
+}
+
+// Two plates are made, and then both are reopened and another takes the first one's number.
+fn history() -> List<Survey> {
+  var other = Survey.new(middle.turned(-60))
+  other.mark_ready(design_for(other))
+  [with_plates(1), with_plates(2), other]
+}
+
+test "a survey is saved with its lists, and a reopened plate's list goes" {
+  var folder = opened()
+  for work in history() {
+    expect not folder.holds(work)
+    folder.save(work)
+    expect folder.holds(work) and Archive.open("out").1 == work and lists_match_record()
+    expect io.list_names("out").size == work.plates.size + 1
+  }
+}
+
+test "a list that's missing is written again, and one that's there is left alone" {
+  var folder = opened()
+  folder.save(with_plates(2))
+  io.remove("out/plate-01.csv")
+  io.save("out/plate-02.csv", "with her notes")
+  folder = opened()
+  folder.save(with_plates(2))
+  expect io.read_text("out/plate-01.csv").contains("best")
+  expect io.read_text("out/plate-02.csv") == "with her notes"
+}
+
+test "a folder with a list of no known plate, or a damaged record, is refused" {
+  _ = opened()
+  io.save("out/plate-01.csv", "someone's work")
+  expect opened() fails Refusal.stray_list("plate-01.csv")
+  io.save("out/survey.json", "[")
+  expect opened() fails Refusal.damaged(_)
+}
+
+test "whatever fails, every list is for a ready plate, and the next save mends the rest" {
+  steps = history()
+  var folder = opened()
+  always(lists_match_record, () => {
+    simulate(
+      () => for work in steps {
+        folder.save(work) catch _ {}
+      }
+    )
+  })
+
+  folder.save(steps[2])
+  expect Archive.open("out").1 == steps[2] and lists_match_record()
+  expect io.list_names("out").filter_map(name => cutting_list.number_of(name)) == [1]
+}
+
+test "after a crash or a power cut, the folder opens, and a save that ended isn't lost" {
+  steps = history()
+  always(lists_match_record, () => {
+    simulate(() => sim.with_crashes(() => {
+      var folder = opened() catch io.Error(_) { return }
+      while Progress.ended() < steps.size {
+        folder.save(steps[Progress.ended()]) catch _ { return }
+        Progress.end_one()
+      }
+    }))
+
+    Disk.restart(Sim.below(9))
+  })
+
+  _ = opened()
+  ended = Progress.ended()
+  found = Archive.open("out").1
+  expect ended == 0 or steps[ended - 1..min(ended + 1, steps.size)].any(work => found == work)
+}
