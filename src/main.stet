@@ -1,6 +1,7 @@
-// slitmask TARGETS
+// slitmask TARGETS FOLDER
 //
-// Designs slit masks on the terminal.
+// Designs slit masks on the terminal. The work is saved in FOLDER as it changes, and if it's
+// already there, the survey carries on from it.
 import cli
 import io
 import screen_io { ScreenIo }
@@ -8,28 +9,73 @@ import system
 import terminal
 import extra/term_ui as ui
 import ./app { App }
+import ./archive { Archive }
 import ./catalog { Catalog }
 import ./instrument { Instrument }
+import ./survey { Survey }
 import ./view
 
-// Designs slit masks for the targets in a CSV file.
-data Options { targets: cli.File }
+// Designs slit masks for the targets in a CSV file, and keeps the plates in FOLDER.
+data Options { targets: cli.File, folder: cli.File }
 
-Options is cli.Cli { targets as "TARGETS" }
+Options is cli.Cli { targets as "TARGETS", folder as "FOLDER" }
 
 type Failure { message: Text }
+type State { app: App, archive: Archive, save_failure: Text? = none }
 
 // How long the program has to finish after a signal such as SIGTERM.
 const time_to_stop = 5s
+const save_interval = 500ms
+
+fn load_catalog(path: Path) -> Catalog {
+  text = io.read_text(path) catch e { fail Failure { message: "{e.unquoted()}" } }
+  Catalog.parse(text) catch e { fail Failure { message: "{path.display()}: {e.message}" } }
+}
+
+fn open_folder(folder: Path) -> (io.Lock, Archive, Survey?) {
+  {
+    lock = archive.lock(folder)
+    (opened, saved) = Archive.open(folder)
+    (lock, opened, saved)
+  } catch e {
+    message = match e {
+      io.Error(problem) => "{problem.unquoted()}"
+      archive.Refusal(refusal) => "{folder.display()} {explain(refusal)}"
+    }
+
+    fail Failure { message }
+  }
+}
+
+fn explain(refusal: archive.Refusal) -> Text {
+  match refusal {
+    :in_use => "is open in another slitmask"
+    :damaged(problem) => "has a survey.json that can't be used: {problem}"
+    :stray_list(name) => "has {name}, but no record of that plate. Move it, or use another folder"
+  }
+}
+
+// A plate is saved as soon as it's marked ready or reopened, and a move or a pin a little later.
+// After a failure the observer can carry on, and the save is tried again.
+fn autosave(edit state: State) {
+  work = state.app.bench.survey
+  has_plate_changed = ui.has_changed("plates", "{work.plates.size}")
+  if state.archive.holds(work) { return }
+  if ui.every("save", save_interval) or has_plate_changed {
+    state.save_failure = none
+    state.archive.save(work) catch e { state.save_failure = "{e.unquoted()}" }
+  }
+}
 
 // Takes over the terminal, runs the view until it ends, and then puts the terminal back.
-fn run_on_screen(edit state: App) -> ui.Ending {
+fn run_on_screen(edit state: State) -> ui.Ending {
+  options = ui.Options { uses_mouse: false, uses_alt: false }
   (ending, received) = terminal.full_screen(time_to_stop, screen => with ScreenIo = screen.io() {
-    ui.run(
-      edit state,
-      ui.Options { uses_mouse: false },
-      (edit draft, edit provider) => with ui.View = edit provider { view.show(edit draft) },
-    )
+    ui.run(edit state, options, (edit draft, edit provider) => with ui.View = edit provider {
+      view.show(edit draft.app)
+      autosave(edit draft)
+      if draft.save_failure is some(why) { view.warn_unsaved(why) }
+    })
   })
 
   // If a signal stopped the program, it exits by that signal once main has returned.
@@ -37,14 +83,26 @@ fn run_on_screen(edit state: App) -> ui.Ending {
   ending
 }
 
-fn load_catalog(path: Path) -> Catalog {
-  text = io.read_text(path) catch e { fail Failure { message: "{e.unquoted()}" } }
-  Catalog.parse(text) catch e { fail Failure { message: "{path.display()}: {e.message}" } }
+fn save_at_end(edit state: State) {
+  work = state.app.bench.survey
+  if state.archive.holds(work) { return }
+  state.archive.save(work) catch e {
+    Console.print(archive.record_text(work))
+    fail Failure { message: "can't save, so survey.json is printed above: {e.unquoted()}" }
+  }
 }
 
 fn run(options: Options) -> ui.Ending {
-  var state = App.new(load_catalog(options.targets.path()), Instrument {}, none)
-  run_on_screen(edit state) catch e { fail Failure { message: "can't use the terminal: {e}" } }
+  sources = load_catalog(options.targets.path())
+  (_lock, opened, saved) = open_folder(options.folder.path())
+  var state = State { app: App.new(sources, Instrument {}, saved), archive: opened }
+  ending = run_on_screen(edit state) catch e {
+    save_at_end(edit state)
+    fail Failure { message: "can't use the terminal: {e}" }
+  }
+
+  save_at_end(edit state)
+  ending
 }
 
 fn main() -> u8 {

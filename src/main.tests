@@ -1,18 +1,13 @@
 // These tests run the real main on a simulated machine.
 import extra/tui
-import server/scenarios { CommandResult, HostProcess, becomes_true, run_command, start_command }
+import server/scenarios {
+  CommandResult, HostProcess, becomes_true, main_host, read_file, run_command, start_command,
+  write_file,
+}
+import ./samples { field }
 
-const field = """
-  name,ra,dec,priority,kind
-  gal-1,150,0,5,
-  """
-
-fn with_files(scene: fn()) {
-  files: List<(Str, [u8])> = [
-    ("field.csv", field.bytes),
-    ("bad.csv", "name,ra,dec,priority\na,1,2,x".bytes),
-  ]
-  scenarios.run(main, autostart: false, files: files, scene)
+fn with_field(scene: fn()) {
+  scenarios.run(main, autostart: false, files: [("field.csv", field)], scene)
 }
 
 fn screen(process: HostProcess) -> Text {
@@ -27,29 +22,95 @@ fn press(process: HostProcess, keys: Str, expected: Str) {
   expect becomes_true(2s, () => screen(process).contains(expected))
 }
 
-fn start(arguments: Str = "field.csv") -> HostProcess {
+fn start(arguments: Str = "field.csv out") -> HostProcess {
   process = start_command(arguments, has_terminal: true)
   press(process, "", "Targets")
   process
 }
 
-test "q quits with 0, and Ctrl-C with 130" with scenarios {
-  with_files(() => {
-    (key, code) = each(("q", 0), ("\x03", 130))
-    process = start()
-    process.type_text(key)
-    expect process.wait_for_exit(2s) == code
+test "a plate is on the disk once the screen calls it ready, and the next run carries on"
+    with scenarios {
+  with_field(() => {
+    first = start()
+    press(first, "\ry", "Plate 1 is ready")
+    first.signal(:kill)
+    _ = first.wait_for_exit(2s)
+    expect read_file("out/plate-01.csv") is some(list) and list.contains("\nbest,target,")
+
+    second = start()
+    press(second, "", "1 target worth 4")
+    press(second, "by", "2 targets worth 11")
+    expect read_file("out/plate-01.csv") is none
   })
 }
 
-test "it says why it can't start" with scenarios {
-  with_files(() => {
-    expect run_command("bad.csv") == CommandResult {
+test "the place and the pins are kept, however it's stopped" with scenarios {
+  with_field(() => {
+    first = start()
+    press(first, "[ ", "pinned")
+    match each(0..3) {
+      0 => {
+        first.type_text("q")
+        expect first.wait_for_exit(2s) == 0
+      }
+      1 => {
+        first.type_text("\x03")
+        expect first.wait_for_exit(2s) == 130
+      }
+      else => {
+        first.signal(:term)
+        expect first.wait_for_exit(6s) is not none
+      }
+    }
+
+    shown = screen(start())
+    expect shown.contains("PA 5.0°") and shown.contains("pinned")
+  })
+}
+
+test "a second copy keeps out of a folder that's open" with scenarios {
+  with_field(() => {
+    first = start()
+    expect run_command("field.csv out")
+      == CommandResult { exit_code: 1, stderr: "slitmask: out is open in another slitmask\n" }
+    press(first, "\ry", "Plate 1 is ready")
+  })
+}
+
+test "a full disk is announced, and the work is saved once there's room" with scenarios {
+  with_field(() => {
+    process = start()
+    main_host().edit_disk(disk => disk.free_bytes = 0)
+    press(process, "\ry", "NOT SAVED")
+    main_host().edit_disk(disk => disk.free_bytes = 1_000_000)
+    expect becomes_true(2s, () => not screen(process).contains("NOT SAVED"))
+    expect read_file("out/plate-01.csv") is not none
+  })
+}
+
+test "work that can't be saved at the end is printed" with scenarios {
+  with_field(() => {
+    process = start()
+    main_host().edit_disk(disk => disk.free_bytes = 0)
+    process.type_text("\ryq")
+    expect process.wait_for_exit(2s) == 1
+    expect process.terminal_output().contains(`"name": "best"`)
+  })
+}
+
+test "it says why it can't start, and leaves the files alone" with scenarios {
+  with_field(() => {
+    write_file("bad.csv", "name,ra,dec,priority\na,1,2,x")
+    expect run_command("bad.csv out") == CommandResult {
       exit_code: 1,
       stderr: "slitmask: bad.csv: line 2: priority must be a whole number from 0 to a billion\n",
     }
 
-    expect run_command("none.csv").stderr == "slitmask: none.csv: no such file or folder\n"
-    expect run_command("field.csv").stderr.contains("can't use the terminal")
+    expect run_command("none.csv out").stderr == "slitmask: none.csv: no such file or folder\n"
+    expect run_command("field.csv out").stderr.contains("can't use the terminal")
+
+    write_file("out/survey.json", "shopping list")
+    expect run_command("field.csv out").stderr.contains("out has a survey.json that can't be used")
+    expect read_file("out/survey.json") == "shopping list"
   })
 }

@@ -45,6 +45,8 @@ pub fn show(edit state: App) {
   })
 }
 
+pub fn warn_unsaved(why: Str) { ui.label("NOT SAVED, and still trying: {why}", style: alarm) }
+
 fn handle_key(edit state: App, key: Key) {
   state.dismiss()
   match key {

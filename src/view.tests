@@ -110,7 +110,7 @@ test "the chart follows a plate that goes far, and zooms in on the selected sour
 test "Enter asks, and y marks the plate ready and starts the next" {
   expect screen_after("\r").contains("Mark plate 1 ready?")
   expect state_after(each("\r\r\r", "\rny", "y")).bench.survey.plates.is_empty()
-  expect screen_after("\ry").contains("Plate 1 is ready, and 2 targets carry over.")
+  expect screen_after("\ry").contains("Plate 1 is ready as plate-01.csv, and 2 targets carry over.")
   expect names_in(state_after("\ry").bench.design) == "rival s1 s2 s3"
   expect screen_after("\ryk").contains("north is on plate 1.")
 }

@@ -2,6 +2,7 @@
 import ./app { Notice }
 import ./bench { Bench }
 import ./catalog { Source }
+import ./cutting_list
 import ./layout { BrokenPin, Layout, Trouble }
 import ./optics { Slit }
 import ./picker
@@ -23,8 +24,9 @@ pub fn contents(design: Layout) -> Text {
 pub fn notice(work: Bench, what: Notice) -> Text {
   match what {
     :marked_ready => {
+      file = cutting_list.file_name(work.survey.plates.size)
       left = work.unobserved_count().with_noun("target carries", "targets carry")
-      "Plate {work.survey.plates.size} is ready, and {left} over."
+      "Plate {work.survey.plates.size} is ready as {file}, and {left} over."
     }
     :unready(why) => "This plate can't be marked ready: {remedy(why)}."
     :nothing_to_reopen => "There's no ready plate to reopen."

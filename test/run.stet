@@ -27,7 +27,7 @@ fn main() {
   }
 
   io.save("field.csv", "name,ra,dec,priority\ngal-1,150,2,5\n")
-  :started(child) = exec.start("{program} field.csv", options) else panic("it didn't start")
+  :started(child) = exec.start("{program} field.csv out", options) else panic("it didn't start")
   terminal = Exec.stream(child, :input) else panic("it has no terminal")
   var screen = tui.Pane.new(80, 24, 0)
   wait_for(terminal, edit screen, "gal-1")
