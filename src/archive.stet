@@ -7,6 +7,7 @@
 import io
 import json
 import ./cutting_list
+import ./instrument { Instrument }
 import ./survey { Plate, Survey }
 
 // Only one Archive may use a folder at a time. See `lock`.
@@ -18,7 +19,7 @@ pub type Archive {
   saved: Survey? = none,  // none unless the record and all its lists are known to be there
 }
 
-pub type Refusal = in_use | damaged(json.Error) | stray_list(Text)
+pub type Refusal = in_use | damaged(file: Text, problem: json.Error) | stray_list(Text)
 
 // Makes the folder if it's missing, and keeps other runs out of it until the result is dropped.
 pub fn lock(folder: Path) -> io.Lock {
@@ -40,6 +41,18 @@ pub fn Archive.open(folder: Path) -> (Archive, Survey?) {
   }
 
   (Archive { folder, lists }, found)
+}
+
+// The instrument is kept with the survey, so that a later run can't forget to name it. A new folder
+// gets the usual one, for the observer to edit.
+pub fn Archive.load_instrument(self) -> Instrument {
+  path: Path = "{@folder}/instrument.json"
+  if not io.exists(path) {
+    io.save_new(path, json.pretty(json.encode(Instrument {})) + "\n")
+  }
+
+  text = io.read(path)
+  json.decode_strict<Instrument>(text) catch e { fail Refusal.damaged("instrument.json", e) }
 }
 
 pub fn Archive.holds(self, work: Survey) -> Bool { @saved is some(saved) and saved == work }
@@ -73,7 +86,7 @@ pub fn record_text(work: Survey) -> Text { json.pretty(json.encode(work)) + "\n"
 
 fn read_record(folder: Path) -> Survey? {
   saved = io.read("{folder}/survey.json") catch io.Error { reason: :missing, .. } { return none }
-  json.decode_saved<Survey>(saved) catch e { fail Refusal.damaged(e) }
+  json.decode_saved<Survey>(saved) catch e { fail Refusal.damaged("survey.json", e) }
 }
 
 fn write_record(folder: Path, work: Survey) { io.save("{folder}/survey.json", record_text(work)) }

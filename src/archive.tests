@@ -68,7 +68,7 @@ test "a folder with a list of no known plate, or a damaged record, is refused" {
   io.save("out/plate-01.csv", "someone's work")
   expect opened() fails Refusal.stray_list("plate-01.csv")
   io.save("out/survey.json", "[")
-  expect opened() fails Refusal.damaged(_)
+  expect opened() fails Refusal.damaged("survey.json", _)
 }
 
 test "whatever fails, every list is for a ready plate, and the next save mends the rest" {

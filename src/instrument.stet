@@ -1,4 +1,5 @@
 // The spectrograph that the plates are for.
+import json { Json }
 import ./projection { Offset }
 import ./units { Band, Length, Wavelength }
 
@@ -24,6 +25,8 @@ pub data Instrument {
   central_nm: Wavelength = 630,                    // the color that isn't bent aside
   filter_nm: Band = Band { blue: 450, red: 800 },  // the colors that get through
 }
+
+pub Instrument is Json { is_saved = true }
 
 pub fn Instrument.covers(self, at: Offset) -> Bool {
   at.x.abs() * 2 <= @plate_width_arcsec and at.y.abs() * 2 <= @plate_height_arcsec

@@ -32,11 +32,12 @@ fn load_catalog(path: Path) -> Catalog {
   Catalog.parse(text) catch e { fail Failure { message: "{path.display()}: {e.message}" } }
 }
 
-fn open_folder(folder: Path) -> (io.Lock, Archive, Survey?) {
+fn open_folder(folder: Path) -> (io.Lock, Archive, Instrument, Survey?) {
   {
     lock = archive.lock(folder)
     (opened, saved) = Archive.open(folder)
-    (lock, opened, saved)
+    device = opened.load_instrument()
+    (lock, opened, device, saved)
   } catch e {
     message = match e {
       io.Error(problem) => "{problem.unquoted()}"
@@ -50,7 +51,11 @@ fn open_folder(folder: Path) -> (io.Lock, Archive, Survey?) {
 fn explain(refusal: archive.Refusal) -> Text {
   match refusal {
     :in_use => "is open in another slitmask"
-    :damaged(problem) => "has a survey.json that can't be used: {problem}"
+    :damaged(file, problem) => {
+      // The error's own text would hide the name of a field that isn't known.
+      place = if problem.path.is_empty() { "" } else { "\"{problem.path}\" " }
+      "can't be used. In {file}: {place}{problem.reason}"
+    }
     :stray_list(name) => "has {name}, but no record of that plate. Move it, or use another folder"
   }
 }
@@ -94,8 +99,8 @@ fn save_at_end(edit state: State) {
 
 fn run(options: Options) -> ui.Ending {
   sources = load_catalog(options.targets.path())
-  (_lock, opened, saved) = open_folder(options.folder.path())
-  var state = State { app: App.new(sources, Instrument {}, saved), archive: opened }
+  (_lock, opened, device, saved) = open_folder(options.folder.path())
+  var state = State { app: App.new(sources, device, saved), archive: opened }
   ending = run_on_screen(edit state) catch e {
     save_at_end(edit state)
     fail Failure { message: "can't use the terminal: {e}" }

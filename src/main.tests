@@ -110,7 +110,33 @@ test "it says why it can't start, and leaves the files alone" with scenarios {
     expect run_command("field.csv out").stderr.contains("can't use the terminal")
 
     write_file("out/survey.json", "shopping list")
-    expect run_command("field.csv out").stderr.contains("out has a survey.json that can't be used")
+    expect run_command("field.csv out").stderr.contains("out can't be used. In survey.json")
     expect read_file("out/survey.json") == "shopping list"
+  })
+}
+
+test "an edit to the instrument changes the next plate, and not those that are ready"
+    with scenarios {
+  with_field(() => {
+    first = start()
+    first.type_text("\ryq")
+    expect first.wait_for_exit(2s) == 0
+    list = read_file("out/plate-01.csv")
+    usual = read_file("out/instrument.json") else panic("it's written at the first start")
+
+    write_file("out/instrument.json", usual.replace(`"required_stars": 3`, `"required_stars": 4`))
+    second = start()
+    press(second, "\r", "it needs more alignment stars")
+    second.type_text("q")
+    expect second.wait_for_exit(2s) == 0 and read_file("out/plate-01.csv") == list
+  })
+}
+
+test "an instrument with a misspelled or impossible setting is refused" with scenarios {
+  with_field(() => {
+    _ = run_command("field.csv out")
+    (name, value) = each(("stars", "4"), ("rows", "0"), ("filter_nm", `{"blue":700,"red":500}`))
+    write_file("out/instrument.json", "\{\"{name}\": {value}}")
+    expect run_command("field.csv out").stderr.contains("In instrument.json: \"{name}\"")
   })
 }
