@@ -1,0 +1,136 @@
+#!/usr/bin/env python3
+"""Designs plates for a large, crowded field with the built program, on a real terminal.
+
+The cutting lists are then checked against the brief, with spherical trigonometry and a search of
+this script's own, so that a mistake in the program's geometry can't hide behind itself.
+"""
+import csv, fcntl, math, os, pty, random, select, struct, subprocess, sys, termios, time
+
+COUNT = int(sys.argv[1]) if len(sys.argv) > 1 else 100_000
+MOVES = [b"", b"[[[\x1b[A\x1b[D", b"s]]]]]]]\x1b[C\x1b[B", b"s[\x1b[B"]
+
+# The usual instrument.
+WIDTH, HEIGHT, PIXELS, ARCSEC_PER_PIXEL, NM_PER_PIXEL, CENTRAL_NM, SPILL = 240, 400, 2048, 0.2, 0.2, 630, 2
+
+
+def write_catalog():
+    """The field is far north and straddles 0 hours, where a flat sky would go wrong."""
+    draw, sources = random.Random(1), {}
+    for index in range(COUNT):
+        blue = draw.randrange(450, 700)
+        sources[f"s{index}"] = dict(
+            name=f"s{index}",
+            ra=round(draw.uniform(-0.3, 0.3) % 360, 7),
+            dec=round(draw.uniform(74.92, 75.08), 7),
+            kind="star" if index % (COUNT // 40) == 0 else "target",
+            priority=draw.randrange(1, 1_000_000_000),
+            blue_nm=blue,
+            red_nm=draw.randrange(blue, 800),
+            slit_arcsec=draw.choice([6, 10, 17]),
+        )
+
+    with open("field.csv", "w", newline="") as file:
+        writer = csv.DictWriter(file, sources["s0"].keys())
+        writer.writeheader()
+        writer.writerows(sources.values())
+    return sources
+
+
+def design_plates():
+    terminal, child_side = pty.openpty()
+    fcntl.ioctl(terminal, termios.TIOCSWINSZ, struct.pack("4H", 40, 120, 0, 0))
+    command = [os.environ["PROGRAM"], "field.csv", "out"]
+    child = subprocess.Popen(command, stdin=child_side, stdout=child_side, stderr=child_side)
+    shown = bytearray()
+
+    def wait_until(condition):
+        deadline = time.monotonic() + 60
+        while not condition():
+            assert time.monotonic() < deadline, bytes(shown[-2000:])
+            if select.select([terminal], [], [], 0.01)[0]:
+                shown.extend(os.read(terminal, 65536))
+
+    try:
+        wait_until(lambda: b"Targets" in shown)
+        for number, keys in enumerate(MOVES, 1):
+            os.write(terminal, keys + b"\ry")
+            wait_until(lambda: os.path.exists(f"out/plate-{number:02}.csv"))
+        os.write(terminal, b"q")
+        wait_until(lambda: child.poll() is not None)
+        assert child.returncode == 0
+    finally:
+        child.kill()
+
+
+def place_on_plate(source, plate):
+    """Returns x and y, from the source's distance and bearing from the plate's center."""
+    ra = math.radians(source["ra"] - float(plate["plate_ra"]))
+    dec, center = math.radians(source["dec"]), math.radians(float(plate["plate_dec"]))
+    haversine = math.sin((dec - center) / 2) ** 2 + math.cos(dec) * math.cos(center) * math.sin(ra / 2) ** 2
+    radius = math.degrees(math.tan(2 * math.asin(math.sqrt(haversine)))) * 3600
+    bearing = math.atan2(math.sin(ra), math.cos(center) * math.tan(dec) - math.sin(center) * math.cos(ra))
+    turned = bearing - math.radians(float(plate["plate_angle"]))
+    return round(-radius * math.sin(turned), 4), round(radius * math.cos(turned), 4)
+
+
+def rows_for(source, x, y):
+    """Returns the stripe's rows, or None if the source can't have a slit there."""
+    if source["kind"] == "star":
+        width, length, colors = 4, 4, [CENTRAL_NM]
+    else:
+        width, length, colors = 1, source["slit_arcsec"], [source["blue_nm"], source["red_nm"]]
+    if abs(x) + width / 2 > WIDTH / 2 or abs(y) + length / 2 > HEIGHT / 2:
+        return None
+
+    for color in colors:
+        for edge in (x - width / 2, x + width / 2):
+            if abs(edge / ARCSEC_PER_PIXEL + (color - CENTRAL_NM) / NM_PER_PIXEL) > PIXELS / 2:
+                return None
+
+    low, high = (round(PIXELS / 2 + end / ARCSEC_PER_PIXEL, 6) for end in (y - length / 2, y + length / 2))
+    return range(math.floor(low) - SPILL, math.ceil(high) + SPILL)
+
+
+def best_value(sources, plate):
+    """Returns the most that a plate with three stars can be worth, going up the detector by rows."""
+    ending_at = {}
+    for source in sources:
+        if rows := rows_for(source, *place_on_plate(source, plate)):
+            ending_at.setdefault(rows.stop, []).append((rows.start, source))
+
+    best = [[0] + [-math.inf] * 3]  # by row, and then by the number of stars
+    for row in range(1, PIXELS + 1):
+        best.append(list(best[-1]))
+        for start, source in ending_at.get(row, []):
+            stars, value = (1, 0) if source["kind"] == "star" else (0, source["priority"])
+            for count in range(stars, 4):
+                best[row][count] = max(best[row][count], best[start][count - stars] + value)
+    return best[-1][3]
+
+
+def check_plate(number, waiting):
+    with open(f"out/plate-{number:02}.csv", newline="") as file:
+        slits = list(csv.DictReader(file))
+
+    lit = []
+    for slit in slits:
+        source = waiting[slit["name"]]
+        x, y = place_on_plate(source, slit)
+        assert math.dist((x, y), (float(slit["x_arcsec"]), float(slit["y_arcsec"]))) < 0.0002, slit
+        rows = range(int(slit["first_row"]), int(slit["last_row"]) + 1)
+        assert rows == rows_for(source, x, y), slit
+        lit += rows
+
+    targets = [slit["name"] for slit in slits if slit["kind"] == "target"]
+    assert len(lit) == len(set(lit)) and len(slits) - len(targets) == 3
+    assert sum(waiting[name]["priority"] for name in targets) == best_value(waiting.values(), slits[0])
+    for name in targets:
+        del waiting[name]
+
+
+waiting = write_catalog()
+started = time.monotonic()
+design_plates()
+print(f"{len(MOVES)} plates from {COUNT} sources took {time.monotonic() - started:.1f} s")
+for number in range(1, len(MOVES) + 1):
+    check_plate(number, waiting)
