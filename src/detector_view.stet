@@ -1,8 +1,8 @@
-// The detector, with each slit's stripe. The colors that a target needs are bright.
+// The detector, with each slit's stripe. It's dim outside the colors that its target asks for.
 import extra/tui { Color, Frame, Style }
 import ./app { App }
 import ./instrument { Instrument }
-import ./marks { Mark }
+import ./marks { Mark, night }
 import ./optics { Slit }
 import ./units { Band }
 
@@ -108,8 +108,10 @@ fn channel(from: F64, to: F64, part: F64, brightness: F64) -> u8 {
 
 fn paint(edit frame: Frame, column: Int, row: Int, upper: Color?, lower: Color?) {
   if upper is some(color) {
-    frame.put(column, row, "▀", Style { color, background: lower else :usual })
+    frame.put(column, row, "▀", Style { color, background: lower else night })
   } else if lower is some(color) {
-    frame.put(column, row, "▄", Style { color })
+    frame.put(column, row, "▄", Style { color, background: night })
+  } else {
+    frame.put(column, row, " ", Style { background: night })
   }
 }

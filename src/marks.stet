@@ -4,6 +4,9 @@ import extra/tui { Color, Style }
 import ./bench { Bench }
 import ./catalog { Catalog, Source }
 
+// The pictures bring their own background, so that they read the same on a light terminal.
+pub const night: Color = :numbered(232)
+
 pub table Mark | symbol: Str | color: Color   | meaning: Str {
   observed     | "✓"         | :numbered(242) | "on an earlier plate"
   target       | "·"         | :numbered(110) | "target"

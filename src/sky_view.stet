@@ -2,7 +2,7 @@
 import extra/tui { Color, Frame, Style }
 import ./app { App }
 import ./bench { Bench }
-import ./marks { Mark }
+import ./marks { Mark, night }
 import ./optics { Slit }
 import ./projection { Direction, Plane }
 
@@ -124,17 +124,14 @@ fn Cell.add_dot(edit self, across: Size, down: Size, color: Color) {
 }
 
 fn paint(edit frame: Frame, column: Int, row: Int, cell: Cell) {
-  style = Style {
-    background: if cell.is_metal { metal } else { :usual },
-    reverse: cell.is_selected,
-  }
+  style = Style { background: if cell.is_metal { metal } else { night }, reverse: cell.is_selected }
 
   if cell.mark is some(mark) {
     frame.put(column, row, mark.symbol, Style { ..style, color: mark.color })
   } else if cell.dots != 0 {
     braille = Char.of(0x2800 + u32(cell.dots)) else panic("it's in the Braille block")
     frame.put(column, row, "{braille}", Style { ..style, color: cell.dot_color })
-  } else if cell.is_metal {
+  } else {
     frame.put(column, row, " ", style)
   }
 }
