@@ -7,7 +7,9 @@
 - Does "most valuable" mean the largest sum of priorities? It's taken to, so a larger number is
   better, and two targets of 5 beat one of 9.
 - When is a target "observed"? It's taken to be once it's on a ready plate, since the program never
-  hears how the night went.
+  hears how the night went. She can pin it to observe it again.
+- What does the shop that cuts the plates want? The lists are in arcseconds of sky, so it has to apply
+  the telescope's plate scale and any mirror flip.
 
 ## Rules that must always hold
 1. No two stripes share a detector row.
@@ -18,3 +20,26 @@
 6. A target that isn't on a ready plate carries over to the next, and one that is isn't cut again
    unless it's pinned.
 7. A saved plate is never lost or half written, and a cutting list exists only for a ready plate.
+
+## Other rules
+- An alignment star's box makes a stripe too, and takes rows like any slit. Stars are used again on
+  later plates, and a star's priority, colors and slit length in the catalog are ignored.
+- Pins come first, then the required stars, and then value. If too few stars can be reached, it takes
+  as many as it can. It takes no spare ones unless they're pinned.
+- Of two pins that want the same rows, the earlier is held. A pin that isn't held stays pinned, even
+  if its target leaves the catalog, and is held again as soon as it can be.
+- A target with priority 0 is cut only if it's pinned.
+- A source that asks for no colors needs only the central one to land.
+- A slit is centered on its source, and is never shortened, shifted or tilted to fit.
+- The catalog is read afresh at each start, and its names must differ. A target counts as observed
+  if a ready plate has a slit of that name within 1 arcsecond of its present coordinates.
+- A new survey starts at angle 0, on the source nearest the middle of the field. Each later plate
+  starts where the last one was, with no pins.
+- Reopening a plate deletes its list, brings back its place and pins, keeps any newer pins, and picks
+  its slits afresh.
+- A change to the instrument or the catalog leaves ready plates as they were.
+- A list that's missing from the folder is written again, and one that was edited is left alone. The
+  program won't start if the folder has a list for a plate that it doesn't know, or is open in
+  another run.
+- A plate is saved at once, and a move or a pin within half a second. If saving fails, the screen says
+  so and it keeps trying. If it still fails at the end, the record is printed and the exit code is 1.
