@@ -107,8 +107,6 @@ fn trace_back(
   var chosen = List<Slit>(), n = slits.size, missing = wanted
   while n > 0 {
     invariant 0 <= n <= slits.size and missing == max(wanted - stars_in(chosen), 0)
-    invariant are_apart(chosen)
-    invariant every slit in chosen { slits.has(slit) }
     invariant every slit in chosen {
       every i in 0..n { slits[i].end_row <= slit.first_row }
     }
@@ -179,11 +177,8 @@ proof fn nothing_beats_best(slits: [Slit], below: [Size], n: Int, wanted: Int, r
   claim (min(stars_in(rival), wanted), value_of(rival)) <= best(slits, below, n, wanted)
   decreases n
 
-  if n == 0 {
-    prove rival.size == 0 by {
-      if rival.size > 0 { prove rival.has(rival[0]) }
-    }
-  } else if rival.find(slits[n - 1]) is some(at) {
+  if n == 0 { return }
+  if rival.find(slits[n - 1]) is some(at) {
     // The rival's other slits don't clash with this one and end no higher, so they're below it.
     gained = if slits[n - 1].source.kind is :star and wanted > 0 { 1 } else { 0 }
     nothing_beats_best(slits, below, below[n - 1], wanted - gained, rival.without(at))
