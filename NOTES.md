@@ -28,6 +28,9 @@
   as many as it can. It takes no spare ones unless they're pinned.
 - Of two pins that want the same rows, the earlier is held. A pin that isn't held stays pinned, even
   if its target leaves the catalog, and is held again as soon as it can be.
+- The screen counts the pins that aren't held, and says why for the earliest. Each of the others says
+  why when it's selected, or when its turn comes.
+- The sentences below the panels wrap, and show the first 64 columns of a name. The files have all of it.
 - A target with priority 0 is cut only if it's pinned.
 - A source that asks for no colors needs only the central one to land.
 - A slit is centered on its source, and is never shortened, shifted or tilted to fit.

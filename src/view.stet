@@ -32,7 +32,7 @@ pub fn show(edit state: App) {
   if state.notice is some(notice) {
     ui.label(wording.notice(state.bench, notice), style: Style { bold: true })
   } else {
-    ui.label(wording.describe(state.bench, state.selected()))
+    ui.text(wording.describe(state.bench, state.selected()))
   }
 
   verdict(state)
@@ -91,9 +91,10 @@ fn header(state: App) {
   })
 }
 
-// A pin that isn't held takes this line for as long as that lasts.
+// A pin that isn't held takes this line for as long as that lasts. It wraps, since its reason comes
+// last and mustn't be cut off.
 fn verdict(state: App) {
-  if wording.broken_pin_alert(state.bench) is some(alert) { return ui.label(alert, style: alarm) }
+  if wording.broken_pin_alert(state.bench) is some(alert) { return ui.text(alert, style: alarm) }
   design = state.bench.design
   (color, advice): (Color, Str) = match survey.why_unready(design) {
     none => (:green, "Enter marks it ready.")

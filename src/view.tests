@@ -1,3 +1,4 @@
+import csv
 import extra/tui { Frame }
 import ./catalog { Catalog }
 import ./instrument { Instrument }
@@ -78,6 +79,52 @@ test "a pin on a target that has left the catalog is announced" {
   work.toggle_pin("gone")
   var state = App.new(Catalog.parse(field), Instrument {}, work)
   expect type_into(edit state, "").text().contains("gone is no longer in the catalog.")
+}
+
+// Returns the screen with the pins on, and no spaces or line ends, so that it doesn't matter where
+// a sentence wraps. The targets called `first` and `second` want the same rows.
+fn screen_with_pins(first: Str, second: Str, pins: [Text], keys: Str = "") -> Text {
+  var text = "{field}\n", work = Survey.new(middle)
+  csv.add_exact_row(edit text, [first, "150", "0.03", "1", "", "500.0001", "700.0001"], ',')
+  csv.add_exact_row(edit text, [second, "150", "0.031", "1", "", "500.0001", "700.0001"], ',')
+  for pin in pins { work.toggle_pin(pin) }
+  var state = App.new(Catalog.parse(text), Instrument {}, work)
+  squeezed(type_into(edit state, keys).text())
+}
+
+fn squeezed(text: Str) -> Text { text.words().list().join("") }
+
+test "names as long as real catalogs have are shown whole, with the reason" {
+  (first, second) =
+    each(("SDSS J100028.61+021220.9", "SDSS J100028.62+021221.9"), ("a".repeat(60), "b".repeat(60)))
+  why = "shares rows with the pin on {first}."
+  shown = screen_with_pins(first, second, [first, second])
+  expect shown.contains(squeezed("Pin not held (u unpins): {second} {why}"))
+  expect shown.contains(squeezed("{second} (500.0001-700.0001 nm) is pinned, but {why}"))
+}
+
+test "no name crowds out the reason why a pin isn't held" {
+  filler =
+    each("x", "x ", "銀河", "\n", "\t", "\u{2028}", "\x1b[2J", "e\u{301}").repeat(each(1, 500))
+  (first, second, gone) = ("a{filler}a", "b{filler}b", "c{filler}c")
+  shown = screen_with_pins(first, second, [first, second])
+  expect shown.count(squeezed("shares rows with the pin on a")) == 2
+  expect shown.contains(squeezed("q quit"))
+  expect screen_with_pins(first, second, [second], up.repeat(20)).count("isofftheplate.") == 2
+  expect screen_with_pins(first, second, [gone]).contains(squeezed("is no longer in the catalog."))
+}
+
+test "of several pins that aren't held, each says why when it's selected" {
+  shown = screen_with_pins("a", "b", ["far", "a", "b"])
+  expect shown.contains(squeezed("2 pins not held (u unpins): far is off the plate."))
+  expect shown.contains(squeezed("is pinned, but shares rows with the pin on a."))
+}
+
+test "a long slit that loses its rows to many names the first and counts the rest" {
+  var text = "name,ra,dec,priority,slit_arcsec\nlong,150,0,1,300\n"
+  for i in 1..=9 { text.add("g{i},150,-0.0{(i * 4).zero_pad(2)},1,\n") }
+  var state = App.new(Catalog.parse(text), Instrument {}, Survey.new(middle))
+  expect type_into(edit state, "").text().contains("long loses its rows to g1 and 8 others.")
 }
 
 // Returns the column and row of each place where the sky's panel shows the symbol.

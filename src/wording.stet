@@ -1,4 +1,6 @@
 // The sentences that explain the plate to the observer.
+import printf
+import extra/tui
 import ./app { Notice }
 import ./bench { Bench }
 import ./catalog { Source }
@@ -8,12 +10,15 @@ import ./optics { Slit }
 import ./picker
 import ./survey { Unready }
 
+// A sentence has at most three names, so even with the longest it takes only a few lines of 80.
+const max_name_columns = 64
+
 // Says what's wrong with the first pin that isn't held, or none if they all are.
 pub fn broken_pin_alert(work: Bench) -> Text? {
   pin = try work.design.broken_pins.first()
   count = work.design.broken_pins.size
   heading = if count == 1 { "Pin not held" } else { "{count} pins not held" }
-  "{heading} (u unpins): {pin.name} {reason(work, pin)}."
+  "{heading} (u unpins): {shown(pin.name)} {reason(work, pin)}."
 }
 
 pub fn contents(design: Layout) -> Text {
@@ -51,7 +56,7 @@ pub fn describe(work: Bench, index: Size) -> Text {
     :passed_over(slit) => why_passed_over(work, slit)
   }
 
-  "{source.name}{needs(source)} {fate}."
+  "{shown(source.name)}{needs(source)} {fate}."
 }
 
 fn reason(work: Bench, pin: BrokenPin) -> Text {
@@ -62,17 +67,23 @@ fn reason(work: Bench, pin: BrokenPin) -> Text {
 fn trouble_text(trouble: Trouble) -> Text {
   match trouble {
     :blocked(obstacle) => obstacle.message
-    :clashes_with(name) => "shares rows with the pin on {name}"
+    :clashes_with(name) => "shares rows with the pin on {shown(name)}"
   }
 }
 
 fn why_passed_over(work: Bench, slit: Slit) -> Text {
   rivals = work.design.slits.filter(other => picker.share_a_row(slit, other))
-  if rivals.is_empty() {
-    return if slit.source.kind is :star { "is a spare star" } else { "is cut only if it's pinned" }
+  match rivals.map(other => shown(other.source.name)) {
+    [] => if slit.source.kind is :star { "is a spare star" } else { "is cut only if it's pinned" }
+    [only] => "loses its rows to {only}"
+    [first, second] => "loses its rows to {first} and {second}"
+    [first, ..] => "loses its rows to {first} and {rivals.size - 1} others"
   }
+}
 
-  "loses its rows to {rivals.map(other => other.source.name).join(" and ")}"
+// A name from the catalog may be any length, and may have line breaks in it.
+fn shown(name: Str) -> Text {
+  tui.truncate(printf.replace_control_chars(name), max_name_columns)
 }
 
 fn needs(source: Source) -> Text {
