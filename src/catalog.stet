@@ -30,6 +30,12 @@ pub type Catalog {
     index < @sources.size and @sources[index].name == name
   }
 
+  // So no two sources have the same name.
+  claim every index, source in @sources { @index_by_name.get(source.name) == index }
+  claim every index, source in @sources {
+    identical(@directions[index], Direction.toward(source.position))
+  }
+
 pub data CatalogError { message: Text }
 
 const column_names = ["name", "ra", "dec", "priority", "kind", "blue_nm", "red_nm", "slit_arcsec"]
@@ -61,6 +67,9 @@ pub fn Catalog.parse(text: Str) -> Catalog {
 
 pub fn Catalog.find(self, name: Str) -> Size? {
   claim if result is some(index) { index < @sources.size and @sources[index].name == name }
+  claim every index, source in @sources {
+    if source.name == name { result == index }
+  }
 
   @index_by_name.get(name)
 }

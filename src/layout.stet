@@ -29,6 +29,14 @@ pub spec fn is_cut(slits: [Slit], name: Str) -> Bool { slits.any(slit => slit.so
 
 // Returns the sources whose centers are behind a plate with this pose.
 pub fn sight(device: Instrument, sources: Catalog, pose: Pose) -> List<Sighting> {
+  claim every sighting: Sighting {
+    result.has(sighting)
+      == (sources.sources.has(sighting.source)
+        and pose.offset_of(sighting.source.position) == sighting.at
+        and 2 * sighting.at.x.units.abs() <= device.plate_width_arcsec.units
+        and 2 * sighting.at.y.units.abs() <= device.plate_height_arcsec.units)
+  }
+
   plane = Plane.at(pose)
   var sightings = List<Sighting>()
   for index, direction in sources.directions {

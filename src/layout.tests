@@ -1,4 +1,5 @@
 import ./projection { Coordinate }
+import ./samples
 import ./sky { Position }
 import ./units { Band }
 
@@ -62,4 +63,23 @@ test "a pin is held just when it's clear of the earlier ones that are" (heights:
 
   layout = arranged(sightings, pins)
   expect layout.broken_pins.map(pin => pin.name) == broken and layout.slits.size == held.size
+}
+
+// The plate reaches 120 arcseconds to each side, and 200 to each end.
+test "every source behind the plate is sighted, out to its edges, and no other" {
+  sources = Catalog.parse("""
+    name,ra,dec,priority
+    east,150.0333333,0,1
+    past east,150.0333334,0,1
+    west,149.9666667,0,1
+    past west,149.9666666,0,1
+    north,150,0.0555555,1
+    past north,150,0.0555556,1
+    south,150,-0.0555555,1
+    past south,150,-0.0555556,1
+    corner,150.0333,0.0555,1
+    antipode,330,0,1
+    """)
+  expect sight(Instrument {}, sources, samples.middle).map(sighting => sighting.source.name)
+    == ["east", "west", "north", "south", "corner"]
 }

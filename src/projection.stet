@@ -83,6 +83,12 @@ pub fn Plane.offset(self, direction: Direction) -> Offset? {
   Offset { x: try coordinate(x), y: try coordinate(y) }
 }
 
+// Where a place on the sky falls on a plate, worked out afresh. Claims use this, so that they don't
+// rest on the planes and directions that the code keeps.
+pub fn Pose.offset_of(self, position: Position) -> Offset? {
+  Plane.at(self).offset(Direction.toward(position))
+}
+
 fn coordinate(arcseconds: F64) -> Coordinate? {
   Coordinate.of(Arcseconds.units(try (arcseconds * 10_000.0).round().to_int()))
 }

@@ -1,5 +1,5 @@
 fn seen_from(pose: Pose, ra: sky.RightAscension, dec: sky.Declination) -> Offset? {
-  Plane.at(pose).offset(Direction.toward(Position { ra, dec }))
+  pose.offset_of(Position { ra, dec })
 }
 
 test "north is up and east is left, until the plate is turned toward the east" {
