@@ -1,7 +1,7 @@
 // The slits for a plate where it now lies: first the pins, and then the best of the rest.
 import ./catalog { Catalog, Source }
 import ./instrument { Instrument, StarCount }
-import ./optics { Obstacle, Slit, is_sound }
+import ./optics { Obstacle, Slit, is_sound, stands_in_way }
 import ./picker { are_apart, beats, share_a_row, stars_in }
 import ./projection { Offset, Plane, Pose }
 
@@ -57,11 +57,15 @@ pub fn Layout.arrange(
   pins: [Text],
   observed: Map<Text, Size>,
 ) -> Layout {
+  proved require have_own_names(sightings)
   claim result.device == device and result.pins == pins
   claim every slit in result.slits { is_sighted(sightings, slit) }
   claim every slit in result.slits {
     pins.has(slit.source.name) or not observed.has(slit.source.name)
   }
+
+  claim holds_all_it_can(device, sightings, pins, result.slits)
+  claim every pin in result.broken_pins { is_true(pin, device, sightings, pins, result.slits) }
 
   // Nothing else that could go with the pins that are held is better.
   claim every rival: List<Slit> {
@@ -88,6 +92,9 @@ fn hold_pins(
   sightings: [Sighting],
   pins: [Text],
 ) -> (List<Slit>, List<BrokenPin>) {
+  proved require have_own_names(sightings)
+  claim holds_all_it_can(device, sightings, pins, result.0)
+  claim every pin in result.1 { is_true(pin, device, sightings, pins, result.0) }
   claim are_apart(result.0)
   claim every slit in result.0 {
     is_sound(device, slit) and is_sighted(sightings, slit) and pins.has(slit.source.name)
@@ -98,7 +105,19 @@ fn hold_pins(
   }
 
   var held = List<Slit>(), broken = List<BrokenPin>()
-  for name in pins {
+  for done, name in pins {
+    invariant every slit in held { pins[..done].has(slit.source.name) }
+    invariant every slit: Slit {
+      if is_sound(device, slit)
+          and is_sighted(sightings, slit)
+          and pins[..done].has(slit.source.name) {
+        is_held_or_yields(slit, pins, held)
+      }
+    }
+
+    invariant every pin in broken { is_true(pin, device, sightings, pins, held) }
+
+    prove every slit in held { is_pinned_before(pins, slit.source.name, name) }
     slit = pinned_slit(device, sightings, name) catch obstacle {
       broken.push(BrokenPin { name, trouble: :blocked(obstacle) })
       continue
@@ -146,6 +165,62 @@ fn open_slits(
 
 spec fn is_sighted(sightings: [Sighting], slit: Slit) -> Bool {
   sightings.any(sighting => sighting.source == slit.source and sighting.at == slit.at)
+}
+
+spec fn have_own_names(sightings: [Sighting]) -> Bool {
+  every a in sightings {
+    every b in sightings {
+      if a.source.name == b.source.name { a == b }
+    }
+  }
+}
+
+pub spec fn is_pinned_before(pins: [Text], earlier: Text, later: Text) -> Bool {
+  any i in 0..pins.size { pins[i] == later and pins[..i].has(earlier) }
+}
+
+// A pin that could be cut is, unless an earlier pin has its rows.
+spec fn holds_all_it_can(
+  device: Instrument,
+  sightings: [Sighting],
+  pins: [Text],
+  cut: [Slit],
+) -> Bool {
+  every slit: Slit {
+    if is_sound(device, slit) and is_sighted(sightings, slit) and pins.has(slit.source.name) {
+      is_held_or_yields(slit, pins, cut)
+    }
+  }
+}
+
+spec fn is_held_or_yields(slit: Slit, pins: [Text], cut: [Slit]) -> Bool {
+  cut.has(slit) or any other in cut {
+    share_a_row(slit, other) and is_pinned_before(pins, other.source.name, slit.source.name)
+  }
+}
+
+// Whether the reason that's given for a pin that isn't held is true.
+spec fn is_true(
+  pin: BrokenPin,
+  device: Instrument,
+  sightings: [Sighting],
+  pins: [Text],
+  cut: [Slit],
+) -> Bool {
+  pins.has(pin.name) and match pin.trouble {
+    :blocked(obstacle) => (obstacle is :off_plate
+        or any seen in sightings { seen.source.name == pin.name })
+      and every seen in sightings {
+        if seen.source.name == pin.name { stands_in_way(obstacle, device, seen.source, seen.at) }
+      }
+    :clashes_with(name) => is_pinned_before(pins, name, pin.name) and any other in cut {
+      other.source.name == name and every slit: Slit {
+        if is_sound(device, slit) and is_sighted(sightings, slit) and slit.source.name == pin.name {
+          share_a_row(slit, other)
+        }
+      }
+    }
+  }
 }
 
 spec fn is_open(

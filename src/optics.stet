@@ -19,16 +19,28 @@ pub table Obstacle | label: Str  | message: Str {
 }
 
 pub fn slit_width(device: Instrument, source: Source) -> Length {
+  claim if source.kind is :star { result == device.star_box_arcsec }
+  claim if source.kind is :target { result == device.slit_width_arcsec }
+
   if source.kind is :star { device.star_box_arcsec } else { device.slit_width_arcsec }
 }
 
 pub fn slit_length(device: Instrument, source: Source) -> Length {
+  claim if source.kind is :star { result == device.star_box_arcsec }
+  claim if source.kind is :target and source.slit_length is some(own) { result == own }
+  claim if source.kind is :target and source.slit_length is none {
+    result == device.slit_length_arcsec
+  }
+
   if source.kind is :star { return device.star_box_arcsec }
   source.slit_length else device.slit_length_arcsec
 }
 
 // A source that asks for no colors still needs the central one, which lands where its image does.
 pub fn needed_colors(device: Instrument, source: Source) -> Band {
+  claim if source.colors is some(asked) { result == asked }
+  claim if source.colors is none { result.blue == result.red == device.central_nm }
+
   source.colors else Band { blue: device.central_nm, red: device.central_nm }
 }
 
@@ -38,6 +50,8 @@ pub fn cut(device: Instrument, source: Source, at: Offset) -> Slit {
   claim if succeeds {
     result.source == source and result.at == at and is_sound(device, result)
   }
+
+  claim if fails Obstacle(obstacle) { stands_in_way(obstacle, device, source, at) }
 
   (width, length) = (slit_width(device, source).units, slit_length(device, source).units)
 
@@ -113,6 +127,26 @@ pub spec fn can_be_cut(device: Instrument, source: Source, at: Offset) -> Bool {
     and rows_hold(device, source, at, 0, device.rows)
     and lands(device, 2 * at.x.units - width, colors.blue.units)
     and lands(device, 2 * at.x.units + width, colors.red.units)
+}
+
+// Whether what an obstacle's message says is true of a source at this place.
+pub spec fn stands_in_way(
+  obstacle: Obstacle,
+  device: Instrument,
+  source: Source,
+  at: Offset,
+) -> Bool {
+  width = slit_width(device, source).units
+  colors = needed_colors(device, source)
+  gets_through = device.filter_nm.blue <= colors.blue and colors.red <= device.filter_nm.red
+  match obstacle {
+    :off_plate => 2 * at.x.units.abs() + width > device.plate_width_arcsec.units
+      or 2 * at.y.units.abs() + slit_length(device, source).units > device.plate_height_arcsec.units
+    :off_rows => not rows_hold(device, source, at, 0, device.rows)
+    :filtered => not gets_through
+    :loses_blue => gets_through and not lands(device, 2 * at.x.units - width, colors.blue.units)
+    :loses_red => gets_through and not lands(device, 2 * at.x.units + width, colors.red.units)
+  }
 }
 
 // Whether a slit can be cut, and its rows are just those that its light touches.
