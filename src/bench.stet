@@ -1,10 +1,11 @@
 // A survey with its catalog and instrument, and the slits that follow from them.
 import ./catalog { Catalog }
 import ./instrument { Instrument }
-import ./layout { Layout, Trouble }
-import ./optics { Obstacle, Slit }
+import ./layout { Layout, Sighting, Trouble, is_held_or_yields, pinned_among }
+import ./optics { Obstacle, Slit, is_sound }
+import ./picker { are_apart, beats, share_a_row }
 import ./projection { Plane, Pose }
-import ./survey { Survey }
+import ./survey { Survey, takes }
 
 pub type Bench {
   pub readonly catalog: Frozen<Catalog>,
@@ -17,6 +18,21 @@ pub type Bench {
   claim identical(@observed, @survey.observed(@catalog))
   claim @design == design_for(@catalog, @device, @survey.pose, @survey.pins, @observed)
   claim @design.pins == @survey.pins and @design.device == @device
+
+  // Each slit is for one of the catalog's sources, at the place where that source falls.
+  claim every slit in @design.slits { is_possible(@catalog, @device, @survey.pose, slit) }
+
+  // A target that a ready plate took isn't cut again unless it's pinned.
+  claim every name: Text {
+    @observed.has(name) == @survey.plates.any(plate => takes(plate.slits, @catalog, name))
+  }
+
+  claim every slit in @design.slits {
+    @survey.pins.has(slit.source.name) or not @observed.has(slit.source.name)
+  }
+
+  claim honors_pins(@catalog, @device, @survey.pose, @survey.pins, @design.slits)
+  claim is_best(@catalog, @device, @survey.pose, @survey.pins, @observed, @design.slits)
 
 // What has become of a source on the plate that's being designed.
 pub type Status =
@@ -89,6 +105,67 @@ fn design_for(
   observed: Map<Text, Size>,
 ) -> Layout {
   claim result.pins == pins and result.device == device
+  claim every slit in result.slits { is_possible(sources, device, pose, slit) }
+  claim every slit in result.slits {
+    pins.has(slit.source.name) or not observed.has(slit.source.name)
+  }
 
-  Layout.arrange(device, layout.sight(device, sources, pose), pins, observed)
+  claim honors_pins(sources, device, pose, pins, result.slits)
+  claim is_best(sources, device, pose, pins, observed, result.slits)
+
+  sightings = layout.sight(device, sources, pose)
+  prove every slit: Slit {
+    if is_possible(sources, device, pose, slit) {
+      sightings.has(Sighting { source: slit.source, at: slit.at })
+    }
+  }
+
+  Layout.arrange(device, sightings, pins, observed)
+}
+
+// The rules, stated from the catalog and the pose, so that they cover every step on the way to the
+// slits.
+
+// Whether a plate with this pose could have the slit.
+spec fn is_possible(sources: Catalog, device: Instrument, pose: Pose, slit: Slit) -> Bool {
+  sources.sources.has(slit.source)
+    and pose.offset_of(slit.source.position) == slit.at
+    and is_sound(device, slit)
+}
+
+// Whether every pin that could have a slit has it, unless an earlier pin has its rows.
+spec fn honors_pins(
+  sources: Catalog,
+  device: Instrument,
+  pose: Pose,
+  pins: [Text],
+  cut: [Slit],
+) -> Bool {
+  every slit: Slit {
+    if is_possible(sources, device, pose, slit) and pins.has(slit.source.name) {
+      is_held_or_yields(slit, pins, cut)
+    }
+  }
+}
+
+// Whether nothing else that could go with the held pins is better. A rival may use any source that
+// isn't observed, so each of those is in the running.
+spec fn is_best(
+  sources: Catalog,
+  device: Instrument,
+  pose: Pose,
+  pins: [Text],
+  observed: Map<Text, Size>,
+  cut: [Slit],
+) -> Bool {
+  held = pinned_among(cut, pins)
+  every rival: List<Slit> {
+    if are_apart(rival) and every slit in rival {
+      is_possible(sources, device, pose, slit)
+        and not observed.has(slit.source.name)
+        and every other in held { not share_a_row(slit, other) }
+    } {
+      not beats(held + rival, cut, device.required_stars)
+    }
+  }
 }

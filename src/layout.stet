@@ -27,6 +27,10 @@ pub type Layout {
 
 pub spec fn is_cut(slits: [Slit], name: Str) -> Bool { slits.any(slit => slit.source.name == name) }
 
+pub spec fn pinned_among(slits: [Slit], pins: [Text]) -> [Slit] {
+  slits.filter(slit => pins.has(slit.source.name))
+}
+
 // Returns the sources whose centers are behind a plate with this pose.
 pub fn sight(device: Instrument, sources: Catalog, pose: Pose) -> List<Sighting> {
   claim every sighting: Sighting {
@@ -69,7 +73,7 @@ pub fn Layout.arrange(
 
   // Nothing else that could go with the pins that are held is better.
   claim every rival: List<Slit> {
-    held = hold_pins(device, sightings, pins).0
+    held = pinned_among(result.slits, pins)
     if are_apart(rival)
         and every slit in rival { is_open(device, sightings, observed, held, slit) } {
       not beats(held + rival, result.slits, device.required_stars)
@@ -79,6 +83,8 @@ pub fn Layout.arrange(
   (held, broken_pins) = hold_pins(device, sightings, pins)
   wanted: StarCount = max(device.required_stars - count_stars(held), 0)
   picked = picker.pick(open_slits(device, sightings, observed, held), wanted)
+  prove every slit in picked { not pins.has(slit.source.name) }
+  prove pinned_among(held + picked, pins) == held
   Layout { device, pins, slits: held + picked, broken_pins }
 }
 
@@ -193,7 +199,7 @@ spec fn holds_all_it_can(
   }
 }
 
-spec fn is_held_or_yields(slit: Slit, pins: [Text], cut: [Slit]) -> Bool {
+pub spec fn is_held_or_yields(slit: Slit, pins: [Text], cut: [Slit]) -> Bool {
   cut.has(slit) or any other in cut {
     share_a_row(slit, other) and is_pinned_before(pins, other.source.name, slit.source.name)
   }

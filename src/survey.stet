@@ -110,7 +110,7 @@ pub fn Survey.observed(self, sources: Catalog) -> Map<Text, Size> {
   numbers
 }
 
-spec fn takes(slits: [Slit], sources: Catalog, name: Str) -> Bool {
+pub spec fn takes(slits: [Slit], sources: Catalog, name: Str) -> Bool {
   slits.any(slit => slit.source.name == name and is_listed_target(sources, slit.source))
 }
 
