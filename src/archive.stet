@@ -61,6 +61,10 @@ pub fn Archive.holds(self, work: Survey) -> Bool { @saved is some(saved) and sav
 pub fn Archive.save(edit self, work: Survey) {
   claim before write_list(_, _, _) { write_record(_, work) returned _ }
   claim before remove_list(_, _) { write_record never called }
+  claim before write_list(_, number, plate) { work.plates.get(number - 1) == plate }
+  claim if succeeds { write_record(_, work) returned _ and @holds(work) }
+  claim if fails { @saved is none }
+  claim never uses files except [write_record, write_list, remove_list]
 
   @saved = none
   for index in reverse 0..@lists.size {

@@ -44,6 +44,8 @@ pub type Status =
   | passed_over(Slit)
 
 pub fn Bench.new(take sources: Catalog, device: Instrument, take work: Survey) -> Bench {
+  claim result.survey == work and result.device == device
+
   observed = work.observed(sources)
   design = design_for(sources, device, work.pose, work.pins, observed)
   Bench { catalog: Frozen.of(sources), device, survey: work, observed, design }
@@ -51,19 +53,33 @@ pub fn Bench.new(take sources: Catalog, device: Instrument, take work: Survey) -
 
 pub fn Bench.move_to(edit self, pose: Pose) {
   claim @survey.pose == pose and @survey.pins == old @survey.pins
+  claim @survey.plates == old @survey.plates
 
   @survey.move_to(pose)
   @design = design_for(@catalog, @device, @survey.pose, @survey.pins, @observed)
 }
 
 pub fn Bench.toggle_pin(edit self, name: Str) {
+  claim every pin: Text {
+    @survey.pins.has(pin) == ((old @survey.pins).has(pin) != (pin == name))
+  }
+
+  claim @survey.plates == old @survey.plates
+
   @survey.toggle_pin(name)
   @design = design_for(@catalog, @device, @survey.pose, @survey.pins, @observed)
 }
 
 pub fn Bench.mark_ready(edit self) {
+  claim succeeds == (survey.why_unready(old @design) is none)
+  claim if fails { @survey == old @survey }
   claim if succeeds {
-    @survey.plates.last() is some(plate) and plate.slits == old @design.slits
+    @survey.plates.last() is some(plate)
+      and @survey.plates == old @survey.plates + [plate]
+      and plate.slits == old @design.slits
+      and plate.pins == old @survey.pins
+      and plate.pose == old @survey.pose
+      and plate.device == @device
   }
 
   @survey.mark_ready(@design)
@@ -73,6 +89,10 @@ pub fn Bench.mark_ready(edit self) {
 
 pub fn Bench.reopen(edit self) {
   require @survey.plates.size > 0
+  claim @survey.plates == (old @survey.plates)[..old @survey.plates.size - 1]
+  claim every pin in old @survey.pins + (old @survey.plates)[@survey.plates.size].pins {
+    @survey.pins.has(pin)
+  }
 
   @survey.reopen()
   @observed = @survey.observed(@catalog)

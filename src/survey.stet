@@ -48,7 +48,14 @@ pub fn Survey.move_to(edit self, pose: Pose) {
 
 pub fn Survey.toggle_pin(edit self, name: Str) {
   claim every pin: Text { @pins.has(pin) == ((old @pins).has(pin) != (pin == name)) }
-  claim @plates == old @plates
+  claim @plates == old @plates and @pose == old @pose
+
+  // The others keep their order, so a new pin never takes the rows of one that was held.
+  claim if (old @pins).has(name) {
+    @pins == (old @pins).filter(pin => pin != name)
+  } else {
+    @pins.size == old @pins.size + 1 and @pins[..old @pins.size] == old @pins
+  }
 
   if @pins.any(pin => pin == name) { @pins.retain(pin => pin != name) } else { @pins.push(name) }
 }
@@ -71,6 +78,7 @@ pub fn Survey.mark_ready(edit self, design: Layout) {
   proved require design.pins == @pins
   claim succeeds == (why_unready(design) is none)
   claim if fails { self == old self }
+  claim if succeeds { @pins.is_empty() and @pose == old @pose }
   claim if succeeds {
     @plates
       == old @plates
@@ -87,6 +95,7 @@ pub fn Survey.reopen(edit self) {
   require @plates.size > 0
   claim @plates == (old @plates)[..old @plates.size - 1]
   claim every pin in old @pins + (old @plates)[@plates.size].pins { @pins.has(pin) }
+  claim @pose == (old @plates)[@plates.size].pose
 
   plate = @plates.pop() else panic("there's a plate")
   @pose = plate.pose
