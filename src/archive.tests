@@ -1,6 +1,8 @@
+import csv
 import sim
 import system { FakeDisk }
-import ./samples { design_for, middle, with_plates }
+import ./projection { Pose }
+import ./samples { design_for, field, middle, with_plates }
 
 // Counts the saves that have ended, and outlives a crash.
 port Progress {
@@ -50,6 +52,20 @@ test "a survey is saved with its lists, and a reopened plate's list goes" {
     expect folder.holds(work) and Archive.open("out").1 == work and lists_match_record()
     expect io.list_names("out").size == work.plates.size + 1
   }
+}
+
+test "the record reads back as it was, whatever the names hold" (name: Text, pose: Pose) {
+  var work = Survey.new(middle), text = "{field}\n"
+  csv.add_exact_row(edit text, ["<{name}>", "150", "0.03", "1", "", "", ""], ',')
+  work.toggle_pin("<{name}>")
+  work.mark_ready(design_for(work, text, Instrument { slit_width_arcsec: 0.7001, rows: 2001 }))
+  work.toggle_pin(name)
+  work.move_to(pose)
+
+  var folder = opened()
+  folder.save(work)
+  expect Archive.open("out").1 == work
+  expect csv.rows(io.read_text("out/plate-01.csv"), ',')[1][0] == "<{name}>"
 }
 
 test "a list that's missing is written again, and one that's there is left alone" {

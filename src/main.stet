@@ -15,6 +15,9 @@ import ./instrument { Instrument }
 import ./survey { Survey }
 import ./view
 
+// Once the folder is open, only `Archive.save` touches it, so its order of writes always holds.
+claim never uses files except [load_catalog, open_folder, Archive.save]
+
 // Designs slit masks for the targets in a CSV file, and keeps the plates in FOLDER.
 data Options { targets: cli.File, folder: cli.File }
 

@@ -1,4 +1,5 @@
 // These tests run the real main on a simulated machine.
+import tasks
 import extra/tui
 import server/scenarios {
   CommandResult, HostProcess, becomes_true, main_host, read_file, run_command, start_command,
@@ -68,6 +69,33 @@ test "the place and the pins are kept, however it's stopped" with scenarios {
   })
 }
 
+test "a move and a pin survive a kill that comes half a second later" with scenarios {
+  with_field(() => {
+    first = start()
+    _ = tasks.sleep(each(0s, 700ms, 3s))
+    first.type_text("[ ")
+    _ = tasks.sleep(510ms)
+    first.signal(:kill)
+    _ = first.wait_for_exit(2s)
+
+    shown = screen(start())
+    expect shown.contains("PA 5.0°") and shown.contains("pinned")
+  })
+}
+
+test "a plate that's reopened and marked ready in one burst of keys gets a new list"
+    with scenarios {
+  with_field(() => {
+    process = start()
+    press(process, "\ry", "Plate 1 is ready")
+    press(process, "by[\ry", "PA 5.0°")
+    process.signal(:kill)
+    _ = process.wait_for_exit(2s)
+    expect read_file("out/plate-01.csv") is some(list) and list.ends_with(",5.0\n")
+    expect read_file("out/plate-02.csv") is none
+  })
+}
+
 test "a second copy keeps out of a folder that's open" with scenarios {
   with_field(() => {
     first = start()
@@ -108,6 +136,10 @@ test "it says why it can't start, and leaves the files alone" with scenarios {
 
     expect run_command("none.csv out").stderr == "slitmask: none.csv: no such file or folder\n"
     expect run_command("field.csv out").stderr.contains("can't use the terminal")
+
+    write_file("out/plate-01.csv", "someone's work")
+    expect run_command("field.csv out").stderr.contains("out has plate-01.csv, but no record")
+    expect read_file("out/plate-01.csv") == "someone's work"
 
     write_file("out/survey.json", "shopping list")
     expect run_command("field.csv out").stderr.contains("out can't be used. In survey.json")

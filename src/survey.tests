@@ -30,6 +30,24 @@ test "a target whose coordinates were wrong is still to be observed" {
     == "best s1 s2 s3"
 }
 
+test "a slit counts for a target of its name within 1 arcsecond, and for nothing else" {
+  (from, to, is_observed) = each(
+    ("best,150,0,", "best,150,0.000277,", true),
+    ("best,150,0,", "best,150,0.000278,", false),
+    ("best,150,0,", "best,149.9998,-0.0002,", false),
+    ("best,150,0,9,,500,780", "best,150,0,1,,,", true),
+    ("best,150,0,9,,", "best,150,0,9,star,", false),
+    ("best,", "renamed,", false),
+  )
+  observed = with_plates(1).observed(Catalog.parse(field.replace(from, to)))
+  expect observed.keys().sorted().join(" ") == if is_observed { "best north" } else { "north" }
+}
+
+test "a star's box doesn't count as observing it, if it later becomes a target" {
+  sources = Catalog.parse(field.replace("s1,150,0.01,,star", "s1,150,0.01,5,target"))
+  expect not with_plates(1).observed(sources).has("s1")
+}
+
 test "reopening a plate brings back its place, its targets and its pins, and keeps newer pins" {
   var work = Survey.new(middle)
   work.toggle_pin("rival")

@@ -4,6 +4,7 @@ import ./catalog { Catalog }
 import ./instrument { Instrument }
 import ./samples { field, middle, names_in }
 import ./survey { Survey }
+import ./units { Band }
 
 const up = "\x1b[A"
 const right = "\x1b[C"
@@ -53,6 +54,31 @@ test "the screen says why each source has a slit or doesn't" {
   expect screen_after("jjj").contains("best (500-780 nm) has rows 997-1050.")
   expect screen_after("jjj{left}{left}{left}").contains("best (500-780 nm) would lose its red end")
   expect screen_after(end).contains("far is off the plate.")
+}
+
+test "each reason why a pin can't be cut is put in its own words" {
+  usual = Instrument {}
+  (device, why) = each(
+    (Instrument { ..usual, plate_height_arcsec: 9 }, "is off the plate"),
+    (Instrument { ..usual, rows: 53 }, "would spill off the detector's top or bottom"),
+    (
+      Instrument { ..usual, filter_nm: Band { blue: 501, red: 800 } },
+      "needs colors that the filter blocks",
+    ),
+    (Instrument { ..usual, central_nm: 710 }, "would lose its blue end off the detector"),
+    (Instrument { ..usual, central_nm: 570 }, "would lose its red end off the detector"),
+  )
+  var work = Survey.new(middle)
+  work.toggle_pin("best")
+  var state = App.new(Catalog.parse(field), device, work)
+  expect type_into(edit state, "").text().contains("Pin not held (u unpins): best {why}.")
+}
+
+test "a spare star and a target with no priority say why they have no slit" {
+  sources = Catalog.parse("name,ra,dec,priority,kind\nidle,150,0.01,0,\nguide,150,0,,star")
+  var state = App.new(sources, Instrument { required_stars: 0 }, Survey.new(middle))
+  expect type_into(edit state, "").text().contains("idle is cut only if it's pinned.")
+  expect type_into(edit state, "j").text().contains("guide is a spare star.")
 }
 
 test "Space pins a slit, and unpins it" {
@@ -215,6 +241,11 @@ test "whatever is pressed, a pin is cut or announced, and goes only when she say
     (now, design) = (state.bench.survey, state.bench.design)
     is_all_cut = now.pins.all(pin => design.slits.any(slit => slit.source.name == pin))
     expect is_all_cut != text.contains("not held")
+
+    // Only reopening takes a ready plate away, and no key changes one.
+    kept = earlier.plates.size - if press is :reopen and earlier.plates.size > 0 { 1 } else { 0 }
+    expect now.plates.first_items(kept) == earlier.plates[..kept]
+    expect now.plates.size == kept or (press is :ready and now.plates.size == kept + 1)
 
     gone = earlier.pins.filter(pin => not now.pins.has(pin))
     if now.plates.size > earlier.plates.size {
