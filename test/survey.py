@@ -2,15 +2,27 @@
 """Designs plates for a large, crowded field with the built program, on a real terminal.
 
 The cutting lists are then checked against the brief, with spherical trigonometry and a search of
-this script's own, so that a mistake in the program's geometry can't hide behind itself.
+this script's own, so that a mistake in the program's geometry can't hide behind itself. That's
+done for the usual instrument, and for one that differs from it in every setting.
 """
-import csv, fcntl, math, os, pty, random, select, struct, subprocess, sys, termios, time
+import csv, fcntl, json, math, os, pty, random, select, struct, subprocess, sys, termios, time
+from types import SimpleNamespace
 
 COUNT = int(sys.argv[1]) if len(sys.argv) > 1 else 100_000
 MOVES = [b"", b"[[[\x1b[A\x1b[D", b"s]]]]]]]\x1b[C\x1b[B", b"s[\x1b[B"]
 
-# The usual instrument.
-WIDTH, HEIGHT, PIXELS, ARCSEC_PER_PIXEL, NM_PER_PIXEL, CENTRAL_NM, SPILL = 240, 400, 2048, 0.2, 0.2, 630, 2
+USUAL = SimpleNamespace(
+    plate_width_arcsec=240, plate_height_arcsec=400, slit_width_arcsec=1, slit_length_arcsec=10,
+    star_box_arcsec=4, required_stars=3, columns=2048, rows=2048, arcsec_per_pixel=0.2, spill_rows=2,
+    nm_per_pixel=0.2, central_nm=630, filter_nm=dict(blue=450, red=800),
+)
+
+# No two settings are alike, so one that's used in place of another shows. Its plate is taller than its detector.
+OTHER = SimpleNamespace(
+    plate_width_arcsec=310, plate_height_arcsec=380, slit_width_arcsec=0.7, slit_length_arcsec=8.5,
+    star_box_arcsec=5, required_stars=4, columns=1900, rows=1401, arcsec_per_pixel=0.25, spill_rows=3,
+    nm_per_pixel=0.16, central_nm=610, filter_nm=dict(blue=480, red=760),
+)
 
 
 def write_catalog():
@@ -26,7 +38,7 @@ def write_catalog():
             priority=draw.randrange(1, 1_000_000_000),
             blue_nm=blue,
             red_nm=draw.randrange(blue, 800),
-            slit_arcsec=draw.choice([6, 10, 17]),
+            slit_arcsec=draw.choice([6, 10, 17, None]),
         )
 
     with open("field.csv", "w", newline="") as file:
@@ -36,10 +48,10 @@ def write_catalog():
     return sources
 
 
-def design_plates():
+def design_plates(folder):
     terminal, child_side = pty.openpty()
     fcntl.ioctl(terminal, termios.TIOCSWINSZ, struct.pack("4H", 40, 120, 0, 0))
-    command = [os.environ["PROGRAM"], "field.csv", "out"]
+    command = [os.environ["PROGRAM"], "field.csv", folder]
     child = subprocess.Popen(command, stdin=child_side, stdout=child_side, stderr=child_side)
     shown = bytearray()
 
@@ -54,7 +66,7 @@ def design_plates():
         wait_until(lambda: b"Targets" in shown)
         for number, keys in enumerate(MOVES, 1):
             os.write(terminal, keys + b"\ry")
-            wait_until(lambda: os.path.exists(f"out/plate-{number:02}.csv"))
+            wait_until(lambda: os.path.exists(f"{folder}/plate-{number:02}.csv"))
         os.write(terminal, b"q")
         wait_until(lambda: child.poll() is not None)
         assert child.returncode == 0
@@ -73,43 +85,49 @@ def place_on_plate(source, plate):
     return round(-radius * math.sin(turned), 4), round(radius * math.cos(turned), 4)
 
 
-def rows_for(source, x, y):
-    """Returns the stripe's rows, or None if the source can't have a slit there."""
+def hole_size(device, source):
     if source["kind"] == "star":
-        width, length, colors = 4, 4, [CENTRAL_NM]
-    else:
-        width, length, colors = 1, source["slit_arcsec"], [source["blue_nm"], source["red_nm"]]
-    if abs(x) + width / 2 > WIDTH / 2 or abs(y) + length / 2 > HEIGHT / 2:
+        return device.star_box_arcsec, device.star_box_arcsec
+    return device.slit_width_arcsec, source["slit_arcsec"] or device.slit_length_arcsec
+
+
+def rows_for(device, source, x, y):
+    """Returns the stripe's rows, or None if the source can't have a slit there."""
+    width, length = hole_size(device, source)
+    if abs(x) + width / 2 > device.plate_width_arcsec / 2 or abs(y) + length / 2 > device.plate_height_arcsec / 2:
         return None
 
-    for color in colors:
+    for color in [device.central_nm] if source["kind"] == "star" else [source["blue_nm"], source["red_nm"]]:
+        if not device.filter_nm["blue"] <= color <= device.filter_nm["red"]:
+            return None
         for edge in (x - width / 2, x + width / 2):
-            if abs(edge / ARCSEC_PER_PIXEL + (color - CENTRAL_NM) / NM_PER_PIXEL) > PIXELS / 2:
+            if abs(edge / device.arcsec_per_pixel + (color - device.central_nm) / device.nm_per_pixel) > device.columns / 2:
                 return None
 
-    low, high = (round(PIXELS / 2 + end / ARCSEC_PER_PIXEL, 6) for end in (y - length / 2, y + length / 2))
-    return range(math.floor(low) - SPILL, math.ceil(high) + SPILL)
+    low, high = (round(device.rows / 2 + end / device.arcsec_per_pixel, 6) for end in (y - length / 2, y + length / 2))
+    rows = range(math.floor(low) - device.spill_rows, math.ceil(high) + device.spill_rows)
+    return rows if 0 <= rows.start and rows.stop <= device.rows else None
 
 
-def best_value(sources, plate):
-    """Returns the most that a plate with three stars can be worth, going up the detector by rows."""
+def best_value(device, sources, plate):
+    """Returns the most that a plate with the required stars can be worth, going up the detector by rows."""
     ending_at = {}
     for source in sources:
-        if rows := rows_for(source, *place_on_plate(source, plate)):
+        if rows := rows_for(device, source, *place_on_plate(source, plate)):
             ending_at.setdefault(rows.stop, []).append((rows.start, source))
 
-    best = [[0] + [-math.inf] * 3]  # by row, and then by the number of stars
-    for row in range(1, PIXELS + 1):
+    best = [[0] + [-math.inf] * device.required_stars]  # by row, and then by the number of stars
+    for row in range(1, device.rows + 1):
         best.append(list(best[-1]))
         for start, source in ending_at.get(row, []):
             stars, value = (1, 0) if source["kind"] == "star" else (0, source["priority"])
-            for count in range(stars, 4):
+            for count in range(stars, device.required_stars + 1):
                 best[row][count] = max(best[row][count], best[start][count - stars] + value)
-    return best[-1][3]
+    return best[-1][-1]
 
 
-def check_plate(number, waiting):
-    with open(f"out/plate-{number:02}.csv", newline="") as file:
+def check_plate(device, folder, number, waiting):
+    with open(f"{folder}/plate-{number:02}.csv", newline="") as file:
         slits = list(csv.DictReader(file))
 
     lit = []
@@ -117,20 +135,27 @@ def check_plate(number, waiting):
         source = waiting[slit["name"]]
         x, y = place_on_plate(source, slit)
         assert math.dist((x, y), (float(slit["x_arcsec"]), float(slit["y_arcsec"]))) < 0.0002, slit
+        assert (float(slit["width_arcsec"]), float(slit["length_arcsec"])) == hole_size(device, source), slit
         rows = range(int(slit["first_row"]), int(slit["last_row"]) + 1)
-        assert rows == rows_for(source, x, y), slit
+        assert rows == rows_for(device, source, x, y), slit
         lit += rows
 
     targets = [slit["name"] for slit in slits if slit["kind"] == "target"]
-    assert len(lit) == len(set(lit)) and len(slits) - len(targets) == 3
-    assert sum(waiting[name]["priority"] for name in targets) == best_value(waiting.values(), slits[0])
+    assert len(lit) == len(set(lit)) and len(slits) - len(targets) == device.required_stars
+    assert sum(waiting[name]["priority"] for name in targets) == best_value(device, waiting.values(), slits[0])
     for name in targets:
         del waiting[name]
 
 
-waiting = write_catalog()
-started = time.monotonic()
-design_plates()
-print(f"{len(MOVES)} plates from {COUNT} sources took {time.monotonic() - started:.1f} s")
-for number in range(1, len(MOVES) + 1):
-    check_plate(number, waiting)
+catalog = write_catalog()
+os.mkdir("other")
+with open("other/instrument.json", "w") as file:
+    json.dump(vars(OTHER), file)
+
+for device, folder in [(USUAL, "usual"), (OTHER, "other")]:
+    started = time.monotonic()
+    design_plates(folder)
+    print(f"{len(MOVES)} plates from {COUNT} sources took {time.monotonic() - started:.1f} s")
+    waiting = dict(catalog)
+    for number in range(1, len(MOVES) + 1):
+        check_plate(device, folder, number, waiting)
