@@ -79,6 +79,23 @@ test "a list that's missing is written again, and one that's there is left alone
   expect io.read_text("out/plate-02.csv") == "with her notes"
 }
 
+test "a plate that's made again in the same place, with other slits, gets a new list" {
+  var folder = opened(), again = Survey.new(middle)
+  again.toggle_pin("rival")
+  again.mark_ready(design_for(again))
+  folder.save(with_plates(1))
+  folder.save(again)
+  expect lists_match_record() and io.read_text("out/plate-01.csv").contains("rival")
+}
+
+test "a list past the record's last plate is refused, so that it's never written over" {
+  var folder = opened()
+  folder.save(with_plates(1))
+  name = each("plate-02.csv", "plate-100.csv")
+  io.save("out/{name}", "someone's work")
+  expect opened() fails Refusal.stray_list(stray) and stray == name
+}
+
 test "a folder with a list of no known plate, or a damaged record, is refused" {
   _ = opened()
   io.save("out/plate-01.csv", "someone's work")

@@ -21,6 +21,19 @@ test "targets and stars are read" {
   expect parsed.find("b") == 1 and parsed.find("c") is none
 }
 
+test "each column reaches its source, and a star's numbers are ignored" (source: Source) {
+  (at, band) = (source.position, source.colors)
+  colors = if band is some(asked) { "{asked.blue},{asked.red}" } else { "," }
+  length = if source.slit_length is some(own) { "{own}" } else { "" }
+  line = "a,{at.ra},{at.dec},{source.kind.name},{source.priority},{colors},{length}"
+  expected = match source.kind {
+    :target => Source { ..source, name: "a" }
+    :star => Source { name: "a", position: at, kind: :star }
+  }
+
+  expect Catalog.parse(header + line).sources == [expected]
+}
+
 test "four columns are enough, in any order and as a spreadsheet writes them" {
   parsed =
     Catalog.parse("\u{feff}Priority, Name ,RA,Dec,#mag\r\n3,\" NGC 1, core\", 1 , 2,19.5\r\n")

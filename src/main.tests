@@ -45,6 +45,19 @@ test "a plate is on the disk once the screen calls it ready, and the next run ca
   })
 }
 
+test "a later plate, or a reopening, is on the disk as soon as the screen shows it" with scenarios {
+  with_field(() => {
+    process = start()
+    press(process, "\ry", "Plate 1 is ready")
+    (keys, shown, lists) = each(("\ry", "Plate 2 is ready", 2), ("by", "2 targets worth 11", 0))
+    press(process, keys, shown)
+    process.signal(:kill)
+    _ = process.wait_for_exit(2s)
+    expect [1, 2].count(number => read_file("out/plate-0{number}.csv") is not none) == lists
+    expect screen(start()).starts_with("Plate {lists + 1} ")
+  })
+}
+
 test "the place and the pins are kept, however it's stopped" with scenarios {
   with_field(() => {
     first = start()

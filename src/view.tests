@@ -48,6 +48,11 @@ test "the arrows slide the plate and the brackets turn it, by the step" {
   expect screen_after("{end}c").contains("09:59:48.00 +00:00:00.0")
 }
 
+test "sliding and centering leave the angle alone, and turning leaves the center" {
+  expect state_after("[" + each(up, right, "c")).bench.survey.pose.angle == 5
+  expect state_after("{up}[").bench.survey.pose.center == state_after(up).bench.survey.pose.center
+}
+
 test "the screen says why each source has a slit or doesn't" {
   expect screen_after("").contains("2 targets worth 11, and 3 of 3 stars.")
   expect screen_after("jj").contains("rival loses its rows to best.")
@@ -91,6 +96,11 @@ test "a pin that's slid away is announced, and is held again when the plate come
   expect screen_after(away).contains("Pin not held (u unpins): best would lose its blue end")
   expect screen_after(away + left).contains("pinned")
     and not screen_after(away + left).contains("not held")
+}
+
+test "a pin that isn't held is marked in the list, and no notice hides why" {
+  shown = screen_after("{end} " + each("", "\r", "b"))
+  expect shown.contains("NOT HELD") and shown.contains("(u unpins): far is off the plate.")
 }
 
 test "u gives up just the pin that's named" {
