@@ -26,6 +26,7 @@ pub fn text(plate: Plate) -> Text {
   rows = [columns] + lines(plate)
   var writer = csv.Writer.for_programs(',', line_ending: :lf)
   for done, cells in rows {
+    // What's written so far reads back as the rows that are done, and each row keeps that so.
     invariant csv.is_written_table(writer.pending_text(), rows[..done], ',', false)
 
     spec before = writer

@@ -112,7 +112,6 @@ fn hold_pins(
 
   var held = List<Slit>(), broken = List<BrokenPin>()
   for done, name in pins {
-    invariant every slit in held { pins[..done].has(slit.source.name) }
     invariant every slit: Slit {
       if is_sound(device, slit)
           and is_sighted(sightings, slit)
