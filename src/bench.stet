@@ -1,7 +1,7 @@
 // A survey with its catalog and instrument, and the slits that follow from them.
 import ./catalog { Catalog }
 import ./instrument { Instrument }
-import ./layout { Layout, Sighting, Trouble, is_held_or_yields, pinned_among }
+import ./layout { Layout, Sighting, Trouble, has_true_reason, is_held_or_yields, pinned_among }
 import ./optics { Obstacle, Slit, is_sound }
 import ./picker { are_apart, beats, share_a_row }
 import ./projection { Plane, Pose }
@@ -29,6 +29,11 @@ pub type Bench {
 
   claim every slit in @design.slits {
     @survey.pins.has(slit.source.name) or not @observed.has(slit.source.name)
+  }
+
+  claim every pin in @design.broken_pins {
+    sightings = layout.sight(@device, @catalog, @survey.pose)
+    has_true_reason(pin, @device, sightings, @survey.pins, @design.slits)
   }
 
   claim honors_pins(@catalog, @device, @survey.pose, @survey.pins, @design.slits)
@@ -128,6 +133,10 @@ fn design_for(
   claim every slit in result.slits { is_possible(sources, device, pose, slit) }
   claim every slit in result.slits {
     pins.has(slit.source.name) or not observed.has(slit.source.name)
+  }
+
+  claim every pin in result.broken_pins {
+    has_true_reason(pin, device, layout.sight(device, sources, pose), pins, result.slits)
   }
 
   claim honors_pins(sources, device, pose, pins, result.slits)

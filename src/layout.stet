@@ -69,7 +69,9 @@ pub fn Layout.arrange(
   }
 
   claim holds_all_it_can(device, sightings, pins, result.slits)
-  claim every pin in result.broken_pins { is_true(pin, device, sightings, pins, result.slits) }
+  claim every pin in result.broken_pins {
+    has_true_reason(pin, device, sightings, pins, result.slits)
+  }
 
   // Nothing else that could go with the pins that are held is better.
   claim every rival: List<Slit> {
@@ -100,7 +102,7 @@ fn hold_pins(
 ) -> (List<Slit>, List<BrokenPin>) {
   proved require have_own_names(sightings)
   claim holds_all_it_can(device, sightings, pins, result.0)
-  claim every pin in result.1 { is_true(pin, device, sightings, pins, result.0) }
+  claim every pin in result.1 { has_true_reason(pin, device, sightings, pins, result.0) }
   claim are_apart(result.0)
   claim every slit in result.0 {
     is_sound(device, slit) and is_sighted(sightings, slit) and pins.has(slit.source.name)
@@ -120,7 +122,7 @@ fn hold_pins(
       }
     }
 
-    invariant every pin in broken { is_true(pin, device, sightings, pins, held) }
+    invariant every pin in broken { has_true_reason(pin, device, sightings, pins, held) }
 
     prove every slit in held { is_pinned_before(pins, slit.source.name, name) }
     slit = pinned_slit(device, sightings, name) catch obstacle {
@@ -205,7 +207,7 @@ pub spec fn is_held_or_yields(slit: Slit, pins: [Text], cut: [Slit]) -> Bool {
 }
 
 // Whether the reason that's given for a pin that isn't held is true.
-spec fn is_true(
+pub spec fn has_true_reason(
   pin: BrokenPin,
   device: Instrument,
   sightings: [Sighting],
