@@ -48,23 +48,43 @@ better. `blue_nm` and `red_nm` are the range of color that has to land on the de
 - `survey.json` is the record of the ready plates, and of the next one's place and pins.
 
 ## What's proved
-These start from where each source falls on the plate. Working that out from its coordinates is
-only tested, as is the choice of a slit's width and length from the catalog and the instrument.
+These hold for any catalog, instrument, place and pins, from the catalog as it was read to the plate
+that's marked ready. They don't say that the program never panics. The formula for where a
+coordinate falls on the plate is only tested, and the proofs take its answers as given.
+- Every slit is for one of the catalog's sources, at the place where it falls. Its width and length
+  are the instrument's, unless its target has a length of its own.
 - No two stripes share a detector row, and a stripe's rows hold all of its slit's light.
 - Every slit is wholly on the plate, and every color that its target asks for gets through the filter
   and lands on the detector, from every part of the slit.
-- Every pin is either cut or in the list of pins that aren't held. That a pin is held whenever it can
-  be, and that the screen announces one that isn't, are only tested.
+- A pin that could be cut is, unless an earlier pin has its rows. Any other is in the list of pins
+  that aren't held, with a reason that's true. Showing that on the screen is only tested.
 - No other set of slits that could go with the held pins has more of the required stars, or as many
-  and a higher total priority.
-- A plate can be marked ready exactly when it has the required stars, all its pins and a target.
+  and a higher total priority. That counts every star and unobserved target in the catalog.
+- A plate can be marked ready exactly when it has the required stars, all its pins and a target. It
+  then keeps the slits, pins, place and instrument that it was designed with.
 - A target that a ready plate took isn't cut again unless it's pinned, and every other one is in the
   running for the next plate. Matching a saved slit with the catalog's target is only tested.
+- Moving, pinning and marking ready leave the earlier plates as they were. Reopening takes back just
+  the last, and loses no pin. Which key does which is only tested.
+- A cutting list has one line for each of its plate's slits, whose cells read back as that slit's
+  name, place, width, length, rows and the rest. The columns' headings and the order of the lines
+  are only tested.
+- A save removes lists only before it writes the record, and writes a list only afterward, for the
+  record's plate of that number. What that leaves on the disk is only tested.
 
-A plate that's read from `survey.json` is checked again for its rows, colors, pins and stars.
+## What's checked as it runs
+A plate that's read from `survey.json` is checked again for its rows, colors, pins and stars. Its
+slits' places aren't checked against their coordinates, and a list that's already in the folder
+isn't compared with its plate.
 
 ## What's only tested
-- Reading the catalog, the screen and its keys, and the contents of the cutting lists.
+- Reading the catalog and the instrument, and that the record reads back as it was saved.
+- The screen and its keys. At 80 by 24, the reason why a pin isn't held shows whole, even with very
+  long names.
+- That no spare star, and no target of priority 0, is cut unless it's pinned. Small surveys are
+  compared with a plain model after every step, for that and for each source's status.
+- That a plate is saved at once, and a move or a pin within half a second.
 - That a crash, a power cut or a failing disk leaves no list without its plate, and loses no finished
   save. That's simulated.
-- The built program's plates for 100,000 sources, against separate geometry and a separate search.
+- The built program's plates for 100,000 sources, on two instruments, against separate geometry and a
+  separate search.
