@@ -139,6 +139,28 @@ test "work that can't be saved at the end is printed" with scenarios {
   })
 }
 
+// Runs the program with these keys, and then quits it.
+fn run_with(keys: Str) {
+  process = start()
+  process.type_text("{keys}q")
+  expect process.wait_for_exit(2s) == 0
+}
+
+fn contents_of(name: Str) -> Text { read_file("out/{name}") else panic("{name} is there") }
+
+test "a list of other slits than the record's plate has is named on the screen" with scenarios {
+  with_field(() => {
+    run_with("\ry")
+    with_best = contents_of("plate-01.csv")
+    run_with("byjj \ry")
+    expect contents_of("plate-01.csv").contains("rival")
+
+    // It's like this if a printed record is put back, after the disk failed during that run.
+    write_file("out/plate-01.csv", with_best)
+    expect screen(start()).contains("plate-01.csv doesn't match")
+  })
+}
+
 test "it says why it can't start, and leaves the files alone" with scenarios {
   with_field(() => {
     write_file("bad.csv", "name,ra,dec,priority\na,1,2,x")
