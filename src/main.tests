@@ -2,8 +2,8 @@
 import tasks
 import extra/tui
 import server/scenarios {
-  CommandResult, HostProcess, becomes_true, main_host, read_file, run_command, start_command,
-  write_file,
+  CommandResult, HostProcess, becomes_true, main_host, read_file, read_file_bytes, run_command,
+  start_command, write_file,
 }
 import ./samples { field }
 
@@ -158,6 +158,26 @@ test "a list of other slits than the record's plate has is named on the screen" 
     // It's like this if a printed record is put back, after the disk failed during that run.
     write_file("out/plate-01.csv", with_best)
     expect screen(start()).contains("plate-01.csv doesn't match")
+  })
+}
+
+test "whatever a list holds, it's left alone, and is named unless it's just its plate's" (
+  kept: u8,
+  added: List<u8>,
+  is_first: Bool,
+) with scenarios {
+  set_time_limit(120s)
+  with_field(() => {
+    run_with("\ry\ry")
+    name = if is_first { "plate-01.csv" } else { "plate-02.csv" }
+    written = contents_of(name).into_bytes()
+    for found in [written, concat([written, added]), concat([written.first_items(kept), added])] {
+      write_file("out/{name}", found)
+      process = start()
+      expect screen(process).contains("{name} doesn't match") == (found != written)
+      process.type_text("q")
+      expect process.wait_for_exit(2s) == 0 and read_file_bytes("out/{name}") == found
+    }
   })
 }
 
