@@ -41,8 +41,9 @@
 - Reopening a plate deletes its list, brings back its place and pins, keeps any newer pins, and picks
   its slits afresh.
 - A change to the instrument or the catalog leaves ready plates as they were.
-- A list that's missing from the folder is written again, and one that was edited is left alone. The
-  program won't start if the folder has a list for a plate that it doesn't know, or is open in
-  another run.
+- At each start, a list that's missing from the folder is written again. One that differs from its
+  plate in any way, or can't be read, is left alone, and the screen names the first such and counts
+  the rest. The program won't start if the folder has a list for a plate that it doesn't know, or is
+  open in another run.
 - A plate is saved at once, and a move or a pin within half a second. If saving fails, the screen says
   so and it keeps trying. If it still fails at the end, the record is printed and the exit code is 1.

@@ -74,8 +74,8 @@ coordinate falls on the plate is only tested, and the proofs take its answers as
 
 ## What's checked as it runs
 A plate that's read from `survey.json` is checked again for its rows, colors, pins and stars. Its
-slits' places aren't checked against their coordinates, and a list that's already in the folder
-isn't compared with its plate.
+slits' places aren't checked against their coordinates. At each start, the lists in the folder are
+compared with their plates, and the screen says if any differs.
 
 ## What's only tested
 - Reading the catalog and the instrument, and that the record reads back as it was saved.

@@ -3,7 +3,8 @@
 //
 // A list is written after its plate is in the record, and removed before its plate is taken out. So
 // whenever the program stops, every list is for a ready plate, and the next run writes any that
-// are missing.
+// are missing. That says nothing of files that someone else changed or put back, so the lists are
+// compared with the record when the folder is opened.
 import io
 import json
 import ./cutting_list
@@ -17,6 +18,10 @@ pub type Archive {
   // An entry for each list that may be in the folder, with its plate if it's known to be there.
   lists: List<Plate?>,
   saved: Survey? = none,  // none unless the record and all its lists are known to be there
+
+  // The numbers of the lists that weren't their plates' when the folder was opened, lowest first.
+  // They're left alone, since she may have edited them.
+  pub readonly mismatched: List<Int>,
 }
 
 pub type Refusal = in_use | damaged(file: Text, problem: json.Error) | stray_list(Text)
@@ -31,16 +36,17 @@ pub fn lock(folder: Path) -> io.Lock {
 pub fn Archive.open(folder: Path) -> (Archive, Survey?) {
   found = read_record(folder)
   plates: [Plate] = if found is some(work) { work.plates } else { [] }
-  var lists = List<Plate?>.filled(plates.size, none)
+  var lists = List<Plate?>.filled(plates.size, none), mismatched = List<Int>()
   for name in io.list_names(folder) {
     number = cutting_list.number_of(name) else continue
 
     // It may be all that's left of a plate that was cut, so it mustn't be written over.
     if number > plates.size { fail Refusal.stray_list(name) }
     lists[number - 1] = plates[number - 1]
+    if not list_matches(folder, number, plates[number - 1]) { mismatched.push(number) }
   }
 
-  (Archive { folder, lists }, found)
+  (Archive { folder, lists, mismatched: mismatched.sorted() }, found)
 }
 
 // The instrument is kept with the survey, so that a later run can't forget to name it. A new folder
@@ -71,6 +77,7 @@ pub fn Archive.save(edit self, work: Survey) {
     if index < work.plates.size and @lists[index] == work.plates[index] { continue }
     @lists[index] = none
     remove_list(@folder, index + 1)
+    @mismatched.retain(number => number != index + 1)
   }
 
   @lists.truncate(work.plates.size)
@@ -91,6 +98,12 @@ pub fn record_text(work: Survey) -> Text { json.pretty(json.encode(work)) + "\n"
 fn read_record(folder: Path) -> Survey? {
   saved = io.read("{folder}/survey.json") catch io.Error { reason: :missing, .. } { return none }
   json.decode_saved<Survey>(saved) catch e { fail Refusal.damaged("survey.json", e) }
+}
+
+// A list that can't be read can't be vouched for, but that's no reason to keep her from working.
+fn list_matches(folder: Path, number: Int, plate: Plate) -> Bool {
+  found = io.read("{folder}/{cutting_list.file_name(number)}") catch _ { return false }
+  found == cutting_list.text(plate).bytes
 }
 
 fn write_record(folder: Path, work: Survey) { io.save("{folder}/survey.json", record_text(work)) }

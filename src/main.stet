@@ -82,6 +82,7 @@ fn run_on_screen(edit state: State) -> ui.Ending {
     ui.run(edit state, options, (edit draft, edit provider) => with ui.View = edit provider {
       view.show(edit draft.app)
       autosave(edit draft)
+      view.warn_mismatched(draft.archive.mismatched)
       if draft.save_failure is some(why) { view.warn_unsaved(why) }
     })
   })

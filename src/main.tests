@@ -2,8 +2,8 @@
 import tasks
 import extra/tui
 import server/scenarios {
-  CommandResult, HostProcess, becomes_true, main_host, read_file, read_file_bytes, run_command,
-  start_command, write_file,
+  CommandResult, HostProcess, becomes_true, main_host, read_file, read_file_bytes, remove_file,
+  run_command, start_command, write_file,
 }
 import ./samples { field }
 
@@ -178,6 +178,23 @@ test "whatever a list holds, it's left alone, and is named unless it's just its 
       process.type_text("q")
       expect process.wait_for_exit(2s) == 0 and read_file_bytes("out/{name}") == found
     }
+  })
+}
+
+test "a list stops being named once it's written afresh, or its plate is reopened" with scenarios {
+  with_field(() => {
+    run_with("\ry\ry")
+    for name in ["plate-01.csv", "plate-02.csv"] { write_file("out/{name}", "") }
+    process = start()
+    expect screen(process).contains("2 lists differ. plate-01.csv doesn't match")
+    press(process, "by\ry", "\nplate-01.csv doesn't match")
+    process.type_text("q")
+    expect process.wait_for_exit(2s) == 0
+
+    remove_file("out/plate-01.csv")
+    run_with("")
+    expect contents_of("plate-01.csv").contains("best")
+    expect not screen(start()).contains("doesn't match")
   })
 }
 

@@ -45,6 +45,12 @@ pub fn show(edit state: App) {
   })
 }
 
+pub fn warn_mismatched(lists: [Int]) {
+  if wording.mismatch_alert(lists) is some(alert) {
+    ui.text(alert, style: Style { color: :yellow })
+  }
+}
+
 pub fn warn_unsaved(why: Str) { ui.label("NOT SAVED, and still trying: {why}", style: alarm) }
 
 fn handle_key(edit state: App, key: Key) {

@@ -21,6 +21,13 @@ pub fn broken_pin_alert(work: Bench) -> Text? {
   "{heading} (u unpins): {shown(pin.name)} {reason(work, pin)}."
 }
 
+// Names the first of the lists with these numbers, or returns none if there are none.
+pub fn mismatch_alert(lists: [Int]) -> Text? {
+  file = cutting_list.file_name(try lists.first())
+  heading = if lists.size == 1 { "" } else { "{lists.size} lists differ. " }
+  "{heading}{file} doesn't match its plate. For a fresh list, remove it and restart."
+}
+
 pub fn contents(design: Layout) -> Text {
   targets = (design.slits.size - design.star_count()).with_noun("target", "targets")
   "{targets} worth {design.value()}, and {design.star_count()} of {design.device.required_stars} stars"
