@@ -236,6 +236,17 @@ test "an edit to the instrument changes the next plate, and not those that are r
   })
 }
 
+test "a survey that has lost its instrument.json doesn't go on with the usual instrument"
+    with scenarios {
+  with_field(() => {
+    write_file("out/instrument.json", `{"slit_width_arcsec": 0.7}`)
+    run_with("\ry")
+    remove_file("out/instrument.json")
+    run_with("\ry")
+    expect contents_of("plate-02.csv").contains("\nrival,target,-36.0000,3.6000,0.7000,")
+  })
+}
+
 test "an instrument with a misspelled or impossible setting is refused" with scenarios {
   with_field(() => {
     _ = run_command("field.csv out")
