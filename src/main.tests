@@ -1,4 +1,5 @@
 // These tests run the real main on a simulated machine.
+import json
 import tasks
 import extra/tui
 import server/scenarios {
@@ -6,6 +7,7 @@ import server/scenarios {
   run_command, start_command, write_file,
 }
 import ./samples { field }
+import ./units { Band }
 
 fn with_field(scene: fn()) {
   scenarios.run(main, autostart: false, files: [("field.csv", field)], scene)
@@ -244,6 +246,42 @@ test "a survey that has lost its instrument.json doesn't go on with the usual in
     remove_file("out/instrument.json")
     run_with("\ry")
     expect contents_of("plate-02.csv").contains("\nrival,target,-36.0000,3.6000,0.7000,")
+  })
+}
+
+// It differs from the usual one in every setting.
+const other_instrument = Instrument {
+  plate_width_arcsec: 310,
+  plate_height_arcsec: 380,
+  slit_width_arcsec: 0.7,
+  slit_length_arcsec: 8.5,
+  star_box_arcsec: 5,
+  required_stars: 2,
+  columns: 1900,
+  rows: 1401,
+  arcsec_per_pixel: 0.25,
+  spill_rows: 3,
+  nm_per_pixel: 0.16,
+  central_nm: 610,
+  filter_nm: Band { blue: 480, red: 790 },
+}
+
+test "whichever files are lost, they come back as they were, or it won't start" with scenarios {
+  with_field(() => {
+    run_with("\ry")
+    write_file("out/instrument.json", json.pretty(json.encode(other_instrument)) + "\n")
+    run_with("\ry")
+    names: List<Text> = ["instrument.json", "survey.json", "plate-01.csv", "plate-02.csv"]
+    whole = names.map(name => contents_of(name))
+    lost = names.filter(_ => each(false, true))
+    for name in lost { remove_file("out/{name}") }
+
+    if not lost.has("survey.json") {
+      run_with("")
+      expect names.map(name => contents_of(name)) == whole
+    } else if not (lost.has("plate-01.csv") and lost.has("plate-02.csv")) {
+      expect run_command("field.csv out").stderr.contains("but no record of that plate")
+    }
   })
 }
 
