@@ -41,6 +41,7 @@
 - Reopening a plate deletes its list, brings back its place and pins, keeps any newer pins, and picks
   its slits afresh.
 - A change to the instrument or the catalog leaves ready plates as they were.
+- A missing `instrument.json` is written again as it was for the last ready plate, if there is one.
 - At each start, a list that's missing from the folder is written again. One that differs from its
   plate in any way, or can't be read, is left alone, and the screen names the first such and counts
   the rest. The program won't start if the folder has a list for a plate that it doesn't know, or is

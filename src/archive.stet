@@ -49,12 +49,13 @@ pub fn Archive.open(folder: Path) -> (Archive, Survey?) {
   (Archive { folder, lists, mismatched: mismatched.sorted() }, found)
 }
 
-// The instrument is kept with the survey, so that a later run can't forget to name it. A new folder
-// gets the usual one, for the observer to edit.
-pub fn Archive.load_instrument(self) -> Instrument {
+// The instrument is kept with the survey, so that a later run can't forget to name it. If its file
+// is missing, it's the last ready plate's, or with none, the usual one for the observer to edit.
+pub fn Archive.load_instrument(self, work: Survey?) -> Instrument {
   path: Path = "{@folder}/instrument.json"
   if not io.exists(path) {
-    io.save_new(path, json.pretty(json.encode(Instrument {})) + "\n")
+    device = work?.plates.last()?.device else Instrument {}
+    io.save_new(path, json.pretty(json.encode(device)) + "\n")
   }
 
   text = io.read(path)

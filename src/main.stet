@@ -39,7 +39,7 @@ fn open_folder(folder: Path) -> (io.Lock, Archive, Instrument, Survey?) {
   {
     lock = archive.lock(folder)
     (opened, saved) = Archive.open(folder)
-    device = opened.load_instrument()
+    device = opened.load_instrument(saved)
     (lock, opened, device, saved)
   } catch e {
     message = match e {
