@@ -104,6 +104,16 @@ test "a folder with a list of no known plate, or a damaged record, is refused" {
   expect opened() fails Refusal.damaged("survey.json", _)
 }
 
+test "a plate that's reopened while the folder is away loses its list once it's back" {
+  var folder = opened()
+  folder.save(with_plates(1))
+  io.rename("out", "away")
+  expect folder.save(with_plates(0)) fails io.Error { reason: :missing, .. }
+  io.rename("away", "out")
+  folder.save(with_plates(0))
+  expect io.list_names("out") == ["survey.json"]
+}
+
 test "whatever fails, every list is for a ready plate, and the next save mends the rest" {
   steps = history()
   var folder = opened()
