@@ -114,6 +114,31 @@ test "a plate that's reopened while the folder is away loses its list once it's 
   expect io.list_names("out") == ["survey.json"]
 }
 
+type Version = Int where 0 <= it <= 3
+data Attempt { version: Version, is_away: Bool }
+type Attempts = List<Attempt> where it.size <= 8
+
+test "however the folder comes and goes, a save that succeeds leaves just its plates' lists" (
+  attempts: Attempts,
+) {
+  versions = [with_plates(0)] + history()
+  var folder = opened()
+  for attempt in attempts {
+    work = versions[attempt.version]
+    if attempt.is_away {
+      io.rename("out", "away")
+      expect folder.save(work) fails io.Error { reason: :missing, .. }
+      io.rename("away", "out")
+    } else {
+      folder.save(work)
+      expect Archive.open("out").1 == work
+      expect io.list_names("out").size == work.plates.size + 1
+    }
+
+    expect lists_match_record()
+  }
+}
+
 test "whatever fails, every list is for a ready plate, and the next save mends the rest" {
   steps = history()
   var folder = opened()
