@@ -81,8 +81,10 @@ pub fn Archive.save(edit self, work: Survey) {
     @mismatched.retain(number => number != index + 1)
   }
 
-  @lists.truncate(work.plates.size)
+  // A removal also succeeds if the whole folder is away, so it counts only once the record is
+  // written.
   write_record(@folder, work)
+  @lists.truncate(work.plates.size)
   for index, plate in work.plates {
     if index == @lists.size { @lists.push(none) }
     if @lists[index] is none {
