@@ -98,6 +98,27 @@ test "a move and a pin survive a kill that comes half a second later" with scena
   })
 }
 
+fn has_left_screen(process: HostProcess) -> Bool {
+  process.terminal_output().contains("\x1b[?1049l")
+}
+
+// A suspended program's timers stop. A simulated one goes straight on, so it's killed before
+// they're due.
+test "a move and a pin are on the disk when Ctrl-Z suspends the program" with scenarios {
+  with_field(() => {
+    first = start()
+    _ = tasks.sleep(1s)
+    first.type_text("[ \x1a")
+    _ = tasks.sleep(50ms)
+    expect has_left_screen(first)
+    first.signal(:kill)
+    _ = first.wait_for_exit(2s)
+
+    shown = screen(start())
+    expect shown.contains("PA 5.0°") and shown.contains("pinned")
+  })
+}
+
 test "a plate that's reopened and marked ready in one burst of keys gets a new list"
     with scenarios {
   with_field(() => {
