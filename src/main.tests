@@ -119,6 +119,23 @@ test "a move and a pin are on the disk when Ctrl-Z suspends the program" with sc
   })
 }
 
+test "whichever key follows a pin, it's saved in half a second, or as the screen is left"
+    with scenarios {
+  set_time_limit(120s)
+  with_field(() => {
+    process = start()
+    _ = tasks.sleep(1s)
+    key = each(0..128)
+    process.type_bytes([' ', u8(key)])
+    _ = tasks.sleep(50ms)
+    if not has_left_screen(process) { _ = tasks.sleep(460ms) }
+
+    // Space and p take the pin off again.
+    saved = json.decode_saved<Survey>(contents_of("survey.json"))
+    expect saved.pins.has("north") == (key is not ' ' | 'p')
+  })
+}
+
 test "a plate that's reopened and marked ready in one burst of keys gets a new list"
     with scenarios {
   with_field(() => {
