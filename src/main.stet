@@ -66,13 +66,20 @@ fn explain(refusal: archive.Refusal) -> Text {
 // A plate is saved as soon as it's marked ready or reopened, and a move or a pin a little later.
 // After a failure the observer can carry on, and the save is tried again.
 fn autosave(edit state: State) {
-  work = state.app.bench.survey
-  has_plate_changed = ui.has_changed("plates", "{work.plates.size}")
-  if state.archive.holds(work) { return }
-  if ui.every("save", save_interval) or has_plate_changed {
-    state.save_failure = none
-    state.archive.save(work) catch e { state.save_failure = "{e.unquoted()}" }
-  }
+  has_plate_changed = ui.has_changed("plates", "{state.app.bench.survey.plates.size}")
+  if state.archive.holds(state.app.bench.survey) { return }
+  if ui.every("save", save_interval) or has_plate_changed { try_to_save(edit state) }
+
+  // Ctrl-Z goes on to suspend the program, and the timer with it.
+  ui.intercept_keys(event => {
+    if event is :key(:char('z'), :ctrl) { try_to_save(edit state) }
+    false
+  })
+}
+
+fn try_to_save(edit state: State) {
+  state.save_failure = none
+  state.archive.save(state.app.bench.survey) catch e { state.save_failure = "{e.unquoted()}" }
 }
 
 // Takes over the terminal, runs the view until it ends, and then puts the terminal back.
