@@ -62,6 +62,11 @@ test "a file with no targets or the wrong columns is refused" {
     .starts_with("blue isn't a known column")
 }
 
+test "colors under blank headings are refused, and not left out" {
+  expect complaint("name,ra,dec,priority,,\na,1,2,3,,\nb,1,2,3,500,900")
+    .starts_with("line 3: column 5 has a value but no name")
+}
+
 test "a damaged file is read or refused, and never panics" (at: u8, new_byte: u8) {
   var damaged = (header + "a,10:00:28.6,-02:12:00,target,7,500,700.5,14\n").into_bytes()
   damaged[Int(at) % damaged.size] = new_byte
