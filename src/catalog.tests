@@ -67,6 +67,15 @@ test "colors under blank headings are refused, and not left out" {
     .starts_with("line 3: column 5 has a value but no name")
 }
 
+test "a value is never skipped, unless its heading starts with #" (drawn: Text) {
+  heading = each(drawn, "", " ", "#{drawn}", "slit_arcsec")
+  var without = ""
+  csv.add_exact_row(edit without, ["name", "ra", "dec", "priority", heading], ',')
+  without.add("a,1,2,3,")
+  with_value = Catalog.parse(without + "7") catch _ { return }
+  expect (with_value.sources == Catalog.parse(without).sources) == heading.trim().starts_with("#")
+}
+
 test "a damaged file is read or refused, and never panics" (at: u8, new_byte: u8) {
   var damaged = (header + "a,10:00:28.6,-02:12:00,target,7,500,700.5,14\n").into_bytes()
   damaged[Int(at) % damaged.size] = new_byte
