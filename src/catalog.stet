@@ -48,6 +48,7 @@ pub fn Catalog.parse(text: Str) -> Catalog {
     check_columns(reader.names)
     while reader.next() {
       if reader.row.all(cell => cell.is_blank()) { continue }
+      check_unnamed_cells(reader)
       source = read_source(reader)
       if index_by_name.has(source.name) { fail mistake(reader, "{source.name} is listed twice") }
       index_by_name[source.name] = sources.size
@@ -90,6 +91,15 @@ fn check_columns(names: [Text]) {
   for name in names {
     if not (name.is_empty() or name.starts_with("#") or column_names.any(known => known == name)) {
       fail CatalogError { message: "{name} isn't a known column. To skip it, call it #{name}" }
+    }
+  }
+}
+
+// A spreadsheet may leave empty columns with no name, but a value in one mustn't be skipped either.
+fn check_unnamed_cells(reader: csv.Reader) {
+  for index, name in reader.names {
+    if name.is_empty() and not reader.row[index].is_blank() {
+      fail mistake(reader, "column {index + 1} has a value but no name. To skip it, call it #")
     }
   }
 }
