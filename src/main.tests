@@ -169,6 +169,16 @@ test "a full disk is announced, and the work is saved once there's room" with sc
   })
 }
 
+test "the reason why it can't save shows, however long the folder's path is" with scenarios {
+  with_field(() => {
+    process =
+      start("field.csv proposals/2027A/abell-2744/masks/{"night-1/".repeat(each(1, 20))}out")
+    main_host().edit_disk(disk => disk.free_bytes = 0)
+    press(process, "\ry", "NOT SAVED")
+    expect screen(process).words().list().join(" ").ends_with(": the disk is full")
+  })
+}
+
 test "work that can't be saved at the end is printed" with scenarios {
   with_field(() => {
     process = start()
