@@ -51,7 +51,8 @@ pub fn warn_mismatched(lists: [Int]) {
   }
 }
 
-pub fn warn_unsaved(why: Str) { ui.label("NOT SAVED, and still trying: {why}", style: alarm) }
+// It wraps, since the reason comes after a path of any length.
+pub fn warn_unsaved(why: Str) { ui.text("NOT SAVED, and still trying: {why}", style: alarm) }
 
 fn handle_key(edit state: App, key: Key) {
   state.dismiss()
