@@ -12,3 +12,13 @@ fn marks_for(priorities: [Priority], stars: Int) -> List<Mark> {
 test "many stars don't put every target in the top quarter" {
   expect marks_for([0, 1, 2, 3], 12) == [:target, :target, :target, :prized]
 }
+
+test "a target is in the top quarter if less than a quarter of the targets outrank it" (
+  priorities: List<Priority>,
+  stars: u8,
+) {
+  for i, mark in marks_for(priorities, Int(stars) + 1) {
+    above = priorities.count(other => other > priorities[i])
+    expect (mark is :prized) == (4 * above < priorities.size)
+  }
+}
