@@ -31,6 +31,7 @@
 - The screen counts the pins that aren't held, and says why for the earliest. Each of the others says
   why when it's selected, or when its turn comes.
 - The sentences below the panels wrap, and show the first 64 columns of a name. The files have all of it.
+- A target is marked as in the top quarter if less than a quarter of the targets have a higher priority.
 - A target with priority 0 is cut only if it's pinned.
 - A source that asks for no colors needs only the central one to land.
 - A slit is centered on its source, and is never shortened, shifted or tilted to fit.

@@ -31,7 +31,9 @@ pub fn Mark.of(work: Bench, index: Size) -> Mark {
 
 pub fn Mark.without_slit(sources: Catalog, source: Source) -> Mark {
   if source.kind is :star { return :star }
-  upper_quartile = sources.sources[sources.by_priority[sources.by_priority.size / 4]].priority
+
+  // A star's priority is 0, so none of them outranks a target.
+  upper_quartile = sources.sources[sources.by_priority[(sources.target_count - 1) / 4]].priority
   if source.priority >= upper_quartile { :prized } else { :target }
 }
 

@@ -180,7 +180,7 @@ fn on_sky(symbol: Char, keys: Str) -> List<(Int, Int)> {
 // A column is 14.8 arcseconds here, and a row twice that.
 test "the chart has north up and east left, and its stars stay still while the plate slides" {
   expect on_sky('▮', "") == [(20, 8), (20, 10)]
-  expect on_sky('·', "") == [(18, 10)] and on_sky('•', "") == [(32, 10)]
+  expect on_sky('·', "") == [(18, 10), (32, 10)] and on_sky('•', "jj ") == [(20, 10)]
   expect on_sky('⊠', "") == on_sky('⊠', "{right}{up}[")
   expect on_sky('!', "{end} ") == [(32, 10)]
 }
