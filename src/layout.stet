@@ -1,7 +1,7 @@
 // The slits for a plate where it now lies: first the pins, and then the best of the rest.
 import ./catalog { Catalog, Source }
 import ./instrument { Instrument, StarCount }
-import ./optics { Obstacle, Slit, is_sound, stands_in_way }
+import ./optics { Obstacle, Slit, can_be_cut, is_sound, stands_in_way }
 import ./picker { are_apart, beats, share_a_row, stars_in }
 import ./projection { Offset, Plane, Pose }
 
@@ -220,13 +220,23 @@ pub spec fn has_true_reason(
       and every seen in sightings {
         if seen.source.name == pin.name { stands_in_way(obstacle, device, seen.source, seen.at) }
       }
-    :clashes_with(name) => is_pinned_before(pins, name, pin.name) and any other in cut {
-      other.source.name == name and every slit: Slit {
-        if is_sound(device, slit) and is_sighted(sightings, slit) and slit.source.name == pin.name {
-          share_a_row(slit, other)
+    :clashes_with(name) => could_be_cut(device, sightings, pin.name)
+      and is_pinned_before(pins, name, pin.name)
+      and any other in cut {
+        other.source.name == name and every slit: Slit {
+          if is_sound(device, slit)
+              and is_sighted(sightings, slit)
+              and slit.source.name == pin.name {
+            share_a_row(slit, other)
+          }
         }
       }
-    }
+  }
+}
+
+spec fn could_be_cut(device: Instrument, sightings: [Sighting], name: Str) -> Bool {
+  any seen in sightings {
+    seen.source.name == name and can_be_cut(device, seen.source, seen.at)
   }
 }
 
