@@ -10,6 +10,21 @@
   hears how the night went. She can pin it to observe it again.
 - What does the shop that cuts the plates want? The lists are in arcseconds of sky, so it has to apply
   the telescope's plate scale and any mirror flip.
+- Must the alignment stars be spread out? Only their number counts, so three neighbors in a line make
+  a plate ready, though they'd fix its angle poorly. She can pin better ones.
+- Should a pin follow its name, or its place? It follows the name, so if a new catalog gives that name
+  to another galaxy, the pin moves there without a word. It could be reported as not held.
+- Is 1 arcsecond, with the same name, the right test for an observed target? One whose coordinates are
+  corrected by 0.9 across a slit 1 wide counts as observed, though the slit missed it, and one that's
+  renamed is cut again. The test could be whether it now falls in a ready slit.
+- Are stars aligned through the science filter? They're taken to be, so with a filter that blocks
+  `central_nm`, no star is cut and no plate is ready. A star could be let off the filter.
+- Should `instrument.json` have to give every setting? One that's left out takes its usual value.
+- Should a catalog line that starts with `#` be skipped? It's read as a source with that name.
+- Does anyone else change the folder while it's open? It's read only at the start, so a list or a
+  record that's put there later may be written over. If the folder itself is replaced, the lock is lost.
+- Should a plate's slits be checked against its place when the record is read? They aren't, so if a
+  plate's angle is edited by hand, a list that's written again has the new angle and the old slits.
 
 ## Rules that must always hold
 1. No two stripes share a detector row.
@@ -47,5 +62,6 @@
   plate in any way, or can't be read, is left alone, and the screen names the first such and counts
   the rest. The program won't start if the folder has a list for a plate that it doesn't know, or is
   open in another run.
-- A plate is saved at once, and a move or a pin within half a second. If saving fails, the screen says
-  so and it keeps trying. If it still fails at the end, the record is printed and the exit code is 1.
+- A plate is saved at once, and a move or a pin within half a second, or before Ctrl-Z. If saving
+  fails, the screen says why and it keeps trying. If it still fails at the end, the record is printed
+  and the exit code is 1.

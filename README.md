@@ -79,11 +79,12 @@ compared with their plates, and the screen says if any differs.
 
 ## What's only tested
 - Reading the catalog and the instrument, and that the record reads back as it was saved.
+- That a lost list or instrument is written again from the record.
 - The screen and its keys. At 80 by 24, the reason why a pin isn't held shows whole, even with very
   long names.
 - That no spare star, and no target of priority 0, is cut unless it's pinned. Small surveys are
   compared with a plain model after every step, for that and for each source's status.
-- That a plate is saved at once, and a move or a pin within half a second.
+- That a plate is saved at once, and a move or a pin within half a second or before Ctrl-Z.
 - That a crash, a power cut or a failing disk leaves no list without its plate, and loses no finished
   save. That's simulated.
 - The built program's plates for 100,000 sources, on two instruments, against separate geometry and a
