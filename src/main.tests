@@ -341,3 +341,97 @@ test "an instrument with a misspelled or impossible setting is refused" with sce
     expect run_command("field.csv out").stderr.contains("In instrument.json: \"{name}\"")
   })
 }
+
+// The plate starts on b, with slits for a and c. The list starts as s3, s1, c, b, a, s2.
+const trio = """
+  name,ra,dec,priority,kind,blue_nm,red_nm
+  a,150,0,5,target,,
+  b,150,0.01,1,target,,
+  c,150,0.011,9,target,,
+  s1,150,0.02,,star,,
+  s2,150,-0.02,,star,,
+  s3,150,0.03,,star,,
+  """
+
+fn with_trio(scene: fn()) {
+  scenarios.run(main, autostart: false, files: [("field.csv", trio)], scene)
+}
+
+fn set_dec_of_b(dec: Str) {
+  write_file("field.csv", trio.replace("b,150,0.01,", "b,150,{dec},"))
+}
+
+// Runs the program, types the keys, and quits once the screen has shown all of these.
+fn visit(keys: Str, expected: [Str]) {
+  process = start()
+  process.type_text(keys)
+  for text in expected { press(process, "", text) }
+  process.type_text("q")
+  expect process.wait_for_exit(2s) == 0
+}
+
+const b_has_moved = "Pin not held (u unpins): b has moved in the catalog."
+
+test "a pin isn't held while the catalog gives its name to another galaxy" with scenarios {
+  with_trio(() => {
+    visit("jjj ", ["2 targets worth 6"])
+    set_dec_of_b("-0.01")
+    visit("jj", [b_has_moved, "c has rows"])
+    visit("jjj", ["a has rows"])
+    visit("jjjj", ["b is pinned, but has moved in the catalog."])
+    visit("\ry", [b_has_moved])
+    visit("\r", ["This plate can't be marked ready"])
+    expect read_file("out/plate-01.csv") is none
+
+    set_dec_of_b("0.01")
+    visit("jjj", ["b is pinned on rows", "2 targets worth 6"])
+  })
+}
+
+test "unpinning and pinning again accepts a source's new place" with scenarios {
+  with_trio(() => {
+    run_with("jjj ")
+    set_dec_of_b("-0.01")
+    visit("u", ["3 targets worth 15"])
+    visit("jjjj ", ["b is pinned on rows 637-690."])
+    visit("jjjj", ["b is pinned on rows 637-690."])
+  })
+}
+
+test "a pin's slit follows a small correction, but the pin stays where it was made" with scenarios {
+  with_trio(() => {
+    run_with("jjj ")
+    set_dec_of_b("0.0102")
+    visit("jjj", ["b is pinned on rows 1000-1054."])
+    set_dec_of_b("0.0104")
+    visit("", [b_has_moved])
+  })
+}
+
+test "a reopened plate's pin is where its slit was cut, even if its name was pinned since"
+    with scenarios {
+  with_trio(() => {
+    run_with("jjj \ry")
+    set_dec_of_b("-0.01")
+    if each(false, true) { visit("jjjj ", ["b is pinned on rows 637-690."]) }
+    visit("by", [b_has_moved])
+  })
+}
+
+const record_with_bare_pin =
+  `{"plates": [], "pose": {"center": {"ra": 150, "dec": 0.01}, "angle": 0}, "pins": ["b"]}`
+
+test "an older record's pin keeps the coordinates that the catalog first gives it" with scenarios {
+  with_trio(() => {
+    write_file("out/survey.json", record_with_bare_pin)
+    if each(false, true) {
+      write_file("field.csv", trio.replace("\nb,", "\nrenamed,"))
+      visit("", ["b is no longer in the catalog."])
+      set_dec_of_b("0.01")
+    }
+
+    visit("", ["2 targets worth 6"])
+    set_dec_of_b("-0.01")
+    visit("", [b_has_moved])
+  })
+}
