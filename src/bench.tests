@@ -16,8 +16,8 @@ test "an observed target isn't cut again, however many others are pinned" {
 }
 
 // A plain model of a whole survey, written from NOTES.md. It shares no code with the bench or its
-// claims. The field is so small that it's flat, and sources and plates lie on a grid of 0.001
-// degrees, which is 36 tenths of an arcsecond. Lengths are in those tenths.
+// claims. The field is so small that it's flat. Plates lie on a grid of 0.001 degrees, and so do
+// sources until they're corrected, by tenths of that. Lengths are in hundredths of an arcsecond.
 
 // A row is 1 arcsecond, and the detector spans 600 ± 60 nm from the middle of the plate.
 const small = Instrument {
@@ -37,44 +37,67 @@ const small = Instrument {
 }
 
 table Sort  | kind: Str | priority: Int | blue: Int | red: Int | width: Int | length: Int {
-  star      | "star"    | 0             | 600       | 600      | 30         | 30
-  worthless | "target"  | 0             | 600       | 600      | 10         | 50
-  faint     | "target"  | 2             | 590       | 610      | 10         | 50
-  bluish    | "target"  | 3             | 555       | 600      | 10         | 50
-  reddish   | "target"  | 3             | 600       | 645      | 10         | 50
-  long      | "target"  | 5             | 600       | 600      | 10         | 140
-  violet    | "target"  | 9             | 545       | 600      | 10         | 50
+  star      | "star"    | 0             | 600       | 600      | 300        | 300
+  worthless | "target"  | 0             | 600       | 600      | 100        | 500
+  faint     | "target"  | 2             | 590       | 610      | 100        | 500
+  bluish    | "target"  | 3             | 555       | 600      | 100        | 500
+  reddish   | "target"  | 3             | 600       | 645      | 100        | 500
+  long      | "target"  | 5             | 600       | 600      | 100        | 1400
+  violet    | "target"  | 9             | 545       | 600      | 100        | 500
 }
 
 type Grid = Int where -8 <= it <= 8
 data Body { sort: Sort, east: Grid, north: Grid }
 type Bodies = List<Body> where it.size <= 6
 data Place { east: Grid = 0, north: Grid = 0, quarter_turns: Int = 0 }
-data ModelPlate { place: Place, pins: List<Size>, cut: List<Size> }
+
+// In steps of 0.0001 degrees, which is 36 hundredths of an arcsecond.
+data Spot { east: Int, north: Int }
+data ModelPin { index: Size, spot: Spot }
+data ModelPlate { place: Place, pins: List<Size>, cut: List<Size>, spots: List<Spot> }
 
 // Bodies are named by their indexes.
 type Model {
-  bodies: List<Body>,
+  sorts: List<Sort>,
+  spots: List<Spot>,  // where the catalog now puts each
   place: Place = Place {},
-  pins: List<Size> = [],
+  pins: List<ModelPin> = [],
   plates: List<ModelPlate> = [],
+}
+
+fn grid_spot(east: Grid, north: Grid) -> Spot { Spot { east: 10 * east, north: 10 * north } }
+
+fn Spot.is_near(self, other: Spot) -> Bool {
+  (36 * (@east - other.east)).pow(2) + (36 * (@north - other.north)).pow(2) <= 100 * 100
+}
+
+fn Place.x_and_y(self, spot: Spot) -> (Int, Int) {
+  var x = 36 * (10 * @east - spot.east), y = 36 * (spot.north - 10 * @north)
+  for _ in 0..@quarter_turns { (x, y) = (y, -x) }
+  (x, y)
+}
+
+fn Model.pinned(self) -> List<Size> { @pins.map(pin => pin.index) }
+
+fn Model.has_moved(self, index: Size) -> Bool {
+  @pins.any(pin => pin.index == index and not pin.spot.is_near(@spots[index]))
 }
 
 // Returns the rows that a body's slit would light, or none if it can't have one.
 fn Model.rows(self, index: Size) -> List<Int>? {
-  Body { sort, east, north } = @bodies[index]
-  var x = 36 * (@place.east - east), y = 36 * (north - @place.north)
-  for _ in 0..@place.quarter_turns { (x, y) = (y, -x) }
-  if x.abs() + sort.width / 2 > 221 or y.abs() + sort.length / 2 > 313 { return none }
+  if @has_moved(index) { return none }
+  sort = @sorts[index]
+  (x, y) = @place.x_and_y(@spots[index])
+  if x.abs() + sort.width / 2 > 2210 or y.abs() + sort.length / 2 > 3130 { return none }
   if sort.blue < 550 { return none }
-  if x - sort.width / 2 + 5 * (sort.blue - 600) < -300 { return none }
-  if x + sort.width / 2 + 5 * (sort.red - 600) > 300 { return none }
+  if x - sort.width / 2 + 50 * (sort.blue - 600) < -3000 { return none }
+  if x + sort.width / 2 + 50 * (sort.red - 600) > 3000 { return none }
 
-  (low, high) = (310 + y - sort.length / 2 - 10, 310 + y + sort.length / 2 + 10)
-  if low < 0 or high > 620 { return none }
+  (low, high) = (3100 + y - sort.length / 2 - 100, 3100 + y + sort.length / 2 + 100)
+  if low < 0 or high > 6200 { return none }
   var lit = List<Int>()
   for row in 0..62 {
-    if 10 * row < high and low < 10 * (row + 1) { lit.push(row) }
+    if 100 * row < high and low < 100 * (row + 1) { lit.push(row) }
   }
 
   lit
@@ -88,30 +111,32 @@ fn Model.can_cut_all(self, chosen: [Size]) -> Bool {
 
 fn Model.held(self) -> List<Size> {
   var held = List<Size>()
-  for pin in @pins {
+  for pin in @pinned() {
     if @can_cut_all(held + [pin]) { held.push(pin) }
   }
 
   held
 }
 
-fn Model.is_star(self, index: Size) -> Bool { @bodies[index].sort is :star }
+fn Model.is_star(self, index: Size) -> Bool { @sorts[index] is :star }
 
-fn Model.is_observed(self, index: Size) -> Bool {
-  not @is_star(index) and @plates.any(plate => plate.cut.has(index))
+fn Model.is_observed(self, index: Size) -> Bool { @plates.any(plate => @was_taken(index, plate)) }
+
+fn Model.was_taken(self, index: Size, plate: ModelPlate) -> Bool {
+  not @is_star(index) and plate.cut.has(index) and plate.spots[index].is_near(@spots[index])
 }
 
 // More of the two stars is best, then more value, and then fewer slits that add nothing.
 fn Model.score(self, chosen: [Size]) -> (Int, Int, Int) {
   stars = chosen.count(index => @is_star(index))
-  idle = max(stars - 2, 0) + chosen.count(index => @bodies[index].sort is :worthless)
-  (min(stars, 2), chosen.sum(index => @bodies[index].sort.priority), -idle)
+  idle = max(stars - 2, 0) + chosen.count(index => @sorts[index] is :worthless)
+  (min(stars, 2), chosen.sum(index => @sorts[index].priority), -idle)
 }
 
 // Tries every set of slits that has the held pins.
 fn Model.best_score(self) -> (Int, Int, Int) {
   var choices: List<List<Size>> = [@held()]
-  for index in 0..@bodies.size {
+  for index in 0..@sorts.size {
     if @is_observed(index) { continue }
     choices.append(choices.map(chosen => chosen + [index]).filter(more => @can_cut_all(more)))
   }
@@ -121,8 +146,8 @@ fn Model.best_score(self) -> (Int, Int, Int) {
 
 fn Model.catalog(self) -> Catalog {
   var text = "name,ra,dec,kind,priority,blue_nm,red_nm,slit_arcsec\n"
-  for index, body in @bodies {
-    (sort, at) = (body.sort, position(body.east, body.north))
+  for index, sort in @sorts {
+    at = @spots[index].position()
     text.add("{index},{at.ra},{at.dec},{sort.kind},{sort.priority},{sort.blue},{sort.red},")
     text.add(if sort is :long { "14\n" } else { "\n" })
   }
@@ -130,12 +155,12 @@ fn Model.catalog(self) -> Catalog {
   Catalog.parse(text)
 }
 
-fn position(east: Grid, north: Grid) -> Position {
-  Position { ra: 150 + Degrees.units(10_000 * east), dec: Degrees.units(10_000 * north) }
+fn Spot.position(self) -> Position {
+  Position { ra: 150 + Degrees.units(1000 * @east), dec: Degrees.units(1000 * @north) }
 }
 
 fn Place.pose(self) -> Pose {
-  var pose = Pose { center: position(@east, @north) }
+  var pose = Pose { center: grid_spot(@east, @north).position() }
   for _ in 0..@quarter_turns { pose = pose.turned(90) }
   pose
 }
@@ -147,23 +172,23 @@ fn indexes(slits: [Slit]) -> List<Size> {
 fn expect_agreement(work: Bench, model: Model) {
   (cut, held) = (indexes(work.design.slits), model.held())
   expect work.survey.pose == model.place.pose()
-  expect work.survey.pins == model.pins.map(pin => "{pin}")
+  expect work.design.pins == model.pinned().map(pin => "{pin}")
   expect work.survey.plates.map(plate => (plate.pose, indexes(plate.slits)))
     == model.plates.map(plate => (plate.place.pose(), plate.cut))
   expect model.can_cut_all(cut) and model.score(cut) == model.best_score()
   expect work.design.broken_pins.map(pin => pin.name)
-    == model.pins.filter(pin => not held.has(pin)).map(pin => "{pin}")
+    == model.pinned().filter(pin => not held.has(pin)).map(pin => "{pin}")
 
   var waiting = 0
-  for index in 0..model.bodies.size {
-    (is_pinned, is_observed) = (model.pins.has(index), model.is_observed(index))
+  for index in 0..model.sorts.size {
+    (is_pinned, is_observed) = (model.pinned().has(index), model.is_observed(index))
     if not (is_observed or model.is_star(index)) { waiting += 1 }
     match work.status(index) {
       :pinned(slit) => expect held.has(index) and has_rows(slit, model.rows(index))
       :broken_pin(_) => expect is_pinned and not held.has(index)
       :observed(plate) => expect is_observed
         and not is_pinned
-        and model.plates.find_last_where(ready => ready.cut.has(index)) == plate - 1
+        and model.plates.find_last_where(ready => model.was_taken(index, ready)) == plate - 1
       :blocked(_) => expect not (is_pinned or is_observed) and model.rows(index) is none
       :chosen(slit) | :passed_over(slit) => {
         expect not (is_pinned or is_observed) and has_rows(slit, model.rows(index))
@@ -179,8 +204,22 @@ fn has_rows(slit: Slit, rows: List<Int>?) -> Bool {
   rows is some(lit) and lit.first() == slit.first_row and lit.last() == slit.end_row - 1
 }
 
+fn restarted(work: Bench, model: Model) -> Bench {
+  Bench.new(model.catalog(), small, json.decode_saved<Survey>(json.encode(work.survey)))
+}
+
 type Nudge = Int where -3 <= it <= 3
-type Action = slide(Nudge, Nudge) | turn | pin(u8) | mark_ready | reopen | restart
+
+type Action =
+  | slide(Nudge, Nudge)
+  | turn
+  | pin(u8)
+  | mark_ready
+  | reopen
+  | restart
+  | correct(u8, Nudge, Nudge)
+  | renumber(u8, u8)
+
 type Actions = List<Action> where it.size <= 16
 
 test "a survey agrees with a plain model after every step" (drawn: Bodies, actions: Actions) {
@@ -190,7 +229,12 @@ test "a survey agrees with a plain model after every step" (drawn: Bodies, actio
     Body { sort: :star, east: -2, north: -4 },
     Body { sort: :faint, east: 0, north: 0 },
   ]
-  var model = Model { bodies: drawn + staples }
+  bodies = drawn + staples
+  var model = Model {
+    sorts: bodies.map(body => body.sort),
+    spots: bodies.map(body => grid_spot(body.east, body.north)),
+  }
+
   var work = Bench.new(model.catalog(), small, Survey.new(middle))
   expect_agreement(work, model)
   for action in actions {
@@ -204,11 +248,11 @@ test "a survey agrees with a plain model after every step" (drawn: Bodies, actio
         work.move_to(model.place.pose())
       }
       :pin(choice) => {
-        index = Size(choice % model.bodies.size)
-        if model.pins.find(index) is some(at) {
+        index = Size(choice % model.sorts.size)
+        if model.pinned().find(index) is some(at) {
           model.pins.remove(at)
         } else {
-          model.pins.push(index)
+          model.pins.push(ModelPin { index, spot: model.spots[index] })
         }
 
         work.toggle_pin("{index}")
@@ -216,13 +260,15 @@ test "a survey agrees with a plain model after every step" (drawn: Bodies, actio
       :mark_ready => {
         cut = indexes(work.design.slits)
         stars = cut.count(index => model.is_star(index))
-        if 2 <= stars < cut.size and model.held() == model.pins {
+        if 2 <= stars < cut.size and model.held() == model.pinned() {
           model.plates.push(ModelPlate {
             place: model.place,
-            pins: replace(edit model.pins, []),
+            pins: model.pinned(),
             cut,
+            spots: model.spots,
           })
 
+          model.pins = []
           work.mark_ready()
         } else {
           expect work.mark_ready() fails _
@@ -230,12 +276,19 @@ test "a survey agrees with a plain model after every step" (drawn: Bodies, actio
       }
       :reopen => if model.plates.pop() is some(plate) {
         model.place = plate.place
-        model.pins = plate.pins + model.pins.filter(pin => not plate.pins.has(pin))
+        model.pins = plate.pins.map(index => ModelPin { index, spot: plate.spots[index] })
+          + model.pins.filter(pin => not plate.pins.has(pin.index))
         work.reopen()
       }
-      :restart => {
-        saved = json.decode_saved<Survey>(json.encode(work.survey))
-        work = Bench.new(model.catalog(), small, saved)
+      :restart => work = restarted(work, model)
+      :correct(choice, east, north) => {
+        edit spot = model.spots[choice % bodies.size]
+        spot = Spot { east: spot.east + east, north: spot.north + north }
+        work = restarted(work, model)
+      }
+      :renumber(first, second) => {
+        model.spots.swap(first % bodies.size, second % bodies.size)
+        work = restarted(work, model)
       }
     }
 
