@@ -12,8 +12,6 @@
   the telescope's plate scale and any mirror flip.
 - Must the alignment stars be spread out? Only their number counts, so three neighbors in a line make
   a plate ready, though they'd fix its angle poorly. She can pin better ones.
-- Should a pin follow its name, or its place? It follows the name, so if a new catalog gives that name
-  to another galaxy, the pin moves there without a word. It could be reported as not held.
 - Is 1 arcsecond, with the same name, the right test for an observed target? One whose coordinates are
   corrected by 0.9 across a slit 1 wide counts as observed, though the slit missed it, and one that's
   renamed is cut again. The test could be whether it now falls in a ready slit.
@@ -30,11 +28,13 @@
 1. No two stripes share a detector row.
 2. Each chosen target's required range of color lands on the detector.
 3. A pinned slit is never dropped silently: it's cut, or the screen says why it can't be.
-4. A plate is marked ready only when it has the required number of alignment stars, and all its pins.
+4. A plate is marked ready only when it has the required number of alignment stars, and each pin has
+   a slit within 1 arcsecond of that pin's coordinates.
 5. No other choice of slits, with the same pins and enough stars, is worth more.
 6. A target that isn't on a ready plate carries over to the next, and one that is isn't cut again
    unless it's pinned.
 7. A saved plate is never lost or half written, and a cutting list exists only for a ready plate.
+8. A folder that an earlier version saved still opens, with its plates and lists unchanged.
 
 ## Other rules
 - An alignment star's box makes a stripe too, and takes rows like any slit. Stars are used again on
@@ -43,6 +43,11 @@
   as many as it can. It takes no spare ones unless they're pinned.
 - Of two pins that want the same rows, the earlier is held. A pin that isn't held stays pinned, even
   if its target leaves the catalog, and is held again as soon as it can be.
+- A pin keeps the coordinates that it was made at. Within 1 arcsecond of them, its slit follows the
+  catalog. Beyond that, the pin isn't held and its source gets no slit, and the reason that's given
+  is that it has moved, even if it's also off the plate.
+- A pin in an older record has no coordinates. It takes the first that a catalog gives its name, and
+  those are saved.
 - The screen counts the pins that aren't held, and says why for the earliest. Each of the others says
   why when it's selected, or when its turn comes.
 - The sentences below the panels wrap, and show the first 64 columns of a name. The files have all of it.
@@ -54,8 +59,8 @@
   if a ready plate has a slit of that name within 1 arcsecond of its present coordinates.
 - A new survey starts at angle 0, on the source nearest the middle of the field. Each later plate
   starts where the last one was, with no pins.
-- Reopening a plate deletes its list, brings back its place and pins, keeps any newer pins, and picks
-  its slits afresh.
+- Reopening a plate deletes its list, brings back its place and pins, keeps any newer pins on other
+  names, and picks its slits afresh. Its pins have the coordinates that their slits were cut for.
 - A change to the instrument or the catalog leaves ready plates as they were.
 - A missing `instrument.json` is written again as it was for the last ready plate, if there is one.
 - At each start, a list that's missing from the folder is written again. One that differs from its

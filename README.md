@@ -37,6 +37,10 @@ Coordinates are degrees, or sexagesimal with `ra` in hours. A priority is a whol
 better. `blue_nm` and `red_nm` are the range of color that has to land on the detector, and
 `slit_arcsec` replaces the usual slit length. Any other column has to have a name that starts with `#`.
 
+A pin belongs to a name and to the coordinates that it was made at. While the catalog puts that name
+more than 1 arcsecond from there, the pin isn't held, and the screen says that it has moved. To accept
+the new place, unpin it and pin it again.
+
 ## The folder
 - `plate-01.csv`, and so on, has a ready plate's slits, with its center and its angle east of north.
   x and y are arcseconds from the center. Slits run along y, and red light is bent toward +x. At an
@@ -49,23 +53,29 @@ better. `blue_nm` and `red_nm` are the range of color that has to land on the de
 
 ## What's proved
 These hold for any catalog, instrument, place and pins, from the catalog as it was read to the plate
-that's marked ready. They don't say that the program never panics. The formula for where a
-coordinate falls on the plate is only tested, and the proofs take its answers as given.
+that's marked ready. They don't say that the program never panics. The formulas for where a
+coordinate falls on the plate, and for whether two are within 1 arcsecond, are only tested, and the
+proofs take their answers as given.
 - Every slit is for one of the catalog's sources, at the place where it falls. Its width and length
   are the instrument's, unless its target has a length of its own.
 - No two stripes share a detector row, and a stripe's rows hold all of its slit's light.
 - Every slit is wholly on the plate, and every color that its target asks for gets through the filter
   and lands on the detector, from every part of the slit.
-- A pin that could be cut is, unless an earlier pin has its rows. Any other is in the list of pins
-  that aren't held, with a reason that's true. Showing that on the screen is only tested.
+- A pin that could be cut is, unless its source has moved or an earlier pin has its rows. Any other
+  is in the list of pins that aren't held, with a reason that's true. Showing that on the screen is
+  only tested.
+- A source that has moved more than 1 arcsecond from its pin has no slit, and no plate is marked ready
+  unless each pin has a slit within 1 arcsecond of that pin's coordinates.
 - No other set of slits that could go with the held pins has more of the required stars, or as many
-  and a higher total priority. That counts every star and unobserved target in the catalog.
+  and a higher total priority. That counts every star and unobserved target in the catalog, except
+  those that have moved from their pins.
 - A plate can be marked ready exactly when it has the required stars, all its pins and a target. It
   then keeps the slits, pins, place and instrument that it was designed with.
 - A target that a ready plate took isn't cut again unless it's pinned, and every other one is in the
   running for the next plate. Matching a saved slit with the catalog's target is only tested.
 - Moving, pinning and marking ready leave the earlier plates as they were. Reopening takes back just
-  the last, and loses no pin. Which key does which is only tested.
+  the last, and leaves every pinned name pinned. That plate's pins get the coordinates that their
+  slits were cut for. Which key does which is only tested.
 - A cutting list has one line for each of its plate's slits, whose cells read back as that slit's
   name, place, width, length, rows and the rest. The columns' headings and the order of the lines
   are only tested.
@@ -79,6 +89,7 @@ compared with their plates, and the screen says if any differs.
 
 ## What's only tested
 - Reading the catalog and the instrument, and that the record reads back as it was saved.
+- That a folder from before pins had coordinates opens, with its plates and lists unchanged.
 - That a lost list or instrument is written again from the record.
 - The screen and its keys. At 80 by 24, the reason why a pin isn't held shows whole, even with very
   long names.

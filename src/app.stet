@@ -32,7 +32,7 @@ pub type App {
 // With no saved survey, the plate starts in the middle of the field.
 pub fn App.new(take sources: Catalog, device: Instrument, take saved: Survey?) -> App {
   claim result.bench.device == device
-  claim if saved is some(earlier) { result.bench.survey == earlier }
+  claim if saved is some(earlier) { result.bench.survey.carries_on(earlier) }
 
   work = saved else Survey.new(Pose { center: sources.most_central().position })
   camera = Camera.new(work.pose.center)

@@ -2,7 +2,7 @@ import csv
 import sim
 import system { FakeDisk }
 import ./projection { Pose }
-import ./samples { design_for, field, middle, with_plates }
+import ./samples { design_for, field, middle, toggle_pin, with_plates }
 
 // Counts the saves that have ended, and outlives a crash.
 port Progress {
@@ -57,15 +57,46 @@ test "a survey is saved with its lists, and a reopened plate's list goes" {
 test "the record reads back as it was, whatever the names hold" (name: Text, pose: Pose) {
   var work = Survey.new(middle), text = "{field}\n"
   csv.add_exact_row(edit text, ["<{name}>", "150", "0.03", "1", "", "", ""], ',')
-  work.toggle_pin("<{name}>")
+  toggle_pin(edit work, "<{name}>", text)
   work.mark_ready(design_for(work, text, Instrument { slit_width_arcsec: 0.7001, rows: 2001 }))
-  work.toggle_pin(name)
+  toggle_pin(edit work, name)
   work.move_to(pose)
 
   var folder = opened()
   folder.save(work)
   expect Archive.open("out").1 == work
   expect csv.rows(io.read_text("out/plate-01.csv"), ',')[1][0] == "<{name}>"
+}
+
+// These are from a release whose pins were only names, with the record's usual values left out.
+const older_record = """
+  \{"pose": \{"center": \{"ra": 150, "dec": 0.02}}, "pins": ["s1"], "plates": [\{
+    "pose": \{"center": \{"ra": 150, "dec": 0.02}}, "device": \{"required_stars": 1}, "pins": ["b"],
+    "slits": [
+      \{"source": \{"name": "b", "position": \{"ra": 150, "dec": 0.01}, "priority": 1},
+        "at": \{"x": 0, "y": -36}, "first_row": 817, "end_row": 871},
+      \{"source": \{"name": "s1", "position": \{"ra": 150, "dec": 0.02}, "kind": "star"},
+        "at": \{"x": 0, "y": 0}, "first_row": 1012, "end_row": 1036}]}]}
+  """
+
+const older_list = """
+  name,kind,x_arcsec,y_arcsec,width_arcsec,length_arcsec,first_row,last_row,priority,pinned,ra,dec,plate_ra,plate_dec,plate_angle
+  s1,star,0.0000,0.0000,4.0000,4.0000,1012,1035,0,no,150.0000000,0.0200000,150.0000000,0.0200000,0.0
+  b,target,0.0000,-36.0000,1.0000,10.0000,817,870,1,yes,150.0000000,0.0100000,150.0000000,0.0200000,0.0
+  """
+  + "\n"
+
+test "an older folder opens, and is saved again with its plates and lists unchanged" {
+  io.make_folders("out")
+  io.save("out/survey.json", older_record)
+  io.save("out/plate-01.csv", older_list)
+  work = Archive.open("out").1 else panic("it has a record")
+  expect work.pin_names() == ["s1"] and work.plates.map(plate => plate.pins) == [["b"]]
+
+  var folder = opened()
+  folder.save(work)
+  expect Archive.open("out").1 == work and lists_match_record()
+  expect io.read_text("out/plate-01.csv") == older_list
 }
 
 test "a list that's missing is written again, and one that's there is left alone" {
@@ -81,7 +112,7 @@ test "a list that's missing is written again, and one that's there is left alone
 
 test "a plate that's made again in the same place, with other slits, gets a new list" {
   var folder = opened(), again = Survey.new(middle)
-  again.toggle_pin("rival")
+  toggle_pin(edit again, "rival")
   again.mark_ready(design_for(again))
   folder.save(with_plates(1))
   folder.save(again)

@@ -5,7 +5,7 @@ import ./layout { Layout, Sighting, Trouble, has_true_reason, is_held_or_yields,
 import ./optics { Obstacle, Slit, is_sound }
 import ./picker { are_apart, beats, share_a_row }
 import ./projection { Plane, Pose }
-import ./survey { Survey, takes }
+import ./survey { Survey, has_left_pin, moved_names, takes }
 
 pub type Bench {
   pub readonly catalog: Frozen<Catalog>,
@@ -16,11 +16,17 @@ pub type Bench {
 }
   // What's shown, and what's marked ready, is never left over from another pose or other pins.
   claim identical(@observed, @survey.observed(@catalog))
-  claim @design == design_for(@catalog, @device, @survey.pose, @survey.pins, @observed)
-  claim @design.pins == @survey.pins and @design.device == @device
+  claim @design == design_for(@catalog, @device, @survey, @observed)
+  claim @design.pins == @survey.pin_names() and @design.device == @device
 
   // Each slit is for one of the catalog's sources, at the place where that source falls.
   claim every slit in @design.slits { is_possible(@catalog, @device, @survey.pose, slit) }
+
+  // A pin on a source has coordinates, and no slit has its name unless it's there.
+  claim every pin in @survey.pins {
+    if pin.position is none { @catalog.position_of(pin.name) is none }
+  }
+  claim every slit in @design.slits { not has_left_pin(slit.source, @survey.pins) }
 
   // A target that a ready plate took isn't cut again unless it's pinned.
   claim every name: Text {
@@ -28,16 +34,17 @@ pub type Bench {
   }
 
   claim every slit in @design.slits {
-    @survey.pins.has(slit.source.name) or not @observed.has(slit.source.name)
+    @survey.is_pinned(slit.source.name) or not @observed.has(slit.source.name)
   }
 
   claim every pin in @design.broken_pins {
     sightings = layout.sight(@device, @catalog, @survey.pose)
-    has_true_reason(pin, @device, sightings, @survey.pins, @design.slits)
+    moved = moved_names(@survey.pins, @catalog)
+    has_true_reason(pin, @device, sightings, @survey.pin_names(), moved, @design.slits)
   }
 
-  claim honors_pins(@catalog, @device, @survey.pose, @survey.pins, @design.slits)
-  claim is_best(@catalog, @device, @survey.pose, @survey.pins, @observed, @design.slits)
+  claim honors_pins(@catalog, @device, @survey, @design.slits)
+  claim is_best(@catalog, @device, @survey, @observed, @design.slits)
 
 // What has become of a source on the plate that's being designed.
 pub type Status =
@@ -49,11 +56,13 @@ pub type Status =
   | passed_over(Slit)
 
 pub fn Bench.new(take sources: Catalog, device: Instrument, take work: Survey) -> Bench {
-  claim result.survey == work and result.device == device
+  claim result.survey.carries_on(work) and result.device == device
 
-  observed = work.observed(sources)
-  design = design_for(sources, device, work.pose, work.pins, observed)
-  Bench { catalog: Frozen.of(sources), device, survey: work, observed, design }
+  var placed = work
+  placed.place_pins(sources)
+  observed = placed.observed(sources)
+  design = design_for(sources, device, placed, observed)
+  Bench { catalog: Frozen.of(sources), device, survey: placed, observed, design }
 }
 
 pub fn Bench.move_to(edit self, pose: Pose) {
@@ -61,18 +70,18 @@ pub fn Bench.move_to(edit self, pose: Pose) {
   claim @survey.plates == old @survey.plates
 
   @survey.move_to(pose)
-  @design = design_for(@catalog, @device, @survey.pose, @survey.pins, @observed)
+  @design = design_for(@catalog, @device, @survey, @observed)
 }
 
 pub fn Bench.toggle_pin(edit self, name: Str) {
-  claim every pin: Text {
-    @survey.pins.has(pin) == ((old @survey.pins).has(pin) != (pin == name))
+  claim every other: Text {
+    @survey.is_pinned(other) == ((old @survey).is_pinned(other) != (other == name))
   }
 
   claim @survey.plates == old @survey.plates
 
-  @survey.toggle_pin(name)
-  @design = design_for(@catalog, @device, @survey.pose, @survey.pins, @observed)
+  @survey.toggle_pin(name, @catalog)
+  @design = design_for(@catalog, @device, @survey, @observed)
 }
 
 pub fn Bench.mark_ready(edit self) {
@@ -82,26 +91,25 @@ pub fn Bench.mark_ready(edit self) {
     @survey.plates.last() is some(plate)
       and @survey.plates == old @survey.plates + [plate]
       and plate.slits == old @design.slits
-      and plate.pins == old @survey.pins
+      and plate.pins == (old @survey).pin_names()
       and plate.pose == old @survey.pose
       and plate.device == @device
   }
 
   @survey.mark_ready(@design)
   @observed = @survey.observed(@catalog)
-  @design = design_for(@catalog, @device, @survey.pose, @survey.pins, @observed)
+  @design = design_for(@catalog, @device, @survey, @observed)
 }
 
 pub fn Bench.reopen(edit self) {
   require @survey.plates.size > 0
   claim @survey.plates == (old @survey.plates)[..old @survey.plates.size - 1]
-  claim every pin in old @survey.pins + (old @survey.plates)[@survey.plates.size].pins {
-    @survey.pins.has(pin)
-  }
+  claim every pin in old @survey.pins { @survey.is_pinned(pin.name) }
+  claim every name in (old @survey.plates)[@survey.plates.size].pins { @survey.is_pinned(name) }
 
   @survey.reopen()
   @observed = @survey.observed(@catalog)
-  @design = design_for(@catalog, @device, @survey.pose, @survey.pins, @observed)
+  @design = design_for(@catalog, @device, @survey, @observed)
 }
 
 // How many of the catalog's targets no ready plate has taken.
@@ -110,7 +118,7 @@ pub fn Bench.unobserved_count(self) -> Int { @catalog.target_count - @observed.s
 pub fn Bench.status(self, index: Size) -> Status {
   source = @catalog.sources[index]
   if @design.slits.first_where(slit => slit.source.name == source.name) is some(slit) {
-    return if @survey.pins.has(source.name) { :pinned(slit) } else { :chosen(slit) }
+    return if @survey.is_pinned(source.name) { :pinned(slit) } else { :chosen(slit) }
   }
 
   if @design.broken_pins.first_where(pin => pin.name == source.name) is some(pin) {
@@ -125,31 +133,33 @@ pub fn Bench.status(self, index: Size) -> Status {
 fn design_for(
   sources: Catalog,
   device: Instrument,
-  pose: Pose,
-  pins: [Text],
+  work: Survey,
   observed: Map<Text, Size>,
 ) -> Layout {
-  claim result.pins == pins and result.device == device
-  claim every slit in result.slits { is_possible(sources, device, pose, slit) }
+  claim result.pins == work.pin_names() and result.device == device
+  claim every slit in result.slits { is_possible(sources, device, work.pose, slit) }
+  claim every slit in result.slits { not has_left_pin(slit.source, work.pins) }
   claim every slit in result.slits {
-    pins.has(slit.source.name) or not observed.has(slit.source.name)
+    work.is_pinned(slit.source.name) or not observed.has(slit.source.name)
   }
 
   claim every pin in result.broken_pins {
-    has_true_reason(pin, device, layout.sight(device, sources, pose), pins, result.slits)
+    seen = layout.sight(device, sources, work.pose)
+    moved = moved_names(work.pins, sources)
+    has_true_reason(pin, device, seen, work.pin_names(), moved, result.slits)
   }
 
-  claim honors_pins(sources, device, pose, pins, result.slits)
-  claim is_best(sources, device, pose, pins, observed, result.slits)
+  claim honors_pins(sources, device, work, result.slits)
+  claim is_best(sources, device, work, observed, result.slits)
 
-  sightings = layout.sight(device, sources, pose)
+  sightings = layout.sight(device, sources, work.pose)
   prove every slit: Slit {
-    if is_possible(sources, device, pose, slit) {
+    if is_possible(sources, device, work.pose, slit) {
       sightings.has(Sighting { source: slit.source, at: slit.at })
     }
   }
 
-  Layout.arrange(device, sightings, pins, observed)
+  Layout.arrange(device, sightings, work.pin_names(), moved_names(work.pins, sources), observed)
 }
 
 // The rules, stated from the catalog and the pose, so that they cover every step on the way to the
@@ -162,35 +172,32 @@ spec fn is_possible(sources: Catalog, device: Instrument, pose: Pose, slit: Slit
     and is_sound(device, slit)
 }
 
-// Whether every pin that could have a slit has it, unless an earlier pin has its rows.
-spec fn honors_pins(
-  sources: Catalog,
-  device: Instrument,
-  pose: Pose,
-  pins: [Text],
-  cut: [Slit],
-) -> Bool {
+// Whether every pin that could have a slit has it, unless its source has left it or an earlier pin
+// has its rows.
+spec fn honors_pins(sources: Catalog, device: Instrument, work: Survey, cut: [Slit]) -> Bool {
   every slit: Slit {
-    if is_possible(sources, device, pose, slit) and pins.has(slit.source.name) {
-      is_held_or_yields(slit, pins, cut)
+    if is_possible(sources, device, work.pose, slit)
+        and work.is_pinned(slit.source.name)
+        and not has_left_pin(slit.source, work.pins) {
+      is_held_or_yields(slit, work.pin_names(), cut)
     }
   }
 }
 
 // Whether nothing else that could go with the held pins is better. A rival may use any source that
-// isn't observed, so each of those is in the running.
+// isn't observed and hasn't left a pin, so each of those is in the running.
 spec fn is_best(
   sources: Catalog,
   device: Instrument,
-  pose: Pose,
-  pins: [Text],
+  work: Survey,
   observed: Map<Text, Size>,
   cut: [Slit],
 ) -> Bool {
-  held = pinned_among(cut, pins)
+  held = pinned_among(cut, work.pin_names())
   every rival: List<Slit> {
     if are_apart(rival) and every slit in rival {
-      is_possible(sources, device, pose, slit)
+      is_possible(sources, device, work.pose, slit)
+        and not has_left_pin(slit.source, work.pins)
         and not observed.has(slit.source.name)
         and every other in held { not share_a_row(slit, other) }
     } {

@@ -75,6 +75,14 @@ pub fn Catalog.find(self, name: Str) -> Size? {
   @index_by_name.get(name)
 }
 
+pub fn Catalog.position_of(self, name: Str) -> Position? {
+  claim every source in @sources {
+    if source.name == name { result == source.position }
+  }
+
+  @sources[try @find(name)].position
+}
+
 pub fn Catalog.most_central(self) -> read Source {
   @sources[projection.find_most_central(@directions) else panic("it has a source")]
 }

@@ -1,11 +1,12 @@
 import ./instrument { Instrument }
-import ./samples { design_for, field, middle }
+import ./samples { design_for, field, middle, toggle_pin }
 import ./survey { Survey }
 
 test "the list has each slit's place and size, from the top down" {
   var work = Survey.new(middle)
-  work.toggle_pin("rival, too")
-  work.mark_ready(design_for(work, field.replace("rival", "\"rival, too\"")))
+  sources = field.replace("rival", "\"rival, too\"")
+  toggle_pin(edit work, "rival, too", sources)
+  work.mark_ready(design_for(work, sources))
   pose = "150.0000000,0.0000000,0.0"
   expect text(work.plates[0]).lines() == [
     "name,kind,x_arcsec,y_arcsec,width_arcsec,length_arcsec,first_row,last_row,priority,pinned,ra,dec,plate_ra,plate_dec,plate_angle",

@@ -49,7 +49,7 @@ pub fn draw(edit frame: Frame, state: App) {
 fn draw_gutter(edit frame: Frame, state: App) {
   (work, height) = (state.bench, 2 * frame.rows)
   for slit in work.design.slits {
-    is_pinned = work.survey.pins.has(slit.source.name)
+    is_pinned = work.survey.is_pinned(slit.source.name)
     if not is_pinned and slit.source.kind is :target { continue }
     mark: Mark = if is_pinned { :pinned } else { :star_box }
     frame.put(1, middle_line(work.device, slit, height) / 2, mark.symbol, mark.style())

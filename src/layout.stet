@@ -8,7 +8,7 @@ import ./projection { Offset, Plane, Pose }
 // A source that's behind the plate, and where.
 pub data Sighting { source: Source, at: Offset }
 
-pub type Trouble = blocked(Obstacle) | clashes_with(Text)
+pub type Trouble = moved | blocked(Obstacle) | clashes_with(Text)
 pub data BrokenPin { name: Text, trouble: Trouble }
 
 pub type Layout {
@@ -53,38 +53,42 @@ pub fn sight(device: Instrument, sources: Catalog, pose: Pose) -> List<Sighting>
   sightings
 }
 
-// Where two pins clash, the earlier one is held. `observed` has the targets that earlier plates
-// took.
+// Where two pins clash, the earlier one is held. `moved` has the pins whose sources are no longer
+// where they were pinned, and `observed` has the targets that earlier plates took.
 pub fn Layout.arrange(
   device: Instrument,
   sightings: [Sighting],
   pins: [Text],
+  moved: Set<Text>,
   observed: Map<Text, Size>,
 ) -> Layout {
   proved require have_own_names(sightings)
   claim result.device == device and result.pins == pins
-  claim every slit in result.slits { is_sighted(sightings, slit) }
+  claim every slit in result.slits {
+    is_sighted(sightings, slit) and not moved.has(slit.source.name)
+  }
+
   claim every slit in result.slits {
     pins.has(slit.source.name) or not observed.has(slit.source.name)
   }
 
-  claim holds_all_it_can(device, sightings, pins, result.slits)
+  claim holds_all_it_can(device, sightings, pins, moved, result.slits)
   claim every pin in result.broken_pins {
-    has_true_reason(pin, device, sightings, pins, result.slits)
+    has_true_reason(pin, device, sightings, pins, moved, result.slits)
   }
 
   // Nothing else that could go with the pins that are held is better.
   claim every rival: List<Slit> {
     held = pinned_among(result.slits, pins)
     if are_apart(rival)
-        and every slit in rival { is_open(device, sightings, observed, held, slit) } {
+        and every slit in rival { is_open(device, sightings, moved, observed, held, slit) } {
       not beats(held + rival, result.slits, device.required_stars)
     }
   }
 
-  (held, broken_pins) = hold_pins(device, sightings, pins)
+  (held, broken_pins) = hold_pins(device, sightings, pins, moved)
   wanted: StarCount = max(device.required_stars - count_stars(held), 0)
-  picked = picker.pick(open_slits(device, sightings, observed, held), wanted)
+  picked = picker.pick(open_slits(device, sightings, moved, observed, held), wanted)
   prove every slit in picked { not pins.has(slit.source.name) }
   prove pinned_among(held + picked, pins) == held
   Layout { device, pins, slits: held + picked, broken_pins }
@@ -99,13 +103,20 @@ fn hold_pins(
   device: Instrument,
   sightings: [Sighting],
   pins: [Text],
+  moved: Set<Text>,
 ) -> (List<Slit>, List<BrokenPin>) {
   proved require have_own_names(sightings)
-  claim holds_all_it_can(device, sightings, pins, result.0)
-  claim every pin in result.1 { has_true_reason(pin, device, sightings, pins, result.0) }
+  claim holds_all_it_can(device, sightings, pins, moved, result.0)
+  claim every pin in result.1 {
+    has_true_reason(pin, device, sightings, pins, moved, result.0)
+  }
+
   claim are_apart(result.0)
   claim every slit in result.0 {
-    is_sound(device, slit) and is_sighted(sightings, slit) and pins.has(slit.source.name)
+    is_sound(device, slit)
+      and is_sighted(sightings, slit)
+      and pins.has(slit.source.name)
+      and not moved.has(slit.source.name)
   }
 
   claim every pin in pins {
@@ -117,14 +128,20 @@ fn hold_pins(
     invariant every slit: Slit {
       if is_sound(device, slit)
           and is_sighted(sightings, slit)
-          and pins[..done].has(slit.source.name) {
+          and pins[..done].has(slit.source.name)
+          and not moved.has(slit.source.name) {
         is_held_or_yields(slit, pins, held)
       }
     }
 
-    invariant every pin in broken { has_true_reason(pin, device, sightings, pins, held) }
+    invariant every pin in broken { has_true_reason(pin, device, sightings, pins, moved, held) }
 
     prove every slit in held { is_pinned_before(pins, slit.source.name, name) }
+    if moved.has(name) {
+      broken.push(BrokenPin { name, trouble: :moved })
+      continue
+    }
+
     slit = pinned_slit(device, sightings, name) catch obstacle {
       broken.push(BrokenPin { name, trouble: :blocked(obstacle) })
       continue
@@ -149,20 +166,21 @@ fn pinned_slit(device: Instrument, sightings: [Sighting], name: Str) -> Slit {
 fn open_slits(
   device: Instrument,
   sightings: [Sighting],
+  moved: Set<Text>,
   observed: Map<Text, Size>,
   held: [Slit],
 ) -> List<Slit> {
   claim every slit: Slit {
-    result.has(slit) == is_open(device, sightings, observed, held, slit)
+    result.has(slit) == is_open(device, sightings, moved, observed, held, slit)
   }
 
   var open = List<Slit>()
   for done, sighting in sightings {
     invariant every slit: Slit {
-      open.has(slit) == is_open(device, sightings[..done], observed, held, slit)
+      open.has(slit) == is_open(device, sightings[..done], moved, observed, held, slit)
     }
 
-    if observed.has(sighting.source.name) { continue }
+    if moved.has(sighting.source.name) or observed.has(sighting.source.name) { continue }
     slit = optics.cut(device, sighting.source, sighting.at) catch _ { continue }
     if not held.any(other => share_a_row(slit, other)) { open.push(slit) }
   }
@@ -186,15 +204,19 @@ pub spec fn is_pinned_before(pins: [Text], earlier: Text, later: Text) -> Bool {
   any i in 0..pins.size { pins[i] == later and pins[..i].has(earlier) }
 }
 
-// A pin that could be cut is, unless an earlier pin has its rows.
+// A pin that could be cut is, unless it has moved or an earlier pin has its rows.
 spec fn holds_all_it_can(
   device: Instrument,
   sightings: [Sighting],
   pins: [Text],
+  moved: Set<Text>,
   cut: [Slit],
 ) -> Bool {
   every slit: Slit {
-    if is_sound(device, slit) and is_sighted(sightings, slit) and pins.has(slit.source.name) {
+    if is_sound(device, slit)
+        and is_sighted(sightings, slit)
+        and pins.has(slit.source.name)
+        and not moved.has(slit.source.name) {
       is_held_or_yields(slit, pins, cut)
     }
   }
@@ -212,9 +234,11 @@ pub spec fn has_true_reason(
   device: Instrument,
   sightings: [Sighting],
   pins: [Text],
+  moved: Set<Text>,
   cut: [Slit],
 ) -> Bool {
-  pins.has(pin.name) and match pin.trouble {
+  pins.has(pin.name) and (pin.trouble is :moved) == moved.has(pin.name) and match pin.trouble {
+    :moved => true
     :blocked(obstacle) => (obstacle is :off_plate
         or any seen in sightings { seen.source.name == pin.name })
       and every seen in sightings {
@@ -243,12 +267,14 @@ spec fn could_be_cut(device: Instrument, sightings: [Sighting], name: Str) -> Bo
 spec fn is_open(
   device: Instrument,
   sightings: [Sighting],
+  moved: Set<Text>,
   observed: Map<Text, Size>,
   held: [Slit],
   slit: Slit,
 ) -> Bool {
   is_sound(device, slit)
     and is_sighted(sightings, slit)
+    and not moved.has(slit.source.name)
     and not observed.has(slit.source.name)
     and every other in held { not share_a_row(slit, other) }
 }

@@ -16,7 +16,7 @@ fn star(name: Str, y: Coordinate) -> Sighting {
 
 fn arranged(sightings: [Sighting], pins: [Text] = [], observed: [Text] = []) -> Layout {
   plates = Map.of(observed, name => (name, Size(1)))
-  Layout.arrange(Instrument { required_stars: 1 }, sightings, pins, plates)
+  Layout.arrange(Instrument { required_stars: 1 }, sightings, pins, Set(), plates)
 }
 
 fn Layout.names(self) -> Text { @slits.map(slit => slit.source.name).sorted().join(" ") }

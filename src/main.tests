@@ -132,7 +132,7 @@ test "whichever key follows a pin, it's saved in half a second, or as the screen
 
     // Space and p take the pin off again.
     saved = json.decode_saved<Survey>(contents_of("survey.json"))
-    expect saved.pins.has("north") == (key is not ' ' | 'p')
+    expect saved.is_pinned("north") == (key is not ' ' | 'p')
   })
 }
 

@@ -24,6 +24,10 @@ pub type Plane { center: Direction, right: Direction, up: Direction }
 
 const arcseconds_per_radian = 648_000.0 / pi
 
+// How far, in arcseconds, a source's coordinates may be corrected before they're taken to be
+// another place.
+const max_correction = 1.0
+
 pub fn Pose.turned(self, degrees: Tenths) -> Pose {
   Pose { center: @center, angle: Tenths.units((@angle + degrees).units.floor_mod(3600)) }
 }
@@ -41,6 +45,10 @@ pub fn Direction.position(self) -> Position {
 pub fn Direction.distance_to(self, other: Direction) -> F64 {
   between = mix(1.0, self, -1.0, other)
   dot(between, between).sqrt() * arcseconds_per_radian
+}
+
+pub fn is_same_place(a: Position, b: Position) -> Bool {
+  Direction.toward(a).distance_to(Direction.toward(b)) <= max_correction
 }
 
 // Returns the index of the direction that's nearest to their average, or none if there are none.

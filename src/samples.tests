@@ -23,7 +23,12 @@ pub const middle = Pose { center: Position { ra: 150, dec: 0 } }
 pub fn design_for(work: Survey, text: Str = field, device: Instrument = Instrument {}) -> Layout {
   sources = Catalog.parse(text)
   sightings = layout.sight(device, sources, work.pose)
-  Layout.arrange(device, sightings, work.pins, work.observed(sources))
+  moved = survey.moved_names(work.pins, sources)
+  Layout.arrange(device, sightings, work.pin_names(), moved, work.observed(sources))
+}
+
+pub fn toggle_pin(edit work: Survey, name: Str, text: Str = field) {
+  work.toggle_pin(name, Catalog.parse(text))
 }
 
 pub fn names_in(design: Layout) -> Text {

@@ -93,7 +93,7 @@ fn Chart.draw_sources(edit self, work: Bench) {
     @add_mark(at, if is_observed { :observed } else { Mark.without_slit(work.catalog, source) })
   }
 
-  for name in work.design.slits.map(slit => slit.source.name) + work.survey.pins {
+  for name in work.design.slits.map(slit => slit.source.name) + work.survey.pin_names() {
     index = work.catalog.find(name) else continue  // A pin may outlast its target.
     at = @cell_of(work.catalog.directions[index]) else continue
     @add_mark(at, Mark.of(work, index))

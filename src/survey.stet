@@ -5,7 +5,8 @@ import ./instrument { Instrument }
 import ./layout { Layout, is_cut }
 import ./optics { Slit, is_sound }
 import ./picker { are_apart, stars_in }
-import ./projection { Direction, Pose }
+import ./projection { Pose, is_same_place }
+import ./sky { Position }
 
 // A plate that's ready to cut. It keeps its own copy of the instrument and its sources, so that
 // later edits to those files don't change it.
@@ -22,23 +23,45 @@ pub type Plate {
   claim every pin in @pins { is_cut(@slits, pin) }
   claim stars_in(@slits) >= @device.required_stars
 
+// A pin belongs to its name and to the coordinates that it was made at. One from an older record
+// has none until a catalog lists its name.
+pub data Pin { name: Text, position: Position? }
+
 pub type Survey {
   pub readonly plates: List<Plate> = [],
   pub readonly pose: Pose,
-  pub readonly pins: List<Text> = [],  // by name, the earliest first
+  pub readonly pins: List<Pin> = [],  // the earliest first
 }
 
 // Reading a survey tests the claims on Plate, so a file that breaks them is refused.
-pub Survey is Json { is_saved = true }
+pub Survey is Json {
+  is_saved = true
+  version = 2
+  fn upgrade(take old: SurveyV1) -> Survey {
+    pins = old.pins.map(name => Pin { name, position: none })
+    Survey { plates: old.plates, pose: old.pose, pins }
+  }
+}
+
 pub Plate is Json
+
+// An older record, whose pins are only names.
+data SurveyV1 { plates: List<Plate> = [], pose: Pose, pins: List<Text> = [] }
+pub SurveyV1 is Json
 
 pub type Unready = broken_pin | too_few_stars | no_targets
 
-// How far, in arcseconds, a target's coordinates may be corrected before its old slit is taken to
-// have missed it.
-const same_place = 1.0
-
 pub fn Survey.new(pose: Pose) -> Survey { Survey { pose } }
+
+// Whether this is the saved survey, with at most some coordinates for pins that had none.
+pub spec fn Survey.carries_on(self, saved: Survey) -> Bool {
+  @plates == saved.plates
+    and @pose == saved.pose
+    and @pins.size == saved.pins.size
+    and every index, pin in saved.pins {
+      @pins[index].name == pin.name and (pin.position is none or @pins[index] == pin)
+    }
+}
 
 pub fn Survey.move_to(edit self, pose: Pose) {
   claim self == Survey { ..old self, pose }
@@ -46,18 +69,63 @@ pub fn Survey.move_to(edit self, pose: Pose) {
   @pose = pose
 }
 
-pub fn Survey.toggle_pin(edit self, name: Str) {
-  claim every pin: Text { @pins.has(pin) == ((old @pins).has(pin) != (pin == name)) }
+pub fn Survey.pin_names(self) -> List<Text> { @pins.map(pin => pin.name) }
+pub fn Survey.is_pinned(self, name: Str) -> Bool { @pins.any(pin => pin.name == name) }
+
+// Pins the name where the catalog now has it, or takes its pin off, wherever that was made.
+pub fn Survey.toggle_pin(edit self, name: Str, sources: Catalog) {
+  claim every other: Text {
+    @is_pinned(other) == ((old self).is_pinned(other) != (other == name))
+  }
+
   claim @plates == old @plates and @pose == old @pose
 
   // The others keep their order, so a new pin never takes the rows of one that was held.
-  claim if (old @pins).has(name) {
-    @pins == (old @pins).filter(pin => pin != name)
+  claim if (old self).is_pinned(name) {
+    @pins == (old @pins).filter(pin => pin.name != name)
   } else {
-    @pins.size == old @pins.size + 1 and @pins[..old @pins.size] == old @pins
+    @pins == old @pins + [Pin { name, position: sources.position_of(name) }]
   }
 
-  if @pins.any(pin => pin == name) { @pins.retain(pin => pin != name) } else { @pins.push(name) }
+  if @is_pinned(name) {
+    @pins.retain(pin => pin.name != name)
+  } else {
+    @pins.push(Pin { name, position: sources.position_of(name) })
+  }
+}
+
+// Gives the catalog's coordinates to the pins that have none.
+pub fn Survey.place_pins(edit self, sources: Catalog) {
+  claim @carries_on(old self)
+  claim every index, pin in old @pins {
+    if pin.position is none { @pins[index].position == sources.position_of(pin.name) }
+  }
+
+  @pins = @pins.map(pin => Pin { ..pin, position: pin.position else sources.position_of(pin.name) })
+}
+
+// Returns the names that the catalog now puts somewhere other than where they were pinned.
+pub fn moved_names(pins: [Pin], sources: Catalog) -> Set<Text> {
+  claim every name: Text {
+    result.has(name)
+      == any source in sources.sources { source.name == name and has_left_pin(source, pins) }
+  }
+
+  var moved = Set<Text>()
+  for pin in pins {
+    listed = sources.position_of(pin.name) else continue
+    if not pin.is_at(listed) { moved.add(pin.name) }
+  }
+
+  moved
+}
+
+pub spec fn has_left_pin(source: Source, pins: [Pin]) -> Bool {
+  pins.any(pin => pin.name == source.name and not pin.is_at(source.position))
+}
+
+pub fn Pin.is_at(self, position: Position) -> Bool {
+  @position is some(own) and is_same_place(own, position)
 }
 
 // Returns why a plate with these slits can't be marked ready, or none if it can.
@@ -75,14 +143,28 @@ pub fn why_unready(design: Layout) -> Unready? {
 
 // Adds the plate, and starts the next in the same place with no pins.
 pub fn Survey.mark_ready(edit self, design: Layout) {
-  proved require design.pins == @pins
+  proved require design.pins == @pin_names()
+  proved require every slit in design.slits { not has_left_pin(slit.source, @pins) }
   claim succeeds == (why_unready(design) is none)
   claim if fails { self == old self }
   claim if succeeds { @pins.is_empty() and @pose == old @pose }
   claim if succeeds {
     @plates
-      == old @plates
-        + [Plate { pose: @pose, device: design.device, pins: old @pins, slits: design.slits }]
+      == old @plates + [
+        Plate {
+          pose: @pose,
+          device: design.device,
+          pins: (old self).pin_names(),
+          slits: design.slits,
+        },
+      ]
+  }
+
+  // No plate is ready without what she pinned.
+  claim if succeeds {
+    every pin in old @pins {
+      design.slits.any(slit => slit.source.name == pin.name and pin.is_at(slit.source.position))
+    }
   }
 
   if why_unready(design) is some(reason) { fail reason }
@@ -94,12 +176,29 @@ pub fn Survey.mark_ready(edit self, design: Layout) {
 pub fn Survey.reopen(edit self) {
   require @plates.size > 0
   claim @plates == (old @plates)[..old @plates.size - 1]
-  claim every pin in old @pins + (old @plates)[@plates.size].pins { @pins.has(pin) }
+  claim every pin in old @pins { @is_pinned(pin.name) }
+  claim every name in (old @plates)[@plates.size].pins { @is_pinned(name) }
   claim @pose == (old @plates)[@plates.size].pose
+
+  // The plate's own pins are where their slits were cut, and the others are as they were.
+  claim every pin in @pins {
+    plate = (old @plates)[@plates.size]
+    if plate.pins.has(pin.name) {
+      plate.slits.any(slit => slit.source.name == pin.name and pin.position == slit.source.position)
+    } else {
+      (old @pins).has(pin)
+    }
+  }
 
   plate = @plates.pop() else panic("there's a plate")
   @pose = plate.pose
-  @pins = plate.pins + @pins.filter(pin => not plate.pins.has(pin))
+  @pins = plate.pins.map(name => plate.pin_as_cut(name))
+    + @pins.filter(pin => not plate.pins.has(pin.name))
+}
+
+fn Plate.pin_as_cut(self, name: Str) -> Pin {
+  slit = @slits.first_where(each => each.source.name == name) else panic("every pin is cut")
+  Pin { name, position: slit.source.position }
 }
 
 // Returns the number of the latest plate that took each of the catalog's targets. All the others
@@ -128,5 +227,5 @@ fn is_listed_target(sources: Catalog, cut: Source) -> Bool {
   index = sources.find(cut.name) else return false
   cut.kind is :target
     and sources.sources[index].kind is :target
-    and sources.directions[index].distance_to(Direction.toward(cut.position)) <= same_place
+    and is_same_place(sources.sources[index].position, cut.position)
 }

@@ -1,4 +1,4 @@
-import ./samples { design_for, field, middle, names_in, with_plates }
+import ./samples { design_for, field, middle, names_in, toggle_pin, with_plates }
 
 test "the targets that were left out carry over, and the stars are used again" {
   expect names_in(design_for(with_plates(0))) == "best north s1 s2 s3"
@@ -18,9 +18,9 @@ test "a plate isn't ready with a star too few, or a pin that isn't held" {
     required_stars: 4,
   })) fails :too_few_stars
 
-  work.toggle_pin("far")
+  toggle_pin(edit work, "far")
   expect work.mark_ready(design_for(work)) fails :broken_pin
-  expect work.plates.is_empty() and work.pins == ["far"]
+  expect work.plates.is_empty() and work.pin_names() == ["far"]
 }
 
 test "a target whose coordinates were wrong is still to be observed" {
@@ -50,15 +50,35 @@ test "a star's box doesn't count as observing it, if it later becomes a target" 
 
 test "reopening a plate brings back its place, its targets and its pins, and keeps newer pins" {
   var work = Survey.new(middle)
-  work.toggle_pin("rival")
+  toggle_pin(edit work, "rival")
   work.mark_ready(design_for(work))
   expect work.pins.is_empty()
 
   work.move_to(middle.turned(90))
-  work.toggle_pin("far")
-  work.toggle_pin("rival")
+  toggle_pin(edit work, "far")
+  toggle_pin(edit work, "rival")
   work.reopen()
-  expect work == Survey { pose: middle, pins: ["rival", "far"] }
+  expect work == Survey {
+    pose: middle,
+    pins: [
+      Pin { name: "rival", position: Position { ra: 150.01, dec: 0.001 } },
+      Pin { name: "far", position: Position { ra: 149.95, dec: 0 } },
+    ],
+  }
+}
+
+test "a pin has moved if its source is more than 1 arcsecond away, on the plate or off it" {
+  var work = Survey.new(middle)
+  toggle_pin(edit work, "north")
+  (place, has_moved) = each(
+    ("150,0.0202777", false),
+    ("150,0.0202778", true),
+    ("149.9998,0.0198", true),
+    ("330,-0.02", true),
+  )
+  design = design_for(work, field.replace("north,150,0.02", "north,{place}"))
+  expect design.broken_pins.map(pin => pin.trouble is :moved) == if has_moved { [true] } else { [] }
+  expect names_in(design) == if has_moved { "best s1 s2 s3" } else { "best north s1 s2 s3" }
 }
 
 test "a survey reads back, unless one of its plates has been made to break a rule" {

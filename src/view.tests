@@ -2,7 +2,7 @@ import csv
 import extra/tui { Frame }
 import ./catalog { Catalog }
 import ./instrument { Instrument }
-import ./samples { field, middle, names_in }
+import ./samples { field, middle, names_in, toggle_pin }
 import ./survey { Survey }
 import ./units { Band }
 
@@ -74,7 +74,7 @@ test "each reason why a pin can't be cut is put in its own words" {
     (Instrument { ..usual, central_nm: 570 }, "would lose its red end off the detector"),
   )
   var work = Survey.new(middle)
-  work.toggle_pin("best")
+  toggle_pin(edit work, "best")
   var state = App.new(Catalog.parse(field), device, work)
   expect type_into(edit state, "").text().contains("Pin not held (u unpins): best {why}.")
 }
@@ -106,13 +106,13 @@ test "a pin that isn't held is marked in the list, and no notice hides why" {
 test "u gives up just the pin that's named" {
   expect screen_after("jj j {end} ")
     .contains("2 pins not held (u unpins): best shares rows with the pin on rival.")
-  expect state_after("jj j {end} u").bench.survey.pins == ["rival", "far"]
-  expect state_after("jj uu").bench.survey.pins == ["rival"]
+  expect state_after("jj j {end} u").bench.survey.pin_names() == ["rival", "far"]
+  expect state_after("jj uu").bench.survey.pin_names() == ["rival"]
 }
 
 test "a pin on a target that has left the catalog is announced" {
   var work = Survey.new(middle)
-  work.toggle_pin("gone")
+  toggle_pin(edit work, "gone")
   var state = App.new(Catalog.parse(field), Instrument {}, work)
   expect type_into(edit state, "").text().contains("gone is no longer in the catalog.")
 }
@@ -123,7 +123,7 @@ fn screen_with_pins(first: Str, second: Str, pins: [Text], keys: Str = "") -> Te
   var text = "{field}\n", work = Survey.new(middle)
   csv.add_exact_row(edit text, [first, "150", "0.03", "1", "", "500.0001", "700.0001"], ',')
   csv.add_exact_row(edit text, [second, "150", "0.031", "1", "", "500.0001", "700.0001"], ',')
-  for pin in pins { work.toggle_pin(pin) }
+  for pin in pins { toggle_pin(edit work, pin, text) }
   var state = App.new(Catalog.parse(text), Instrument {}, work)
   squeezed(type_into(edit state, keys).text())
 }
@@ -249,7 +249,7 @@ test "whatever is pressed, a pin is cut or announced, and goes only when she say
     earlier = copy state.bench.survey
     text = type_into(edit state, press.keys, (80, 10)).text()
     (now, design) = (state.bench.survey, state.bench.design)
-    is_all_cut = now.pins.all(pin => design.slits.any(slit => slit.source.name == pin))
+    is_all_cut = now.pin_names().all(pin => design.slits.any(slit => slit.source.name == pin))
     expect is_all_cut != text.contains("not held")
 
     // Only reopening takes a ready plate away, and no key changes one.
@@ -257,7 +257,7 @@ test "whatever is pressed, a pin is cut or announced, and goes only when she say
     expect now.plates.first_items(kept) == earlier.plates[..kept]
     expect now.plates.size == kept or (press is :ready and now.plates.size == kept + 1)
 
-    gone = earlier.pins.filter(pin => not now.pins.has(pin))
+    gone = earlier.pin_names().filter(pin => not now.is_pinned(pin))
     if now.plates.size > earlier.plates.size {
       slits = now.plates[earlier.plates.size].slits
       expect gone.all(pin => slits.any(slit => slit.source.name == pin))

@@ -73,6 +73,7 @@ fn reason(work: Bench, pin: BrokenPin) -> Text {
 
 fn trouble_text(trouble: Trouble) -> Text {
   match trouble {
+    :moved => "has moved in the catalog"
     :blocked(obstacle) => obstacle.message
     :clashes_with(name) => "shares rows with the pin on {shown(name)}"
   }
