@@ -435,3 +435,28 @@ test "an older record's pin keeps the coordinates that the catalog first gives i
     visit("", [b_has_moved])
   })
 }
+
+test "a target that its slit missed carries over, and one that's still inside is observed"
+    with scenarios {
+  with_trio(() => {
+    visit("\ry", ["Plate 1 is ready", "1 to observe"])
+    (place, left, fate) = each(
+      ("150.00025,0", "2 to observe", "a has rows"),
+      ("150.0001,0", "1 to observe", "a is on plate 1."),
+      ("150,0.00025", "1 to observe", "a is on plate 1."),
+    )
+    write_file("field.csv", trio.replace("a,150,0,", "a,{place},"))
+    visit("jjjj", ["Plate 2 ", left, fate])
+  })
+}
+
+test "a slit on a turned plate misses what's across it, and not what's along it" with scenarios {
+  with_trio(() => {
+    write_file("field.csv", "name,ra,dec,priority\na,150,0,5")
+    write_file("out/instrument.json", `{"required_stars": 0}`)
+    visit("[".repeat(18) + "\ry", ["PA 90.0°", "Plate 1 is ready"])
+    (place, left) = each(("150.00025,0", "0 to observe"), ("150,0.00025", "1 to observe"))
+    write_file("field.csv", "name,ra,dec,priority\na,{place},5")
+    visit("", [left])
+  })
+}
