@@ -123,7 +123,10 @@ fn Model.is_star(self, index: Size) -> Bool { @sorts[index] is :star }
 fn Model.is_observed(self, index: Size) -> Bool { @plates.any(plate => @was_taken(index, plate)) }
 
 fn Model.was_taken(self, index: Size, plate: ModelPlate) -> Bool {
-  not @is_star(index) and plate.cut.has(index) and plate.spots[index].is_near(@spots[index])
+  (sort, then, now) = (@sorts[index], plate.spots[index], @spots[index])
+  ((slit_x, slit_y), (x, y)) = (plate.place.x_and_y(then), plate.place.x_and_y(now))
+  is_inside = (x - slit_x).abs() <= sort.width / 2 and (y - slit_y).abs() <= sort.length / 2
+  not @is_star(index) and plate.cut.has(index) and then.is_near(now) and is_inside
 }
 
 // More of the two stars is best, then more value, and then fewer slits that add nothing.

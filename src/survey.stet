@@ -208,6 +208,15 @@ pub fn Survey.observed(self, sources: Catalog) -> Map<Text, Size> {
     result.has(name) == @plates.any(plate => takes(plate.slits, sources, name))
   }
 
+  // No target goes without a spectrum because it was taken for observed.
+  claim every source in sources.sources {
+    if result.has(source.name) {
+      any plate in @plates {
+        any slit in plate.slits { lets_through(plate, slit, source.position) }
+      }
+    }
+  }
+
   var numbers = Map<Text, Size>()
   for index, plate in @plates {
     for slit in plate.slits {
@@ -216,6 +225,16 @@ pub fn Survey.observed(self, sources: Catalog) -> Map<Text, Size> {
   }
 
   numbers
+}
+
+// Whether the light from this place on the sky falls between the slit's edges, or on one.
+spec fn lets_through(plate: Plate, slit: Slit, position: Position) -> Bool {
+  (x, y) = (2 * slit.at.x.units, 2 * slit.at.y.units)
+  width = optics.slit_width(plate.device, slit.source).units
+  length = optics.slit_length(plate.device, slit.source).units
+  plate.pose.offset_of(position) is some(at)
+    and x - width <= 2 * at.x.units <= x + width
+    and y - length <= 2 * at.y.units <= y + length
 }
 
 pub spec fn takes(slits: [Slit], sources: Catalog, name: Str) -> Bool {
