@@ -12,9 +12,6 @@
   the telescope's plate scale and any mirror flip.
 - Must the alignment stars be spread out? Only their number counts, so three neighbors in a line make
   a plate ready, though they'd fix its angle poorly. She can pin better ones.
-- Is 1 arcsecond, with the same name, the right test for an observed target? One whose coordinates are
-  corrected by 0.9 across a slit 1 wide counts as observed, though the slit missed it, and one that's
-  renamed is cut again. The test could be whether it now falls in a ready slit.
 - Are stars aligned through the science filter? They're taken to be, so with a filter that blocks
   `central_nm`, no star is cut and no plate is ready. A star could be let off the filter.
 - Should `instrument.json` have to give every setting? One that's left out takes its usual value.
@@ -31,8 +28,8 @@
 4. A plate is marked ready only when it has the required number of alignment stars, and each pin has
    a slit within 1 arcsecond of that pin's coordinates.
 5. No other choice of slits, with the same pins and enough stars, is worth more.
-6. A target that isn't on a ready plate carries over to the next, and one that is isn't cut again
-   unless it's pinned.
+6. A target counts as observed only if it lies inside a ready plate's slit. One that's observed isn't
+   cut again unless it's pinned, and any other carries over to the next plate.
 7. A saved plate is never lost or half written, and a cutting list exists only for a ready plate.
 8. A folder that an earlier version saved still opens, with its plates and lists unchanged.
 
@@ -56,7 +53,8 @@
 - A source that asks for no colors needs only the central one to land.
 - A slit is centered on its source, and is never shortened, shifted or tilted to fit.
 - The catalog is read afresh at each start, and its names must differ. A target counts as observed
-  if a ready plate has a slit of that name within 1 arcsecond of its present coordinates.
+  if a ready plate has a slit of that name within 1 arcsecond of its present coordinates, and those
+  fall inside the slit as it was cut, at that plate's place, angle and sizes. The edge is inside.
 - A new survey starts at angle 0, on the source nearest the middle of the field. Each later plate
   starts where the last one was, with no pins.
 - Reopening a plate deletes its list, brings back its place and pins, keeps any newer pins on other

@@ -71,8 +71,11 @@ proofs take their answers as given.
   those that have moved from their pins.
 - A plate can be marked ready exactly when it has the required stars, all its pins and a target. It
   then keeps the slits, pins, place and instrument that it was designed with.
-- A target that a ready plate took isn't cut again unless it's pinned, and every other one is in the
-  running for the next plate. Matching a saved slit with the catalog's target is only tested.
+- A target counts as observed only if its present coordinates lie inside a ready plate's slit, as that
+  was cut. That such a target does count, if it has the slit's name and is within 1 arcsecond, is only
+  tested.
+- An observed target isn't cut again unless it's pinned, and every other one is in the running for
+  the next plate, unless it has moved from its pin.
 - Moving, pinning and marking ready leave the earlier plates as they were. Reopening takes back just
   the last, and leaves every pinned name pinned. That plate's pins get the coordinates that their
   slits were cut for. Which key does which is only tested.

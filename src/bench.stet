@@ -30,7 +30,7 @@ pub type Bench {
 
   // A target that a ready plate took isn't cut again unless it's pinned.
   claim every name: Text {
-    @observed.has(name) == @survey.plates.any(plate => takes(plate.slits, @catalog, name))
+    @observed.has(name) == @survey.plates.any(plate => takes(plate, @catalog, name))
   }
 
   claim every slit in @design.slits {

@@ -205,7 +205,7 @@ fn Plate.pin_as_cut(self, name: Str) -> Pin {
 // carry over.
 pub fn Survey.observed(self, sources: Catalog) -> Map<Text, Size> {
   claim every name: Text {
-    result.has(name) == @plates.any(plate => takes(plate.slits, sources, name))
+    result.has(name) == @plates.any(plate => takes(plate, sources, name))
   }
 
   // No target goes without a spectrum because it was taken for observed.
@@ -220,7 +220,7 @@ pub fn Survey.observed(self, sources: Catalog) -> Map<Text, Size> {
   var numbers = Map<Text, Size>()
   for index, plate in @plates {
     for slit in plate.slits {
-      if is_listed_target(sources, slit.source) { numbers[slit.source.name] = index + 1 }
+      if plate.observes(slit, sources) { numbers[slit.source.name] = index + 1 }
     }
   }
 
@@ -237,14 +237,19 @@ spec fn lets_through(plate: Plate, slit: Slit, position: Position) -> Bool {
     and y - length <= 2 * at.y.units <= y + length
 }
 
-pub spec fn takes(slits: [Slit], sources: Catalog, name: Str) -> Bool {
-  slits.any(slit => slit.source.name == name and is_listed_target(sources, slit.source))
+pub spec fn takes(plate: Plate, sources: Catalog, name: Str) -> Bool {
+  plate.slits.any(slit => slit.source.name == name and plate.observes(slit, sources))
 }
 
-// Whether a slit was cut for a target that the catalog still has, by that name and in that place.
-fn is_listed_target(sources: Catalog, cut: Source) -> Bool {
-  index = sources.find(cut.name) else return false
+// Whether a slit was cut for a target that the catalog still has, by that name and in that place,
+// and didn't miss it.
+fn Plate.observes(self, slit: Slit, sources: Catalog) -> Bool {
+  cut = slit.source
+  listed = sources.sources[sources.find(cut.name) else return false]
+  at = @pose.offset_of(listed.position) else return false
   cut.kind is :target
-    and sources.sources[index].kind is :target
-    and is_same_place(sources.sources[index].position, cut.position)
+    and listed.kind is :target
+    and is_same_place(listed.position, cut.position)
+    and (at.x - slit.at.x).abs() * 2 <= optics.slit_width(@device, cut)
+    and (at.y - slit.at.y).abs() * 2 <= optics.slit_length(@device, cut)
 }

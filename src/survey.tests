@@ -24,8 +24,10 @@ test "a plate isn't ready with a star too few, or a pin that isn't held" {
 }
 
 test "a target whose coordinates were wrong is still to be observed" {
-  expect names_in(design_for(with_plates(1), field.replace("best,150,", "best,150.0002,")))
+  expect names_in(design_for(with_plates(1), field.replace("best,150,", "best,150.0001,")))
     == "rival s1 s2 s3"
+  expect names_in(design_for(with_plates(1), field.replace("best,150,", "best,150.0002,")))
+    == "best s1 s2 s3"
   expect names_in(design_for(with_plates(1), field.replace("best,150,", "best,150.001,")))
     == "best s1 s2 s3"
 }
@@ -41,6 +43,24 @@ test "a slit counts for a target of its name within 1 arcsecond, and for nothing
   )
   observed = with_plates(1).observed(Catalog.parse(field.replace(from, to)))
   expect observed.keys().sorted().join(" ") == if is_observed { "best north" } else { "north" }
+}
+
+// The slit reaches 0.0001 degrees to each side, and 0.0002 to each end.
+test "a slit's edge is inside it, and its size is the one that was cut" {
+  heading = "name,ra,dec,priority,slit_arcsec\n"
+  device = Instrument { slit_width_arcsec: 0.72, required_stars: 0 }
+  var work = Survey.new(middle)
+  work.mark_ready(design_for(work, heading + "a,150.01,0.01,1,1.44", device))
+  (place, is_observed) = each(
+    ("150.0101,0.0102", true),
+    ("150.0099,0.0098", true),
+    ("150.0101001,0.01", false),
+    ("150.0098999,0.01", false),
+    ("150.01,0.0102001", false),
+    ("150.01,0.0097999", false),
+  )
+  sources = Catalog.parse(heading + "a,{place},1,{each("1.44", "0.1", "")}")
+  expect work.observed(sources).has("a") == is_observed
 }
 
 test "a star's box doesn't count as observing it, if it later becomes a target" {
