@@ -460,3 +460,14 @@ test "a slit on a turned plate misses what's across it, and not what's along it"
     visit("", [left])
   })
 }
+
+test "a filter that blocks the central color rules out targets, and no star" with scenarios {
+  with_trio(() => {
+    write_file("field.csv", trio.replace("5,target,,", "5,target,700,750"))
+    write_file("out/instrument.json", `{"filter_nm": {"blue": 690, "red": 800}}`)
+    visit("jj", ["1 target worth 5, and 3 of 3 stars", "c needs colors that the filter blocks."])
+    visit("jjj", ["b needs colors that the filter blocks."])
+    visit("\ry", ["Plate 1 is ready"])
+    visit("jjjj", ["a (700-750 nm) is on plate 1."])
+  })
+}
