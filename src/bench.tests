@@ -33,7 +33,11 @@ const small = Instrument {
   spill_rows: 1,
   nm_per_pixel: 2,
   central_nm: 600,
-  filter_nm: Band { blue: 550, red: 700 },
+}
+
+table Filter | blue: Int | band: Band {
+  wide       | 550       | Band { blue: 550, red: 700 }
+  red        | 605       | Band { blue: 605, red: 700 }
 }
 
 table Sort  | kind: Str | priority: Int | blue: Int | red: Int | width: Int | length: Int {
@@ -43,6 +47,7 @@ table Sort  | kind: Str | priority: Int | blue: Int | red: Int | width: Int | le
   bluish    | "target"  | 3             | 555       | 600      | 100        | 500
   reddish   | "target"  | 3             | 600       | 645      | 100        | 500
   long      | "target"  | 5             | 600       | 600      | 100        | 1400
+  orange    | "target"  | 4             | 610       | 620      | 100        | 500
   violet    | "target"  | 9             | 545       | 600      | 100        | 500
 }
 
@@ -58,6 +63,7 @@ data ModelPlate { place: Place, pins: List<Size>, cut: List<Size>, spots: List<S
 
 // Bodies are named by their indexes.
 type Model {
+  filter: Filter,
   sorts: List<Sort>,
   spots: List<Spot>,  // where the catalog now puts each
   place: Place = Place {},
@@ -89,7 +95,7 @@ fn Model.rows(self, index: Size) -> List<Int>? {
   sort = @sorts[index]
   (x, y) = @place.x_and_y(@spots[index])
   if x.abs() + sort.width / 2 > 2210 or y.abs() + sort.length / 2 > 3130 { return none }
-  if sort.blue < 550 { return none }
+  if sort is not :star and sort.blue < @filter.blue { return none }
   if x - sort.width / 2 + 50 * (sort.blue - 600) < -3000 { return none }
   if x + sort.width / 2 + 50 * (sort.red - 600) > 3000 { return none }
 
@@ -146,6 +152,8 @@ fn Model.best_score(self) -> (Int, Int, Int) {
 
   choices.map(chosen => @score(chosen)).max() else panic("there's a choice")
 }
+
+fn Model.device(self) -> Instrument { Instrument { ..small, filter_nm: @filter.band } }
 
 fn Model.catalog(self) -> Catalog {
   var text = "name,ra,dec,kind,priority,blue_nm,red_nm,slit_arcsec\n"
@@ -208,7 +216,7 @@ fn has_rows(slit: Slit, rows: List<Int>?) -> Bool {
 }
 
 fn restarted(work: Bench, model: Model) -> Bench {
-  Bench.new(model.catalog(), small, json.decode_saved<Survey>(json.encode(work.survey)))
+  Bench.new(model.catalog(), model.device(), json.decode_saved<Survey>(json.encode(work.survey)))
 }
 
 type Nudge = Int where -3 <= it <= 3
@@ -234,11 +242,12 @@ test "a survey agrees with a plain model after every step" (drawn: Bodies, actio
   ]
   bodies = drawn + staples
   var model = Model {
+    filter: each(Filter.all),
     sorts: bodies.map(body => body.sort),
     spots: bodies.map(body => grid_spot(body.east, body.north)),
   }
 
-  var work = Bench.new(model.catalog(), small, Survey.new(middle))
+  var work = Bench.new(model.catalog(), model.device(), Survey.new(middle))
   expect_agreement(work, model)
   for action in actions {
     match action {

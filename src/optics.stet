@@ -53,6 +53,13 @@ pub fn cut(device: Instrument, source: Source, at: Offset) -> Slit {
 
   claim if fails Obstacle(obstacle) { stands_in_way(obstacle, device, source, at) }
 
+  // A star that could be cut behind one filter is cut behind any.
+  claim every filter_nm: Band {
+    if source.kind is :star and can_be_cut(Instrument { ..device, filter_nm }, source, at) {
+      succeeds
+    }
+  }
+
   (width, length) = (slit_width(device, source).units, slit_length(device, source).units)
 
   // Distances are doubled here, so that half a slit is a whole number.
