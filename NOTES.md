@@ -12,8 +12,6 @@
   the telescope's plate scale and any mirror flip.
 - Must the alignment stars be spread out? Only their number counts, so three neighbors in a line make
   a plate ready, though they'd fix its angle poorly. She can pin better ones.
-- Are stars aligned through the science filter? They're taken to be, so with a filter that blocks
-  `central_nm`, no star is cut and no plate is ready. A star could be let off the filter.
 - Should `instrument.json` have to give every setting? One that's left out takes its usual value.
 - Should a catalog line that starts with `#` be skipped? It's read as a source with that name.
 - Does anyone else change the folder while it's open? It's read only at the start, so a list or a
@@ -36,6 +34,8 @@
 ## Other rules
 - An alignment star's box makes a stripe too, and takes rows like any slit. Stars are used again on
   later plates, and a star's priority, colors and slit length in the catalog are ignored.
+- Stars are aligned without the filter, so it never rules one out. A star needs its box on the plate,
+  and its image on the detector.
 - Pins come first, then the required stars, and then value. If too few stars can be reached, it takes
   as many as it can. It takes no spare ones unless they're pinned.
 - Of two pins that want the same rows, the earlier is held. A pin that isn't held stays pinned, even

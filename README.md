@@ -60,7 +60,7 @@ proofs take their answers as given.
   are the instrument's, unless its target has a length of its own.
 - No two stripes share a detector row, and a stripe's rows hold all of its slit's light.
 - Every slit is wholly on the plate, and every color that its target asks for gets through the filter
-  and lands on the detector, from every part of the slit.
+  and lands on the detector, from every part of the slit. The filter never rules out a star.
 - A pin that could be cut is, unless its source has moved or an earlier pin has its rows. Any other
   is in the list of pins that aren't held, with a reason that's true. Showing that on the screen is
   only tested.
@@ -101,5 +101,5 @@ compared with their plates, and the screen says if any differs.
 - That a plate is saved at once, and a move or a pin within half a second or before Ctrl-Z.
 - That a crash, a power cut or a failing disk leaves no list without its plate, and loses no finished
   save. That's simulated.
-- The built program's plates for 100,000 sources, on two instruments, against separate geometry and a
-  separate search.
+- The built program's plates for 100,000 sources, on three instruments, against separate geometry and
+  a separate search.

@@ -73,10 +73,10 @@ pub fn cut(device: Instrument, source: Source, at: Offset) -> Slit {
   end_row = (middle + y + length).ceil_div(2 * scale) + device.spill_rows
   if first_row < 0 or end_row > device.rows { fail Obstacle.off_rows }
 
+  // Stars are aligned without the filter.
   colors = needed_colors(device, source)
-  if colors.blue < device.filter_nm.blue or colors.red > device.filter_nm.red {
-    fail Obstacle.filtered
-  }
+  is_blocked = colors.blue < device.filter_nm.blue or colors.red > device.filter_nm.red
+  if source.kind is :target and is_blocked { fail Obstacle.filtered }
 
   edge = device.columns * scale * device.nm_per_pixel.units
   if displacement(device, x - width, colors.blue) < -edge { fail Obstacle.loses_blue }
@@ -99,17 +99,20 @@ fn displacement(device: Instrument, doubled_x: Int, color: Wavelength) -> Int {
 
 // The rules, stated apart from the code above. Lengths are in the units of their decimals.
 
-// Whether `color`, through the point `half_x / 2` of the plate, gets past the filter and lands
-// between the detector's edges: 0 <= columns / 2 + x / scale + (color - central) / dispersion <=
-// columns, with the fractions cleared.
-pub spec fn lands(device: Instrument, half_x: Int, color: Int) -> Bool {
+spec fn passes_filter(device: Instrument, source: Source, color: Int) -> Bool {
+  source.kind is :star or device.filter_nm.blue.units <= color <= device.filter_nm.red.units
+}
+
+// Whether a source's `color`, through the point `half_x / 2` of the plate, gets past the filter and
+// lands between the detector's edges: 0 <= columns / 2 + x / scale + (color - central) / dispersion
+// <= columns, with the fractions cleared.
+pub spec fn lands(device: Instrument, source: Source, half_x: Int, color: Int) -> Bool {
   scale = device.arcsec_per_pixel.units
   dispersion = device.nm_per_pixel.units
   column = device.columns * scale * dispersion
     + half_x * dispersion
     + 2 * (color - device.central_nm.units) * scale
-  device.filter_nm.blue.units <= color <= device.filter_nm.red.units
-    and 0 <= column <= 2 * device.columns * scale * dispersion
+  passes_filter(device, source, color) and 0 <= column <= 2 * device.columns * scale * dispersion
 }
 
 // Whether these rows hold all the light of a slit, with its spill.
@@ -132,8 +135,8 @@ pub spec fn can_be_cut(device: Instrument, source: Source, at: Offset) -> Bool {
   2 * at.x.units.abs() + width <= device.plate_width_arcsec.units
     and 2 * at.y.units.abs() + slit_length(device, source).units <= device.plate_height_arcsec.units
     and rows_hold(device, source, at, 0, device.rows)
-    and lands(device, 2 * at.x.units - width, colors.blue.units)
-    and lands(device, 2 * at.x.units + width, colors.red.units)
+    and lands(device, source, 2 * at.x.units - width, colors.blue.units)
+    and lands(device, source, 2 * at.x.units + width, colors.red.units)
 }
 
 // Whether what an obstacle's message says is true of a source at this place.
@@ -145,14 +148,17 @@ pub spec fn stands_in_way(
 ) -> Bool {
   width = slit_width(device, source).units
   colors = needed_colors(device, source)
-  gets_through = device.filter_nm.blue <= colors.blue and colors.red <= device.filter_nm.red
+  gets_through = passes_filter(device, source, colors.blue.units)
+    and passes_filter(device, source, colors.red.units)
   match obstacle {
     :off_plate => 2 * at.x.units.abs() + width > device.plate_width_arcsec.units
       or 2 * at.y.units.abs() + slit_length(device, source).units > device.plate_height_arcsec.units
     :off_rows => not rows_hold(device, source, at, 0, device.rows)
     :filtered => not gets_through
-    :loses_blue => gets_through and not lands(device, 2 * at.x.units - width, colors.blue.units)
-    :loses_red => gets_through and not lands(device, 2 * at.x.units + width, colors.red.units)
+    :loses_blue =>
+      gets_through and not lands(device, source, 2 * at.x.units - width, colors.blue.units)
+    :loses_red =>
+      gets_through and not lands(device, source, 2 * at.x.units + width, colors.red.units)
   }
 }
 
@@ -171,7 +177,7 @@ pub proof fn no_color_is_lost(device: Instrument, slit: Slit, half_x: Int, color
   require is_sound(device, slit)
   require slit.source.colors is some(asked) and asked.blue.units <= color <= asked.red.units
   require (half_x - 2 * slit.at.x.units).abs() <= slit_width(device, slit.source).units
-  claim lands(device, half_x, color)
+  claim lands(device, slit.source, half_x, color)
 }
 
 // Two slits with separate rows can't light the same row, however close they are.

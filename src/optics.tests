@@ -41,6 +41,16 @@ test "a slit to one side loses one end of its colors" {
   expect column_of(usual, Offset { x: 10, y: 0 }, 650).is_near(1174.0, 1e-9)
 }
 
+// This detector reaches 100 arcseconds to each side, and the box 2.
+test "a star needs its image on the detector, whatever the filter blocks" {
+  star = Source { ..galaxy(), kind: :star }
+  filter_nm = each(Band { blue: 690, red: 800 }, Band { blue: 400, red: 500 }, usual.filter_nm)
+  device = Instrument { columns: 1000, filter_nm }
+  expect rows(star, Offset { x: each(-98, 98), y: 0 }, device) == (1012, 1036)
+  expect rows(star, Offset { x: -98.0001, y: 0 }, device) fails :loses_blue
+  expect rows(star, Offset { x: 98.0001, y: 0 }, device) fails :loses_red
+}
+
 test "no instrument or source overflows the arithmetic" (
   device: Instrument,
   source: Source,

@@ -3,7 +3,7 @@
 
 The cutting lists are then checked against the brief, with spherical trigonometry and a search of
 this script's own, so that a mistake in the program's geometry can't hide behind itself. That's
-done for the usual instrument, and for one that differs from it in every setting.
+done for the usual instrument, for one that differs from it in every setting, and for a red filter.
 """
 import csv, fcntl, json, math, os, pty, random, select, struct, subprocess, sys, termios, time
 from types import SimpleNamespace
@@ -23,6 +23,9 @@ OTHER = SimpleNamespace(
     star_box_arcsec=5, required_stars=4, columns=1900, rows=1401, arcsec_per_pixel=0.25, spill_rows=3,
     nm_per_pixel=0.16, central_nm=610, filter_nm=dict(blue=480, red=760),
 )
+
+# Its filter blocks the central color, which is the one that stars are aligned by.
+RED = SimpleNamespace(**{**vars(USUAL), "filter_nm": dict(blue=690, red=800)})
 
 
 def write_catalog():
@@ -98,7 +101,7 @@ def rows_for(device, source, x, y):
         return None
 
     for color in [device.central_nm] if source["kind"] == "star" else [source["blue_nm"], source["red_nm"]]:
-        if not device.filter_nm["blue"] <= color <= device.filter_nm["red"]:
+        if source["kind"] == "target" and not device.filter_nm["blue"] <= color <= device.filter_nm["red"]:
             return None
         for edge in (x - width / 2, x + width / 2):
             if abs(edge / device.arcsec_per_pixel + (color - device.central_nm) / device.nm_per_pixel) > device.columns / 2:
@@ -148,11 +151,12 @@ def check_plate(device, folder, number, waiting):
 
 
 catalog = write_catalog()
-os.mkdir("other")
-with open("other/instrument.json", "w") as file:
-    json.dump(vars(OTHER), file)
+for device, folder in [(OTHER, "other"), (RED, "red")]:
+    os.mkdir(folder)
+    with open(f"{folder}/instrument.json", "w") as file:
+        json.dump(vars(device), file)
 
-for device, folder in [(USUAL, "usual"), (OTHER, "other")]:
+for device, folder in [(USUAL, "usual"), (OTHER, "other"), (RED, "red")]:
     started = time.monotonic()
     design_plates(folder)
     print(f"{len(MOVES)} plates from {COUNT} sources took {time.monotonic() - started:.1f} s")
