@@ -471,3 +471,28 @@ test "a filter that blocks the central color rules out targets, and no star" wit
     visit("jjjj", ["a (700-750 nm) is on plate 1."])
   })
 }
+
+test "a line that's commented out is skipped, but still counted" with scenarios {
+  with_trio(() => {
+    commented = trio.replace("\nc,", "\n#c,").replace("\na,", "\n# faint ones, \"later\na,")
+    write_file("field.csv", commented)
+    visit("", ["2 to observe", "2 targets worth 6"])
+
+    write_file("field.csv", commented.replace("a,150,0,5", "a,150,0,x"))
+    expect run_command("field.csv out").stderr.starts_with("slitmask: field.csv: line 3: priority")
+
+    write_file("field.csv", commented.replace("#c,", `"#c",`))
+    visit("jj", ["2 targets worth 14", "#c has rows"])
+  })
+}
+
+test "a comment needn't be UTF-8, but the rest of the catalog must" with scenarios {
+  with_trio(() => {
+    latin_degree_sign: List<u8> = [0xb0]
+    write_file("field.csv", concat([trio, "\n# 5", latin_degree_sign]))
+    visit("", ["2 targets worth 14"])
+
+    write_file("field.csv", concat([trio, "\nd", latin_degree_sign, ",150,0,1,,,"]))
+    expect run_command("field.csv out").stderr == "slitmask: field.csv: it isn't UTF-8 text\n"
+  })
+}
