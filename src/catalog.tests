@@ -76,6 +76,47 @@ test "a value is never skipped, unless its heading starts with #" (drawn: Text) 
   expect (with_value.sources == Catalog.parse(without).sources) == heading.trim().starts_with("#")
 }
 
+// A comment can look like a source, or open a quote, and a name's later line like a comment.
+table Piece       | text: Str {
+  hash            | "#"
+  quote           | "\""
+  line_break      | "\n"
+  carriage_return | "\r"
+  cells           | "c,1,2,3"
+}
+
+type Line = source(List<Piece>) | comment(List<Piece>) | blank
+
+test "a catalog has just the sources that aren't commented out, and its lines keep their numbers" (
+  lines: List<Line>,
+) {
+  ending = each("\n", "\r\n")
+  var text = "name,ra,dec,priority{ending}first,1,2,3", names: List<Text> = ["first"]
+  for index, line in lines {
+    text.add(ending)
+    match line {
+      :source(pieces) => {
+        name = "#{pieces.map(piece => piece.text).join("")}-{index}"
+        text.add("\"{name.replace("\"", "\"\"")}\",1,2,3")
+        names.push(name)
+      }
+      :comment(pieces) => text.add("#" + pieces.map(piece => piece.text).join("").replace("\n", ""))
+      :blank => {}
+    }
+  }
+
+  expect Catalog.parse(text).sources.map(source => source.name) == names
+  expect complaint("{text}{ending}last,1,2,x").starts_with("line {text.count("\n") + 2}: priority")
+}
+
+test "the heading is never a comment, and nor is a line with # later in it" {
+  start = each("", "\u{feff}", "\n", "\u{feff}\r\n")
+  heading = each("#", "\"#row\n#number\"") + ",name,ra,dec,priority"
+  parsed = Catalog.parse("{start}{heading}\n#1,a,1,2,3\n #2,b,1,2,3\n3,#c,1,2,3")
+  expect parsed.sources.map(source => source.name) == ["b", "#c"]
+  expect complaint("{start}{heading}\n#1,a,1,2,3") == "it lists no targets"
+}
+
 test "a damaged file is read or refused, and never panics" (at: u8, new_byte: u8) {
   var damaged = (header + "a,10:00:28.6,-02:12:00,target,7,500,700.5,14\n").into_bytes()
   damaged[Int(at) % damaged.size] = new_byte
