@@ -13,7 +13,6 @@
 - Must the alignment stars be spread out? Only their number counts, so three neighbors in a line make
   a plate ready, though they'd fix its angle poorly. She can pin better ones.
 - Should `instrument.json` have to give every setting? One that's left out takes its usual value.
-- Should a catalog line that starts with `#` be skipped? It's read as a source with that name.
 - Does anyone else change the folder while it's open? It's read only at the start, so a list or a
   record that's put there later may be written over. If the folder itself is replaced, the lock is lost.
 - Should a plate's slits be checked against its place when the record is read? They aren't, so if a
@@ -55,6 +54,8 @@
 - The catalog is read afresh at each start, and its names must differ. A target counts as observed
   if a ready plate has a slit of that name within 1 arcsecond of its present coordinates, and those
   fall inside the slit as it was cut, at that plate's place, angle and sizes. The edge is inside.
+- Blank lines before the catalog's heading are passed over. A comment needn't be UTF-8, and line
+  numbers in errors count comments.
 - A new survey starts at angle 0, on the source nearest the middle of the field. Each later plate
   starts where the last one was, with no pins.
 - Reopening a plate deletes its list, brings back its place and pins, keeps any newer pins on other

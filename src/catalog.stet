@@ -39,8 +39,11 @@ pub type Catalog {
 pub data CatalogError { message: Text }
 
 const column_names = ["name", "ra", "dec", "priority", "kind", "blue_nm", "red_nm", "slit_arcsec"]
+const byte_order_mark = "\u{feff}"
 
-pub fn Catalog.parse(text: Str) -> Catalog {
+pub fn Catalog.parse(contents: [u8]) -> Catalog {
+  text = without_comments(contents).into_text()
+    else fail CatalogError { message: "it isn't UTF-8 text" }
   var sources = List<Source>(), index_by_name = Map<Text, Size>()
   {
     var reader = csv.named_reader(text, ',')
@@ -85,6 +88,29 @@ pub fn Catalog.position_of(self, name: Str) -> Position? {
 
 pub fn Catalog.most_central(self) -> read Source {
   @sources[projection.find_most_central(@directions) else panic("it has a source")]
+}
+
+// Leaves each comment's line blank, so that the others keep their numbers. csv's own option for
+// comments would also skip a heading that starts with #.
+fn without_comments(contents: [u8]) -> List<u8> {
+  var kept = List<u8>(), has_heading = false, is_in_quotes = false
+  for line in contents.split('\n') {
+    is_comment = has_heading and not is_in_quotes and line.starts_with("#")
+    if not is_comment {
+      kept.extend(line)
+      if line.count(byte => byte == '"') % 2 == 1 { is_in_quotes = not is_in_quotes }
+    }
+
+    kept.push('\n')
+    has_heading = has_heading or not is_blank(line)
+  }
+
+  _ = kept.pop()  // The last line had no line break.
+  kept
+}
+
+fn is_blank(line: [u8]) -> Bool {
+  (line.strip_prefix(byte_order_mark) else line).trim().is_empty()
 }
 
 // An unknown column is refused, since a misspelled blue_nm would otherwise lift a requirement

@@ -31,8 +31,8 @@ const time_to_stop = 5s
 const save_interval = 500ms
 
 fn load_catalog(path: Path) -> Catalog {
-  text = io.read_text(path) catch e { fail Failure { message: "{e.unquoted()}" } }
-  Catalog.parse(text) catch e { fail Failure { message: "{path.display()}: {e.message}" } }
+  contents = io.read(path) catch e { fail Failure { message: "{e.unquoted()}" } }
+  Catalog.parse(contents) catch e { fail Failure { message: "{path.display()}: {e.message}" } }
 }
 
 fn open_folder(folder: Path) -> (io.Lock, Archive, Instrument, Survey?) {
