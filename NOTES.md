@@ -1,22 +1,7 @@
 # Notes
 
 ## Open questions
-- The brief names no instrument. The program assumes an ideal spectrograph: no distortion, a
-  straight stripe along the rows, and the same number of nanometers on every pixel. Is that close
-  enough to the real one?
-- Does "most valuable" mean the largest sum of priorities? It's taken to, so a larger number is
-  better, and two targets of 5 beat one of 9.
-- When is a target "observed"? It's taken to be once it's on a ready plate, since the program never
-  hears how the night went. She can pin it to observe it again.
-- What does the shop that cuts the plates want? The lists are in arcseconds of sky, so it has to apply
-  the telescope's plate scale and any mirror flip.
-- Must the alignment stars be spread out? Only their number counts, so three neighbors in a line make
-  a plate ready, though they'd fix its angle poorly. She can pin better ones.
-- Should `instrument.json` have to give every setting? One that's left out takes its usual value.
-- Does anyone else change the folder while it's open? It's read only at the start, so a list or a
-  record that's put there later may be written over. If the folder itself is replaced, the lock is lost.
-- Should a plate's slits be checked against its place when the record is read? They aren't, so if a
-  plate's angle is edited by hand, a list that's written again has the new angle and the old slits.
+None.
 
 ## Rules that must always hold
 1. No two stripes share a detector row.
@@ -39,9 +24,8 @@
   as many as it can. It takes no spare ones unless they're pinned.
 - Of two pins that want the same rows, the earlier is held. A pin that isn't held stays pinned, even
   if its target leaves the catalog, and is held again as soon as it can be.
-- A pin keeps the coordinates that it was made at. Within 1 arcsecond of them, its slit follows the
-  catalog. Beyond that, the pin isn't held and its source gets no slit, and the reason that's given
-  is that it has moved, even if it's also off the plate.
+- Within 1 arcsecond, a pin's slit follows the catalog, but the pin keeps its coordinates. A pin whose
+  source has moved farther is said to have moved, even if that source is also off the plate.
 - A pin in an older record has no coordinates. It takes the first that a catalog gives its name, and
   those are saved.
 - The screen counts the pins that aren't held, and says why for the earliest. Each of the others says
@@ -51,9 +35,9 @@
 - A target with priority 0 is cut only if it's pinned.
 - A source that asks for no colors needs only the central one to land.
 - A slit is centered on its source, and is never shortened, shifted or tilted to fit.
-- The catalog is read afresh at each start, and its names must differ. A target counts as observed
-  if a ready plate has a slit of that name within 1 arcsecond of its present coordinates, and those
-  fall inside the slit as it was cut, at that plate's place, angle and sizes. The edge is inside.
+- The catalog is read afresh at each start, and its names must differ.
+- Whether a target lies inside a slit goes by its present coordinates, and by the slit as it was cut,
+  at that plate's place, angle and sizes. The edge is inside.
 - Blank lines before the catalog's heading are passed over. A comment needn't be UTF-8, and line
   numbers in errors count comments.
 - A new survey starts at angle 0, on the source nearest the middle of the field. Each later plate

@@ -54,6 +54,20 @@ the new place, unpin it and pin it again.
   `spill_rows` is how far light spreads past each end of a slit.
 - `survey.json` is the record of the ready plates, and of the next one's place and pins.
 
+## Limits
+- The spectrograph is taken to be ideal: no distortion, straight stripes along the rows, and the same
+  number of nanometers on every pixel.
+- The lists are in arcseconds of sky, so the shop has to apply the plate scale and any mirror flip.
+- A plate's value is the sum of its priorities, so two targets of 5 beat one of 9.
+- The program never hears how the night went. A target counts as observed once a ready plate has a
+  slit of its name, within 1 arcsecond, that it lies inside. Pin it to observe it again. A target
+  that's renamed is a new one.
+- Only the number of alignment stars counts, so three neighbors in a line will do. Pin better ones.
+- A setting that's left out of `instrument.json` takes its usual value.
+- Nothing else may change the folder during a run. It's read only at the start, so a file that's put
+  there later may be written over.
+- `survey.json` isn't for editing by hand. Once this version has saved it, earlier ones can't read it.
+
 ## What's proved
 These hold for any catalog, instrument, place and pins, from the catalog as it was read to the plate
 that's marked ready. They don't say that the program never panics. The formulas for where a
