@@ -13,7 +13,11 @@ None.
 6. A target counts as observed only if it lies inside a ready plate's slit. One that's observed isn't
    cut again unless it's pinned, and any other carries over to the next plate.
 7. A saved plate is never lost or half written, and a cutting list exists only for a ready plate.
-8. A folder that an earlier version saved still opens, with its plates and lists unchanged.
+8. A folder that an earlier version saved still opens, with no angle limit, and with its plates and
+   lists unchanged.
+9. No plate is marked ready outside the angle limit that's then in force.
+10. A search never costs a held pin. No place that it's meant to try beats the one that it offers, and
+    accepting gives exactly the plate that was offered.
 
 ## Other rules
 - An alignment star's box makes a stripe too, and takes rows like any slit. Stars are used again on
@@ -41,15 +45,27 @@ None.
 - Blank lines before the catalog's heading are passed over. A comment needn't be UTF-8, and line
   numbers in errors count comments.
 - A new survey starts at angle 0, on the source nearest the middle of the field. Each later plate
-  starts where the last one was, with no pins.
+  starts where the last one was, with no pins and the same angle limit.
 - Reopening a plate deletes its list, brings back its place and pins, keeps any newer pins on other
-  names, and picks its slits afresh. Its pins have the coordinates that their slits were cut for.
-- A change to the instrument or the catalog leaves ready plates as they were.
+  names, and picks its slits afresh. Its pins have the coordinates that their slits were cut for. The
+  present angle limit stays, even if the plate is outside it.
+- A change to the instrument, the catalog or the angle limit leaves ready plates as they were.
+- Setting the angle limit never moves the plate. Any move may take the plate outside it.
+- A typed angle is -360 to 360, taken round the circle, and a leeway is 0 to 90. Each has one decimal
+  place at most, not counting zeros at its end. A line of only spaces is empty, and `g` refuses that.
+- A bad line changes nothing, and stays open with what was typed and a sentence on what's wrong.
+- A search's ties go to the fewest steps of turning, then the nearest center, the northernmost, the
+  westernmost, and last the counterclockwise turn. Centers are compared by their steps from the present
+  one, even across a pole.
+- From outside the angle limit, a search counts its turns from the limit's angle as it was typed, and
+  not from the one a half turn away. It offers its best even if that's worth less.
+- A search shows its progress from the start. Until it ends, keys other than Esc and `q` are dropped,
+  so a `y` that's typed ahead accepts nothing. Ctrl-C and Ctrl-Z work as ever.
 - A missing `instrument.json` is written again as it was for the last ready plate, if there is one.
 - At each start, a list that's missing from the folder is written again. One that differs from its
   plate in any way, or can't be read, is left alone, and the screen names the first such and counts
   the rest. The program won't start if the folder has a list for a plate that it doesn't know, or is
   open in another run.
-- A plate is saved at once, and a move or a pin within half a second, or before Ctrl-Z. If saving
-  fails, the screen says why and it keeps trying. If it still fails at the end, the record is printed
-  and the exit code is 1.
+- A plate is saved at once, and a move, a pin or the angle limit within half a second, or before
+  Ctrl-Z. If saving fails, the screen says why and it keeps trying. If it still fails at the end, the
+  record is printed and the exit code is 1.
