@@ -83,7 +83,7 @@ pub fn App.unpin_broken(edit self) {
 pub fn App.open_help(edit self) { @dialog = :help }
 
 pub fn App.ask_to_mark_ready(edit self) {
-  if survey.why_unready(@bench.design) is some(reason) {
+  if @bench.why_unready() is some(reason) {
     @notice = :unready(reason)
   } else {
     @dialog = :mark_ready

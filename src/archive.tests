@@ -1,6 +1,7 @@
 import csv
 import sim
 import system { FakeDisk }
+import ./angle_limit { AngleLimit }
 import ./projection { Pose }
 import ./samples { design_for, field, middle, toggle_pin, with_plates }
 
@@ -54,13 +55,18 @@ test "a survey is saved with its lists, and a reopened plate's list goes" {
   }
 }
 
-test "the record reads back as it was, whatever the names hold" (name: Text, pose: Pose) {
+test "the record reads back as it was, whatever the names hold" (
+  name: Text,
+  pose: Pose,
+  limit: AngleLimit?,
+) {
   var work = Survey.new(middle), text = "{field}\n"
   csv.add_exact_row(edit text, ["<{name}>", "150", "0.03", "1", "", "", ""], ',')
   toggle_pin(edit work, "<{name}>", text)
   work.mark_ready(design_for(work, text, Instrument { slit_width_arcsec: 0.7001, rows: 2001 }))
   toggle_pin(edit work, name)
   work.move_to(pose)
+  work.set_limit(limit)
 
   var folder = opened()
   folder.save(work)
@@ -97,6 +103,19 @@ test "an older folder opens, and is saved again with its plates and lists unchan
   folder.save(work)
   expect Archive.open("out").1 == work and lists_match_record()
   expect io.read_text("out/plate-01.csv") == older_list
+}
+
+test "a record from before there were angle limits has none, and its plates are unchanged" {
+  pins_with_coordinates =
+    `"stet_version": 2, "pins": [{"name": "s1", "position": {"ra": 150, "dec": 0.02}}]`
+  io.make_folders("out")
+  io.save(
+    "out/survey.json",
+    older_record.replace(`"pins": ["s1"]`, each(`"pins": ["s1"]`, pins_with_coordinates)),
+  )
+  work = Archive.open("out").1 else panic("it has a record")
+  expect work.limit is none and work.pin_names() == ["s1"]
+  expect work.plates.map(plate => cutting_list.text(plate)) == [older_list]
 }
 
 test "a list that's missing is written again, and one that's there is left alone" {

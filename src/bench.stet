@@ -1,11 +1,12 @@
 // A survey with its catalog and instrument, and the slits that follow from them.
+import ./angle_limit { AngleLimit }
 import ./catalog { Catalog }
 import ./instrument { Instrument }
 import ./layout { Layout, Sighting, Trouble, has_true_reason, is_held_or_yields, pinned_among }
 import ./optics { Obstacle, Slit, is_sound }
 import ./picker { are_apart, beats, share_a_row }
 import ./projection { Plane, Pose }
-import ./survey { Survey, has_left_pin, moved_names, takes }
+import ./survey { Survey, Unready, has_left_pin, moved_names, takes }
 
 pub type Bench {
   pub readonly catalog: Frozen<Catalog>,
@@ -67,9 +68,17 @@ pub fn Bench.new(take sources: Catalog, device: Instrument, take work: Survey) -
 
 pub fn Bench.move_to(edit self, pose: Pose) {
   claim @survey.pose == pose and @survey.pins == old @survey.pins
-  claim @survey.plates == old @survey.plates
+  claim @survey.plates == old @survey.plates and @survey.limit == old @survey.limit
 
   @survey.move_to(pose)
+  @design = design_for(@catalog, @device, @survey, @observed)
+}
+
+pub fn Bench.set_limit(edit self, limit: AngleLimit?) {
+  claim @survey.limit == limit and @survey.pose == old @survey.pose
+  claim @survey.plates == old @survey.plates and @survey.pins == old @survey.pins
+
+  @survey.set_limit(limit)
   @design = design_for(@catalog, @device, @survey, @observed)
 }
 
@@ -78,14 +87,17 @@ pub fn Bench.toggle_pin(edit self, name: Str) {
     @survey.is_pinned(other) == ((old @survey).is_pinned(other) != (other == name))
   }
 
-  claim @survey.plates == old @survey.plates
+  claim @survey.plates == old @survey.plates and @survey.limit == old @survey.limit
 
   @survey.toggle_pin(name, @catalog)
   @design = design_for(@catalog, @device, @survey, @observed)
 }
 
+pub fn Bench.why_unready(self) -> Unready? { @survey.why_unready(@design) }
+
 pub fn Bench.mark_ready(edit self) {
-  claim succeeds == (survey.why_unready(old @design) is none)
+  claim succeeds == ((old self).why_unready() is none)
+  claim @survey.limit == old @survey.limit
   claim if fails { @survey == old @survey }
   claim if succeeds {
     @survey.plates.last() is some(plate)
@@ -106,6 +118,7 @@ pub fn Bench.reopen(edit self) {
   claim @survey.plates == (old @survey.plates)[..old @survey.plates.size - 1]
   claim every pin in old @survey.pins { @survey.is_pinned(pin.name) }
   claim every name in (old @survey.plates)[@survey.plates.size].pins { @survey.is_pinned(name) }
+  claim @survey.limit == old @survey.limit
 
   @survey.reopen()
   @observed = @survey.observed(@catalog)

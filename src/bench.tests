@@ -61,6 +61,14 @@ data Spot { east: Int, north: Int }
 data ModelPin { index: Size, spot: Spot }
 data ModelPlate { place: Place, pins: List<Size>, cut: List<Size>, spots: List<Spot> }
 
+// A limit, and whether it allows a plate whose slits run north to south, or east to west.
+table Limit | typed: AngleLimit                      | upright: Bool | sideways: Bool {
+  north     | AngleLimit { angle: 175, leeway: 5 }   | true          | false
+  east      | AngleLimit { angle: 270, leeway: 0 }   | false         | true
+  wide      | AngleLimit { angle: 45, leeway: 45 }   | true          | true
+  narrow    | AngleLimit { angle: 45, leeway: 44.9 } | false         | false
+}
+
 // Bodies are named by their indexes.
 type Model {
   filter: Filter,
@@ -69,6 +77,7 @@ type Model {
   place: Place = Place {},
   pins: List<ModelPin> = [],
   plates: List<ModelPlate> = [],
+  limit: Limit? = none,
 }
 
 fn grid_spot(east: Grid, north: Grid) -> Spot { Spot { east: 10 * east, north: 10 * north } }
@@ -122,6 +131,11 @@ fn Model.held(self) -> List<Size> {
   }
 
   held
+}
+
+fn Model.is_within_limit(self) -> Bool {
+  limit = @limit else return true
+  if @place.quarter_turns % 2 == 0 { limit.upright } else { limit.sideways }
 }
 
 fn Model.is_star(self, index: Size) -> Bool { @sorts[index] is :star }
@@ -183,6 +197,7 @@ fn indexes(slits: [Slit]) -> List<Size> {
 fn expect_agreement(work: Bench, model: Model) {
   (cut, held) = (indexes(work.design.slits), model.held())
   expect work.survey.pose == model.place.pose()
+  expect work.survey.limit == model.limit?.typed
   expect work.design.pins == model.pinned().map(pin => "{pin}")
   expect work.survey.plates.map(plate => (plate.pose, indexes(plate.slits)))
     == model.plates.map(plate => (plate.place.pose(), plate.cut))
@@ -225,6 +240,7 @@ type Action =
   | slide(Nudge, Nudge)
   | turn
   | pin(u8)
+  | limit(Limit?)
   | mark_ready
   | reopen
   | restart
@@ -269,10 +285,14 @@ test "a survey agrees with a plain model after every step" (drawn: Bodies, actio
 
         work.toggle_pin("{index}")
       }
+      :limit(limit) => {
+        model.limit = limit
+        work.set_limit(limit?.typed)
+      }
       :mark_ready => {
         cut = indexes(work.design.slits)
         stars = cut.count(index => model.is_star(index))
-        if 2 <= stars < cut.size and model.held() == model.pinned() {
+        if 2 <= stars < cut.size and model.held() == model.pinned() and model.is_within_limit() {
           model.plates.push(ModelPlate {
             place: model.place,
             pins: model.pinned(),

@@ -1,11 +1,12 @@
 // The plates that are ready, and the place and pins of the one that's being designed.
 import json { Json }
+import ./angle_limit { AngleLimit, keeps_to }
 import ./catalog { Catalog, Source }
 import ./instrument { Instrument }
 import ./layout { Layout, is_cut }
 import ./optics { Slit, is_sound }
 import ./picker { are_apart, stars_in }
-import ./projection { Pose, is_same_place }
+import ./projection { Angle, Pose, is_same_place }
 import ./sky { Position }
 
 // A plate that's ready to cut. It keeps its own copy of the instrument and its sources, so that
@@ -31,6 +32,7 @@ pub type Survey {
   pub readonly plates: List<Plate> = [],
   pub readonly pose: Pose,
   pub readonly pins: List<Pin> = [],  // the earliest first
+  pub readonly limit: AngleLimit? = none,
 }
 
 // Reading a survey tests the claims on Plate, so a file that breaks them is refused.
@@ -49,7 +51,7 @@ pub Plate is Json
 data SurveyV1 { plates: List<Plate> = [], pose: Pose, pins: List<Text> = [] }
 pub SurveyV1 is Json
 
-pub type Unready = broken_pin | too_few_stars | no_targets
+pub type Unready = broken_pin | outside_limit | too_few_stars | no_targets
 
 pub fn Survey.new(pose: Pose) -> Survey { Survey { pose } }
 
@@ -57,6 +59,7 @@ pub fn Survey.new(pose: Pose) -> Survey { Survey { pose } }
 pub spec fn Survey.carries_on(self, saved: Survey) -> Bool {
   @plates == saved.plates
     and @pose == saved.pose
+    and @limit == saved.limit
     and @pins.size == saved.pins.size
     and every index, pin in saved.pins {
       @pins[index].name == pin.name and (pin.position is none or @pins[index] == pin)
@@ -69,6 +72,20 @@ pub fn Survey.move_to(edit self, pose: Pose) {
   @pose = pose
 }
 
+pub fn Survey.set_limit(edit self, limit: AngleLimit?) {
+  claim self == Survey { ..old self, limit }
+
+  @limit = limit
+}
+
+pub fn Survey.allows(self, angle: Angle) -> Bool {
+  claim result == keeps_to(angle, @limit)
+
+  if @limit is some(limit) { limit.allows(angle) } else { true }
+}
+
+pub fn Survey.is_outside_limit(self) -> Bool { not @allows(@pose.angle) }
+
 pub fn Survey.pin_names(self) -> List<Text> { @pins.map(pin => pin.name) }
 pub fn Survey.is_pinned(self, name: Str) -> Bool { @pins.any(pin => pin.name == name) }
 
@@ -78,7 +95,7 @@ pub fn Survey.toggle_pin(edit self, name: Str, sources: Catalog) {
     @is_pinned(other) == ((old self).is_pinned(other) != (other == name))
   }
 
-  claim @plates == old @plates and @pose == old @pose
+  claim @plates == old @plates and @pose == old @pose and @limit == old @limit
 
   // The others keep their order, so a new pin never takes the rows of one that was held.
   claim if (old self).is_pinned(name) {
@@ -128,14 +145,16 @@ pub fn Pin.is_at(self, position: Position) -> Bool {
   @position is some(own) and is_same_place(own, position)
 }
 
-// Returns why a plate with these slits can't be marked ready, or none if it can.
-pub fn why_unready(design: Layout) -> Unready? {
+// Returns why the next plate can't be marked ready with these slits, or none if it can.
+pub fn Survey.why_unready(self, design: Layout) -> Unready? {
   claim (result is none)
     == (design.broken_pins.is_empty()
+      and keeps_to(@pose.angle, @limit)
       and stars_in(design.slits) >= design.device.required_stars
       and design.slits.any(slit => slit.source.kind is :target))
 
   if not design.broken_pins.is_empty() { return :broken_pin }
+  if @is_outside_limit() { return :outside_limit }
   if design.star_count() < design.device.required_stars { return :too_few_stars }
   if design.slits.all(slit => slit.source.kind is :star) { return :no_targets }
   none
@@ -145,9 +164,12 @@ pub fn why_unready(design: Layout) -> Unready? {
 pub fn Survey.mark_ready(edit self, design: Layout) {
   proved require design.pins == @pin_names()
   proved require every slit in design.slits { not has_left_pin(slit.source, @pins) }
-  claim succeeds == (why_unready(design) is none)
+  claim succeeds == ((old self).why_unready(design) is none)
   claim if fails { self == old self }
-  claim if succeeds { @pins.is_empty() and @pose == old @pose }
+  claim if succeeds {
+    @pins.is_empty() and @pose == old @pose and @limit == old @limit
+  }
+
   claim if succeeds {
     @plates
       == old @plates + [
@@ -167,7 +189,12 @@ pub fn Survey.mark_ready(edit self, design: Layout) {
     }
   }
 
-  if why_unready(design) is some(reason) { fail reason }
+  // Nor are its slits at an angle that she ruled out.
+  claim if succeeds {
+    @plates.last() is some(plate) and keeps_to(plate.pose.angle, old @limit)
+  }
+
+  if @why_unready(design) is some(reason) { fail reason }
   @plates.push(Plate { pose: @pose, device: design.device, pins: design.pins, slits: design.slits })
   @pins = []
 }
@@ -178,7 +205,7 @@ pub fn Survey.reopen(edit self) {
   claim @plates == (old @plates)[..old @plates.size - 1]
   claim every pin in old @pins { @is_pinned(pin.name) }
   claim every name in (old @plates)[@plates.size].pins { @is_pinned(name) }
-  claim @pose == (old @plates)[@plates.size].pose
+  claim @pose == (old @plates)[@plates.size].pose and @limit == old @limit
 
   // The plate's own pins are where their slits were cut, and the others are as they were.
   claim every pin in @pins {

@@ -23,6 +23,16 @@ test "a plate isn't ready with a star too few, or a pin that isn't held" {
   expect work.plates.is_empty() and work.pin_names() == ["far"]
 }
 
+test "a plate isn't ready outside the angle limit, and is at its very end" {
+  var work = Survey.new(middle)
+  work.set_limit(AngleLimit { angle: 10, leeway: 9.9 })
+  expect work.mark_ready(design_for(work)) fails :outside_limit
+
+  work.set_limit(AngleLimit { angle: 10, leeway: 10 })
+  work.mark_ready(design_for(work))
+  expect work.plates == with_plates(1).plates
+}
+
 test "a target whose coordinates were wrong is still to be observed" {
   expect names_in(design_for(with_plates(1), field.replace("best,150,", "best,150.0001,")))
     == "rival s1 s2 s3"

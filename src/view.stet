@@ -6,7 +6,6 @@ import ./detector_view
 import ./dialogs
 import ./list_view
 import ./sky_view
-import ./survey
 import ./wording
 
 const key_hints = "←↑↓→ slide  [ ] turn  j k select  Space pin  Enter ready  ? help  q quit"
@@ -103,8 +102,9 @@ fn header(state: App) {
 fn verdict(state: App) {
   if wording.broken_pin_alert(state.bench) is some(alert) { return ui.text(alert, style: alarm) }
   design = state.bench.design
-  (color, advice): (Color, Str) = match survey.why_unready(design) {
+  (color, advice): (Color, Str) = match state.bench.why_unready() {
     none => (:green, "Enter marks it ready.")
+    some(:outside_limit) => (:yellow, "Turn it to within the limit.")
     some(:too_few_stars) => (:yellow, "It needs more stars.")
     some(_) => (:yellow, "Move it over some targets.")
   }

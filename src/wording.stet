@@ -47,6 +47,7 @@ pub fn notice(work: Bench, what: Notice) -> Text {
 
 table remedy(why: Unready) -> Str {
   :broken_pin    => "move it to hold every pin, or unpin"
+  :outside_limit => "it's outside the angle limit"
   :too_few_stars => "it needs more alignment stars"
   :no_targets    => "it has no targets"
 }
