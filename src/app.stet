@@ -6,6 +6,7 @@ import ./instrument { Instrument }
 import ./projection { Plane, Pose, Tenths }
 import ./sky { Position }
 import ./survey { Survey, Unready }
+import ./typed { Mistake }
 
 // How far one key slides or turns the plate.
 pub table Step | arcseconds: F64 | degrees: Tenths {
@@ -14,7 +15,7 @@ pub table Step | arcseconds: F64 | degrees: Tenths {
   fine         | 0.5             | 0.1
 }
 
-pub type Dialog = help | mark_ready | reopen
+pub type Dialog = help | mark_ready | reopen | set_limit
 
 // The answer to the last key, which shows until the next.
 pub type Notice = marked_ready | unready(Unready) | nothing_to_reopen
@@ -27,6 +28,8 @@ pub type App {
   pub readonly step: Step = :coarse,
   pub readonly dialog: Dialog? = none,
   pub readonly notice: Notice? = none,
+  pub entry: Text = "",                   // what's been typed into the open dialog
+  pub readonly mistake: Mistake? = none,  // why that was last refused
 }
 
 // With no saved survey, the plate starts in the middle of the field.
@@ -94,19 +97,30 @@ pub fn App.ask_to_reopen(edit self) {
   if @bench.survey.plates.is_empty() { @notice = :nothing_to_reopen } else { @dialog = :reopen }
 }
 
-// Does what the open dialog asks about.
+pub fn App.ask_for_limit(edit self) { @ask_for_line(:set_limit) }
+
+// Does what the open dialog asks about, and closes it. If what was typed is bad, it stays open.
 pub fn App.confirm(edit self) {
-  match @dialog.take() else return {
-    :help => {}
-    :mark_ready => @mark_ready()
-    :reopen => @bench.reopen()
+  {
+    match @dialog else return {
+      :help => {}
+      :mark_ready => @mark_ready()
+      :reopen => @bench.reopen()
+      :set_limit => @bench.set_limit(typed.read_limit(@entry))
+    }
+  } catch mistake {
+    @mistake = mistake
+    return
   }
 
+  @dialog = none
   @catch_up()
 }
 
 // Closes the dialog, and clears the notice.
 pub fn App.dismiss(edit self) { (@dialog, @notice) = (none, none) }
+
+fn App.ask_for_line(edit self, dialog: Dialog) { (@dialog, @entry, @mistake) = (dialog, "", none) }
 
 fn App.mark_ready(edit self) {
   @notice = :marked_ready

@@ -1,5 +1,6 @@
 // The questions that have to be answered first, and the help.
 import extra/term_ui as ui
+import extra/tui { Style }
 import ./app { App }
 import ./marks { Mark }
 import ./wording
@@ -10,6 +11,7 @@ const keys = [
   ("s", "change the step: coarse, medium or fine"),
   ("j k", "select in the list, as do PgUp, PgDn, Home and End"),
   ("c", "center the plate on the selection"),
+  ("a", "set or remove the angle limit"),
   ("Space or p", "pin or unpin the selection"),
   ("u", "unpin the pin that's named as not held"),
   ("+ -", "zoom the sky in or out"),
@@ -31,6 +33,11 @@ pub fn show(edit state: App) {
       "Reopen plate {state.bench.survey.plates.size}?",
       "Its cutting list is deleted, its targets go back in the pool, and its slits are picked afresh. Don't do this if the metal has been cut.",
     )
+    :set_limit => prompt(
+      edit state,
+      "Set the angle limit",
+      "Type an angle and a leeway. 40 15 allows 25° to 55°, and 205° to 235°. An empty line removes the limit.",
+    )
   }
 }
 
@@ -41,6 +48,19 @@ fn ask(edit state: App, question: Str, detail: Str) {
     ui.label("y yes  n no")
     if ui.is_pressed(:char('y')) { state.confirm() }
     if ui.is_pressed(:char('n')) or ui.is_pressed(:escape) { state.dismiss() }
+  })
+}
+
+fn prompt(edit state: App, title: Str, detail: Str) {
+  ui.dialog("prompt", title, width: :fixed(68), gap: 1, () => {
+    ui.text(detail)
+    if ui.text_input("entry", edit state.entry) { state.confirm() }
+    if state.mistake is some(mistake) {
+      ui.text(mistake.message, style: Style { color: :red, bold: true })
+    }
+
+    ui.label("Enter accepts  Esc cancels")
+    if ui.is_pressed(:escape) { state.dismiss() }
   })
 }
 

@@ -98,6 +98,20 @@ test "a move and a pin survive a kill that comes half a second later" with scena
   })
 }
 
+test "an angle limit survives a kill that comes half a second later, and so does its removal"
+    with scenarios {
+  with_field(() => {
+    for (keys, is_limited) in [("a40 15\r", true), ("a\r", false)] {
+      process = start()
+      process.type_text(keys)
+      _ = tasks.sleep(510ms)
+      process.signal(:kill)
+      _ = process.wait_for_exit(2s)
+      expect contents_of("survey.json").contains("leeway") == is_limited
+    }
+  })
+}
+
 fn has_left_screen(process: HostProcess) -> Bool {
   process.terminal_output().contains("\x1b[?1049l")
 }

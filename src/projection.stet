@@ -28,8 +28,10 @@ const arcseconds_per_radian = 648_000.0 / pi
 // another place.
 const max_correction = 1.0
 
+pub fn round_the_circle(degrees: Tenths) -> Angle { Tenths.units(degrees.units.floor_mod(3600)) }
+
 pub fn Pose.turned(self, degrees: Tenths) -> Pose {
-  Pose { center: @center, angle: Tenths.units((@angle + degrees).units.floor_mod(3600)) }
+  Pose { center: @center, angle: round_the_circle(@angle + degrees) }
 }
 
 pub fn Direction.toward(position: Position) -> Direction {

@@ -14,6 +14,7 @@ const alarm = Style { color: :red, bold: true }
 // This runs again after every key or timer, so it changes the state only inside a handler.
 pub fn show(edit state: App) {
   header(state)
+  angle_limit(state)
   ui.row(() => {
     ui.panel("Sky: north up, east left", width: :weighted(2), () => {
       ui.canvas((edit frame) => sky_view.draw(edit frame, state))
@@ -66,6 +67,7 @@ fn handle_key(edit state: App, key: Key) {
     :char('+' | '=') => state.zoom_by(1)
     :char('-') => state.zoom_by(-1)
     :char('c') => state.center_on_selected()
+    :char('a') => state.ask_for_limit()
     :char('j') => state.select_by(1)
     :char('k') => state.select_by(-1)
     :page_down => state.select_by(10)
@@ -95,6 +97,17 @@ fn header(state: App) {
     ui.spacer()
     ui.label("{state.bench.unobserved_count()} to observe")
   })
+}
+
+// It has a line of its own, since the header is full at 80 columns.
+fn angle_limit(state: App) {
+  work = state.bench.survey
+  shown = wording.limit(work.limit else return)
+  if work.is_outside_limit() {
+    ui.label("{shown}. The plate is outside the angle limit.", style: alarm)
+  } else {
+    ui.label(shown)
+  }
 }
 
 // A pin that isn't held takes this line for as long as that lasts. It wraps, since its reason comes

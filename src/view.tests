@@ -9,6 +9,8 @@ import ./units { Band }
 const up = "\x1b[A"
 const right = "\x1b[C"
 const left = "\x1b[D"
+const escape = "\x1b"
+const backspace = "\x7f"
 const end = "\x1b[F"
 
 // The list starts as north, s1, rival, best, s2, s3, far.
@@ -18,7 +20,7 @@ fn fresh() -> App {
 
 fn type_into(edit state: App, keys: Str, size: (Int, Int) = (80, 24)) -> Frame {
   var session = ui.Session.new(size)
-  session.send_keys(keys)
+  session.send_keys(keys, uses_alt: false)
   session.render((edit provider) => with ui.View = edit provider { show(edit state) })
 }
 
@@ -214,6 +216,42 @@ test "b reopens the last plate, after asking" {
   expect state_after("jj \ry{up}by").bench.survey == state_after("jj ").bench.survey
 }
 
+test "a sets the angle limit, which is shown until an empty line removes it" {
+  expect not screen_after("").contains("limit")
+  expect screen_after("a-2.5 10\r").contains("\nAngle limit 357.5° ± 10°\n")
+  expect screen_after("a40 15\ra\r") == screen_after("")
+}
+
+test "outside the angle limit, the screen says so and the plate can't be marked ready" {
+  outside = "Angle limit 0° ± 5°. The plate is outside the angle limit."
+  expect not screen_after("a0 5\r[").contains("outside")
+  expect screen_after("a0 5\r[[" + each("", "{end} ", "b")).contains(outside)
+  expect not screen_after("a0 5\r[[").contains("Enter marks it ready")
+  expect screen_after("a0 5\r[[\r").contains("can't be marked ready: it's outside the angle limit.")
+  expect state_after("a0 5\r[[\ry").bench.survey.plates.is_empty()
+  expect screen_after("a0 5\r[[]\ry").contains("Plate 1 is ready")
+}
+
+test "while she types, keys are only text, Backspace edits and Esc cancels" {
+  expect screen_after("aq [sb?y").contains("q [sb?y")
+  expect screen_after("a0 5\raq [sb?y{up}{escape}") == screen_after("a0 5\r")
+  expect screen_after("a40 19{backspace}5\r") == screen_after("a40 15\r")
+}
+
+test "a bad limit changes nothing, and stays open to be mended" {
+  (line, why) = each(
+    ("40", "A limit takes two numbers: an angle and a leeway."),
+    ("40 -1", "The leeway must be 0 to 90, with one decimal place at most."),
+    ("40 91", "The leeway must be 0 to 90, with one decimal place at most."),
+    ("361 5", "The angle must be -360 to 360, with one decimal place at most."),
+  )
+  refused = "a0 5\ra{line}\r"
+  expect screen_after(refused).contains(why)
+  expect state_after(refused).bench.survey == state_after("a0 5\r").bench.survey
+  expect screen_after("{refused}{backspace.repeat(line.size)}9 9\r") == screen_after("a9 9\r")
+  expect screen_after("{refused}{escape}a") == screen_after("a0 5\ra")
+}
+
 test "the help fits on the screen, and closes" {
   expect screen_after("?").contains("reopen the last")
     and screen_after("?").contains("selection's rows")
@@ -236,6 +274,8 @@ table Press | keys: Str {
   zoom_out  | "---"
   ready     | "\ry"
   reopen    | "by"
+  limit     | "a10 10\r"
+  no_limit  | "a\r"
 }
 
 type Presses = List<Press> where it.size <= 20
@@ -260,6 +300,7 @@ test "whatever is pressed, a pin is cut or announced, and goes only when she say
     gone = earlier.pin_names().filter(pin => not now.is_pinned(pin))
     if now.plates.size > earlier.plates.size {
       slits = now.plates[earlier.plates.size].slits
+      if earlier.limit is not none { expect now.pose.angle.units % 1800 <= 200 }
       expect gone.all(pin => slits.any(slit => slit.source.name == pin))
     } else {
       expect gone.size <= if press is :pin | :unpin { 1 } else { 0 }
@@ -269,7 +310,7 @@ test "whatever is pressed, a pin is cut or announced, and goes only when she say
 
 test "it draws on a screen of any size, at any zoom" {
   var state = fresh()
-  keys = each("?", "\r", "+".repeat(15), "-".repeat(25))
+  keys = each("?", "\r", "a1\r", "a90 1\r", "+".repeat(15), "-".repeat(25))
   size = each((0, 0), (1, 1), (30, 6), (33, 7), (200, 60))
   expect type_into(edit state, keys, size).rows == size.1
 }

@@ -1,6 +1,7 @@
 // The sentences that explain the plate to the observer.
 import printf
 import extra/tui
+import ./angle_limit { AngleLimit }
 import ./app { Notice }
 import ./bench { Bench }
 import ./catalog { Source }
@@ -31,6 +32,10 @@ pub fn mismatch_alert(lists: [Int]) -> Text? {
 pub fn contents(design: Layout) -> Text {
   targets = (design.slits.size - design.star_count()).with_noun("target", "targets")
   "{targets} worth {design.value()}, and {design.star_count()} of {design.device.required_stars} stars"
+}
+
+pub fn limit(given: AngleLimit) -> Text {
+  "Angle limit {given.angle.text().without_trailing_zeros()}° ± {given.leeway.text().without_trailing_zeros()}°"
 }
 
 pub fn notice(work: Bench, what: Notice) -> Text {
