@@ -15,7 +15,7 @@ pub table Step | arcseconds: F64 | degrees: Tenths {
   fine         | 0.5             | 0.1
 }
 
-pub type Dialog = help | mark_ready | reopen | set_limit
+pub type Dialog = help | mark_ready | reopen | set_limit | go_to
 
 // The answer to the last key, which shows until the next.
 pub type Notice = marked_ready | unready(Unready) | nothing_to_reopen
@@ -98,6 +98,7 @@ pub fn App.ask_to_reopen(edit self) {
 }
 
 pub fn App.ask_for_limit(edit self) { @ask_for_line(:set_limit) }
+pub fn App.ask_for_place(edit self) { @ask_for_line(:go_to) }
 
 // Does what the open dialog asks about, and closes it. If what was typed is bad, it stays open.
 pub fn App.confirm(edit self) {
@@ -107,6 +108,7 @@ pub fn App.confirm(edit self) {
       :mark_ready => @mark_ready()
       :reopen => @bench.reopen()
       :set_limit => @bench.set_limit(typed.read_limit(@entry))
+      :go_to => @bench.move_to(typed.read_place(@entry, @bench.survey.pose.angle))
     }
   } catch mistake {
     @mistake = mistake

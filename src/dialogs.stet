@@ -11,6 +11,7 @@ const keys = [
   ("s", "change the step: coarse, medium or fine"),
   ("j k", "select in the list, as do PgUp, PgDn, Home and End"),
   ("c", "center the plate on the selection"),
+  ("g", "go to a place that you type"),
   ("a", "set or remove the angle limit"),
   ("Space or p", "pin or unpin the selection"),
   ("u", "unpin the pin that's named as not held"),
@@ -37,6 +38,11 @@ pub fn show(edit state: App) {
       edit state,
       "Set the angle limit",
       "Type an angle and a leeway. 40 15 allows 25° to 55°, and 205° to 235°. An empty line removes the limit.",
+    )
+    :go_to => prompt(
+      edit state,
+      "Go to a place",
+      "Type a right ascension, a declination and, if you like, an angle, as in 150.1 2.2 or 10:00:24 +02:12:00 35.5",
     )
   }
 }

@@ -6,7 +6,7 @@ import server/scenarios {
   CommandResult, HostProcess, becomes_true, main_host, read_file, read_file_bytes, remove_file,
   run_command, start_command, write_file,
 }
-import ./samples { field }
+import ./samples { demo, field }
 import ./units { Band }
 
 fn with_field(scene: fn()) {
@@ -508,5 +508,33 @@ test "a comment needn't be UTF-8, but the rest of the catalog must" with scenari
 
     write_file("field.csv", concat([trio, "\nd", latin_degree_sign, ",150,0,1,,,"]))
     expect run_command("field.csv out").stderr == "slitmask: field.csv: it isn't UTF-8 text\n"
+  })
+}
+
+fn with_demo(scene: fn()) {
+  scenarios.run(main, autostart: false, files: [("field.csv", demo.utf8_lossy())], scene)
+}
+
+test "g goes to the place that's typed, which is kept" with scenarios {
+  with_demo(() => {
+    there = "10:00:24.00 +02:12:00.0  PA 35.5°"
+    visit(each("g150.1 2.2 35.5\r", "g10:00:24 +02:12:00 -324.5\r"), [there, "worth 142"])
+    visit("\x1b[A", ["+02:12:20.0  PA 35.5°"])
+    visit("g150.1 2.2\r", [there, "worth 142"])
+  })
+}
+
+test "a bad place stays open, and nothing moves or quits" with scenarios {
+  with_demo(() => {
+    (line, why) = each(
+      ("150.1", "A place takes"),
+      ("150.1 91", "The declination must be"),
+      ("150.1 2.2 35.55", "The angle must be"),
+      ("q", "A place takes"),
+    )
+    process = start()
+    earlier = screen(process)
+    press(process, "g{line}\r", why)
+    press(process, "\x1b", earlier)
   })
 }

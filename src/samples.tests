@@ -18,6 +18,8 @@ pub const field = """
   s3,150.005,-0.02,,star,,
   """
 
+pub const demo: [u8] = embed "../demo/cluster.csv"
+
 pub const middle = Pose { center: Position { ra: 150, dec: 0 } }
 
 pub fn design_for(work: Survey, text: Str = field, device: Instrument = Instrument {}) -> Layout {

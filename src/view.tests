@@ -252,6 +252,12 @@ test "a bad limit changes nothing, and stays open to be mended" {
   expect screen_after("{refused}{escape}a") == screen_after("a0 5\ra")
 }
 
+test "g is a move like any other, so it may leave a pin or the angle limit behind" {
+  expect screen_after("{end}g149.95 0\r") == screen_after("{end}c")
+  expect screen_after(" g330 -60\r").contains("Pin not held (u unpins): north is off the plate.")
+  expect screen_after("a0 5\rg150 0 6\r").contains("outside the angle limit")
+}
+
 test "the help fits on the screen, and closes" {
   expect screen_after("?").contains("reopen the last")
     and screen_after("?").contains("selection's rows")
@@ -310,7 +316,7 @@ test "whatever is pressed, a pin is cut or announced, and goes only when she say
 
 test "it draws on a screen of any size, at any zoom" {
   var state = fresh()
-  keys = each("?", "\r", "a1\r", "a90 1\r", "+".repeat(15), "-".repeat(25))
+  keys = each("?", "\r", "a1\r", "g0 90\r", "a90 1\r", "+".repeat(15), "-".repeat(25))
   size = each((0, 0), (1, 1), (30, 6), (33, 7), (200, 60))
   expect type_into(edit state, keys, size).rows == size.1
 }
