@@ -3,17 +3,10 @@ import ./bench { Bench }
 import ./camera { Camera }
 import ./catalog { Catalog, Source }
 import ./instrument { Instrument }
-import ./projection { Plane, Pose, Tenths }
+import ./projection { Plane, Pose, Step }
 import ./sky { Position }
 import ./survey { Survey, Unready }
 import ./typed { Mistake }
-
-// How far one key slides or turns the plate.
-pub table Step | arcseconds: F64 | degrees: Tenths {
-  coarse       | 20.0            | 5
-  medium       | 4.0             | 1
-  fine         | 0.5             | 0.1
-}
 
 pub type Dialog = help | mark_ready | reopen | set_limit | go_to
 
@@ -61,10 +54,7 @@ pub fn App.zoom_by(edit self, steps: Int) {
 
 // Slides the plate by so many steps to the west and north.
 pub fn App.slide(edit self, right: F64, up: F64) {
-  pose = @bench.survey.pose
-  chart = Plane.at(Pose { center: pose.center })
-  center = chart.unproject(right * @step.arcseconds, up * @step.arcseconds).position()
-  @move_to(Pose { center, angle: pose.angle })
+  @move_to(@bench.survey.pose.slid(right * @step.arcseconds, up * @step.arcseconds))
 }
 
 // Turns the plate by so many steps toward the east, which is counterclockwise.

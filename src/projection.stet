@@ -11,6 +11,13 @@ pub type Angle = Tenths where 0 <= it < 360
 // Where a plate is on the sky, and how it's turned.
 pub data Pose { center: Position, angle: Angle = 0 }
 
+// How far one key slides or turns the plate.
+pub table Step | arcseconds: F64 | degrees: Tenths {
+  coarse       | 20.0            | 5
+  medium       | 4.0             | 1
+  fine         | 0.5             | 0.1
+}
+
 // A place on the plate, from its center. Slits run along y, and light spreads along x. At an angle
 // of 0, y is north and x is west, as on a star chart.
 pub data Offset { x: Coordinate, y: Coordinate }
@@ -32,6 +39,12 @@ pub fn round_the_circle(degrees: Tenths) -> Angle { Tenths.units(degrees.units.f
 
 pub fn Pose.turned(self, degrees: Tenths) -> Pose {
   Pose { center: @center, angle: round_the_circle(@angle + degrees) }
+}
+
+// Slides straight across the chart, by so many arcseconds.
+pub fn Pose.slid(self, west: F64, north: F64) -> Pose {
+  chart = Plane.at(Pose { center: @center })
+  Pose { center: chart.unproject(west, north).position(), angle: @angle }
 }
 
 pub fn Direction.toward(position: Position) -> Direction {
