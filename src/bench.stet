@@ -6,7 +6,7 @@ import ./layout { Layout, Sighting, Trouble, has_true_reason, is_held_or_yields,
 import ./optics { Obstacle, Slit, is_sound }
 import ./picker { are_apart, beats, share_a_row }
 import ./projection { Plane, Pose }
-import ./survey { Survey, Unready, has_left_pin, moved_names, takes }
+import ./survey { Pin, Survey, Unready, has_left_pin, moved_names, names_of, takes }
 
 pub type Bench {
   pub readonly catalog: Frozen<Catalog>,
@@ -17,7 +17,7 @@ pub type Bench {
 }
   // What's shown, and what's marked ready, is never left over from another pose or other pins.
   claim identical(@observed, @survey.observed(@catalog))
-  claim @design == design_for(@catalog, @device, @survey, @observed)
+  claim @design == design_for(@catalog, @device, @survey.pose, @survey.pins, @observed)
   claim @design.pins == @survey.pin_names() and @design.device == @device
 
   // Each slit is for one of the catalog's sources, at the place where that source falls.
@@ -44,8 +44,8 @@ pub type Bench {
     has_true_reason(pin, @device, sightings, @survey.pin_names(), moved, @design.slits)
   }
 
-  claim honors_pins(@catalog, @device, @survey, @design.slits)
-  claim is_best(@catalog, @device, @survey, @observed, @design.slits)
+  claim honors_pins(@catalog, @device, @survey.pose, @survey.pins, @design.slits)
+  claim is_best(@catalog, @device, @survey.pose, @survey.pins, @observed, @design.slits)
 
 // What has become of a source on the plate that's being designed.
 pub type Status =
@@ -62,7 +62,7 @@ pub fn Bench.new(take sources: Catalog, device: Instrument, take work: Survey) -
   var placed = work
   placed.place_pins(sources)
   observed = placed.observed(sources)
-  design = design_for(sources, device, placed, observed)
+  design = design_for(sources, device, placed.pose, placed.pins, observed)
   Bench { catalog: Frozen.of(sources), device, survey: placed, observed, design }
 }
 
@@ -71,7 +71,12 @@ pub fn Bench.move_to(edit self, pose: Pose) {
   claim @survey.plates == old @survey.plates and @survey.limit == old @survey.limit
 
   @survey.move_to(pose)
-  @design = design_for(@catalog, @device, @survey, @observed)
+  @design = design_for(@catalog, @device, @survey.pose, @survey.pins, @observed)
+}
+
+// The slits that the plate would have if it were moved to this pose.
+pub fn Bench.design_at(self, pose: Pose) -> Layout {
+  design_for(@catalog, @device, pose, @survey.pins, @observed)
 }
 
 pub fn Bench.set_limit(edit self, limit: AngleLimit?) {
@@ -79,7 +84,6 @@ pub fn Bench.set_limit(edit self, limit: AngleLimit?) {
   claim @survey.plates == old @survey.plates and @survey.pins == old @survey.pins
 
   @survey.set_limit(limit)
-  @design = design_for(@catalog, @device, @survey, @observed)
 }
 
 pub fn Bench.toggle_pin(edit self, name: Str) {
@@ -90,7 +94,7 @@ pub fn Bench.toggle_pin(edit self, name: Str) {
   claim @survey.plates == old @survey.plates and @survey.limit == old @survey.limit
 
   @survey.toggle_pin(name, @catalog)
-  @design = design_for(@catalog, @device, @survey, @observed)
+  @design = design_for(@catalog, @device, @survey.pose, @survey.pins, @observed)
 }
 
 pub fn Bench.why_unready(self) -> Unready? { @survey.why_unready(@design) }
@@ -110,7 +114,7 @@ pub fn Bench.mark_ready(edit self) {
 
   @survey.mark_ready(@design)
   @observed = @survey.observed(@catalog)
-  @design = design_for(@catalog, @device, @survey, @observed)
+  @design = design_for(@catalog, @device, @survey.pose, @survey.pins, @observed)
 }
 
 pub fn Bench.reopen(edit self) {
@@ -122,7 +126,7 @@ pub fn Bench.reopen(edit self) {
 
   @survey.reopen()
   @observed = @survey.observed(@catalog)
-  @design = design_for(@catalog, @device, @survey, @observed)
+  @design = design_for(@catalog, @device, @survey.pose, @survey.pins, @observed)
 }
 
 // How many of the catalog's targets no ready plate has taken.
@@ -146,33 +150,34 @@ pub fn Bench.status(self, index: Size) -> Status {
 fn design_for(
   sources: Catalog,
   device: Instrument,
-  work: Survey,
+  pose: Pose,
+  pins: [Pin],
   observed: Map<Text, Size>,
 ) -> Layout {
-  claim result.pins == work.pin_names() and result.device == device
-  claim every slit in result.slits { is_possible(sources, device, work.pose, slit) }
-  claim every slit in result.slits { not has_left_pin(slit.source, work.pins) }
+  claim result.pins == names_of(pins) and result.device == device
+  claim every slit in result.slits { is_possible(sources, device, pose, slit) }
+  claim every slit in result.slits { not has_left_pin(slit.source, pins) }
   claim every slit in result.slits {
-    work.is_pinned(slit.source.name) or not observed.has(slit.source.name)
+    pins.any(pin => pin.name == slit.source.name) or not observed.has(slit.source.name)
   }
 
   claim every pin in result.broken_pins {
-    seen = layout.sight(device, sources, work.pose)
-    moved = moved_names(work.pins, sources)
-    has_true_reason(pin, device, seen, work.pin_names(), moved, result.slits)
+    seen = layout.sight(device, sources, pose)
+    moved = moved_names(pins, sources)
+    has_true_reason(pin, device, seen, names_of(pins), moved, result.slits)
   }
 
-  claim honors_pins(sources, device, work, result.slits)
-  claim is_best(sources, device, work, observed, result.slits)
+  claim honors_pins(sources, device, pose, pins, result.slits)
+  claim is_best(sources, device, pose, pins, observed, result.slits)
 
-  sightings = layout.sight(device, sources, work.pose)
+  sightings = layout.sight(device, sources, pose)
   prove every slit: Slit {
-    if is_possible(sources, device, work.pose, slit) {
+    if is_possible(sources, device, pose, slit) {
       sightings.has(Sighting { source: slit.source, at: slit.at })
     }
   }
 
-  Layout.arrange(device, sightings, work.pin_names(), moved_names(work.pins, sources), observed)
+  Layout.arrange(device, sightings, names_of(pins), moved_names(pins, sources), observed)
 }
 
 // The rules, stated from the catalog and the pose, so that they cover every step on the way to the
@@ -187,12 +192,18 @@ spec fn is_possible(sources: Catalog, device: Instrument, pose: Pose, slit: Slit
 
 // Whether every pin that could have a slit has it, unless its source has left it or an earlier pin
 // has its rows.
-spec fn honors_pins(sources: Catalog, device: Instrument, work: Survey, cut: [Slit]) -> Bool {
+spec fn honors_pins(
+  sources: Catalog,
+  device: Instrument,
+  pose: Pose,
+  pins: [Pin],
+  cut: [Slit],
+) -> Bool {
   every slit: Slit {
-    if is_possible(sources, device, work.pose, slit)
-        and work.is_pinned(slit.source.name)
-        and not has_left_pin(slit.source, work.pins) {
-      is_held_or_yields(slit, work.pin_names(), cut)
+    if is_possible(sources, device, pose, slit)
+        and pins.any(pin => pin.name == slit.source.name)
+        and not has_left_pin(slit.source, pins) {
+      is_held_or_yields(slit, names_of(pins), cut)
     }
   }
 }
@@ -202,15 +213,16 @@ spec fn honors_pins(sources: Catalog, device: Instrument, work: Survey, cut: [Sl
 spec fn is_best(
   sources: Catalog,
   device: Instrument,
-  work: Survey,
+  pose: Pose,
+  pins: [Pin],
   observed: Map<Text, Size>,
   cut: [Slit],
 ) -> Bool {
-  held = pinned_among(cut, work.pin_names())
+  held = pinned_among(cut, names_of(pins))
   every rival: List<Slit> {
     if are_apart(rival) and every slit in rival {
-      is_possible(sources, device, work.pose, slit)
-        and not has_left_pin(slit.source, work.pins)
+      is_possible(sources, device, pose, slit)
+        and not has_left_pin(slit.source, pins)
         and not observed.has(slit.source.name)
         and every other in held { not share_a_row(slit, other) }
     } {

@@ -96,6 +96,8 @@ pub fn Layout.arrange(
 
 pub fn Layout.star_count(self) -> Size { count_stars(@slits) }
 pub fn Layout.value(self) -> Int { @slits.sum(slit => Int(slit.source.priority)) }
+pub fn Layout.holds(self, pin: Str) -> Bool { @slits.any(slit => slit.source.name == pin) }
+pub fn Layout.held_count(self) -> Size { @pins.count(pin => @holds(pin)) }
 
 fn count_stars(slits: [Slit]) -> Size { slits.count(slit => slit.source.kind is :star) }
 

@@ -86,7 +86,8 @@ pub fn Survey.allows(self, angle: Angle) -> Bool {
 
 pub fn Survey.is_outside_limit(self) -> Bool { not @allows(@pose.angle) }
 
-pub fn Survey.pin_names(self) -> List<Text> { @pins.map(pin => pin.name) }
+pub fn names_of(pins: [Pin]) -> List<Text> { pins.map(pin => pin.name) }
+pub fn Survey.pin_names(self) -> List<Text> { names_of(@pins) }
 pub fn Survey.is_pinned(self, name: Str) -> Bool { @pins.any(pin => pin.name == name) }
 
 // Pins the name where the catalog now has it, or takes its pin off, wherever that was made.

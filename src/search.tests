@@ -1,0 +1,115 @@
+import ./angle_limit { AngleLimit }
+import ./catalog { Catalog }
+import ./instrument { Instrument }
+import ./samples { middle }
+import ./sky
+
+const starless = Instrument { required_stars: 0 }
+
+// `a` and `b` want the same rows.
+const pair = "a,150,0,5,\nb,150.02,0,3,"
+
+// No plate has both `far` and `low`.
+const spread = "a,150,0,5,\nfar,150,0.08,9,\nlow,150,-0.05,1,"
+
+fn bench_with(sources: Str, pins: [Str] = [], device: Instrument = starless) -> Bench {
+  parsed = Catalog.parse("name,ra,dec,priority,kind\n{sources}")
+  var work = Bench.new(parsed, device, Survey.new(middle))
+  for pin in pins { work.toggle_pin(pin) }
+  work
+}
+
+fn outcome_from(work: Bench, step: Step) -> Outcome {
+  var search = Search.new(work, step)
+  while not search.is_done() { search.try_next() }
+  search.outcome()
+}
+
+fn summary(work: Bench, step: Step = :coarse) -> Text {
+  match outcome_from(work, step) {
+    :offer(Offer { pose, design }) =>
+      "{pose.center.sexagesimal()} at {pose.angle}, worth {design.value()}"
+    :nothing_better => "nothing better"
+    :all_ruled_out => "all ruled out"
+  }
+}
+
+const same_center = "10:00:00.00 +00:00:00.0"
+
+test "it turns as few of the present steps as will do, and counterclockwise in a tie" {
+  var work = bench_with(pair)
+  expect summary(work) == "{same_center} at 10.0, worth 8"
+  expect summary(work, :medium) == "{same_center} at 9.0, worth 8"
+  expect summary(work, :fine) == "nothing better"
+  work.move_to(middle.turned(10))
+  expect summary(work) == "nothing better"
+}
+
+test "it keeps to the angle limit, and from outside it counts from the limit's own angle" {
+  var work = bench_with(pair)
+  (limit, angle) = each(
+    (AngleLimit { angle: 175, leeway: 5 }, "350.0"),
+    (AngleLimit { angle: 42.5, leeway: 0 }, "42.5"),
+    (AngleLimit { angle: 300, leeway: 50 }, "300.0"),
+  )
+  work.set_limit(limit)
+  expect summary(work) == "{same_center} at {angle}, worth 8"
+}
+
+test "it finds a place that holds more pins, even if that's worth less" {
+  :offer(offer) = outcome_from(bench_with(pair, ["a", "b"]), :coarse) else panic("it has an offer")
+  expect offer.pose == middle.turned(10) and offer.design.held_count() == 2
+  expect summary(bench_with("a,150,0.05,9,\nlow,150,-0.08,1,", ["low"]))
+    == "10:00:00.00 -00:01:40.0 at 0.0, worth 1"
+}
+
+test "it slides no farther than it must, and never trades a held pin for value or for another pin" {
+  expect bench_with(spread).design.value() == 6
+  expect summary(bench_with(spread)) == "10:00:00.00 +00:01:40.0 at 0.0, worth 14"
+  expect summary(bench_with(spread, ["low"])) == "nothing better"
+  expect summary(bench_with(spread, ["far", "low"])) == "nothing better"
+}
+
+test "an earlier pin isn't brought in to take the rows of one that's held" {
+  var work = bench_with("first,150.035,0,9,\nheld,150,0,1,", ["first", "held"])
+  work.set_limit(AngleLimit { angle: 0, leeway: 0 })
+  expect summary(work) == "nothing better"
+}
+
+test "from outside the limit it offers less, unless no place keeps the pins" {
+  var work = bench_with(spread, ["low"])
+  work.set_limit(AngleLimit { angle: 90, leeway: 0 })
+  expect summary(work, :medium) == "all ruled out"
+  expect summary(work) == "10:00:00.00 -00:01:20.0 at 90.0, worth 1"
+}
+
+test "an observed target adds nothing, and a required star comes before value" {
+  var work = bench_with(spread)
+  work.mark_ready()
+  expect summary(work) == "10:00:00.00 +00:01:40.0 at 0.0, worth 9"
+
+  with_star = spread.replace("0.08,9,", "0.08,,star")
+  one_star = Instrument { required_stars: 1 }
+  expect summary(bench_with(with_star, [], one_star)) == "10:00:00.00 +00:01:40.0 at 0.0, worth 5"
+  expect summary(bench_with(with_star)) == "nothing better"
+}
+
+// Each target takes 6 steps to reach, and the plate is too small for two.
+test "of centers that are as near, the northernmost wins, and then the westernmost" {
+  tiny = Instrument { ..starless, plate_width_arcsec: 20, plate_height_arcsec: 20 }
+  (north, south) = ("n,150,0.033,1,\n", "s,150,-0.033,1,\n")
+  (east, west) = ("e,150.033,0,1,\n", "w,149.967,0,1,\n")
+  (sources, center) = each(
+    (south + east + west + north, "10:00:00.00 +00:02:00.0"),
+    (south + east + west, "09:59:52.00 +00:00:00.0"),
+    (south + east, "10:00:08.00 +00:00:00.0"),
+    (south, "10:00:00.00 -00:02:00.0"),
+  )
+  expect summary(bench_with(sources, [], tiny)) == "{center} at 0.0, worth 1"
+}
+
+test "with nothing in reach there's nothing better, even at a pole or at 0 hours" {
+  var work = bench_with(pair)
+  work.move_to(Pose { center: sky.Position { ra: each(0, 359.9999999), dec: each(-90, 0, 90) } })
+  expect summary(work) == "nothing better"
+}
