@@ -1,8 +1,10 @@
 import ./angle_limit { AngleLimit }
 import ./catalog { Catalog }
 import ./instrument { Instrument }
+import ./projection { Plane, Tenths }
 import ./samples { middle }
-import ./sky
+import ./sky { Degrees, Position }
+import ./units { Arcseconds }
 
 const starless = Instrument { required_stars: 0 }
 
@@ -110,6 +112,118 @@ test "of centers that are as near, the northernmost wins, and then the westernmo
 
 test "with nothing in reach there's nothing better, even at a pole or at 0 hours" {
   var work = bench_with(pair)
-  work.move_to(Pose { center: sky.Position { ra: each(0, 359.9999999), dec: each(-90, 0, 90) } })
+  work.move_to(Pose { center: Position { ra: each(0, 359.9999999), dec: each(-90, 0, 90) } })
   expect summary(work) == "nothing better"
+}
+
+// A plain model of the search, written from the ticket. It moves a real plate to each place, in the
+// order of the ties, and keeps the first of the best.
+
+fn pinned_slits(work: Bench) -> List<Text> {
+  work.design.slits.map(slit => slit.source.name).filter(name => work.survey.is_pinned(name))
+}
+
+fn is_within(limit: AngleLimit?, angle: Tenths) -> Bool {
+  some(given) = limit else return true
+  [-360, -180, 0, 180, 360].any(
+    turn => (angle + Tenths.units(10 * turn) - given.angle).abs() <= given.leeway
+  )
+}
+
+fn places_in_order(work: Survey, step: Step) -> List<Pose> {
+  var slides = List<(Int, Int)>(), places = List<Pose>()
+  for north in reverse -6..=6 {
+    for west in reverse -6..=6 { slides.push((west, north)) }
+  }
+
+  chart = Plane.at(Pose { center: work.pose.center })
+  centers = slides
+    .sorted_by(((west, north)) => west * west + north * north)
+    .map(
+      ((west, north)) => chart.unproject(step.arcseconds * F64(west), step.arcseconds * F64(north))
+        .position()
+    )
+  is_inside = is_within(work.limit, work.pose.angle)
+  angle = if work.limit is some(limit) and not is_inside { limit.angle } else { work.pose.angle }
+  for steps in 0..=36 {
+    for center in centers {
+      for turn in [steps, -steps] {
+        places.push(Pose { center, angle }.turned(step.degrees * turn))
+      }
+    }
+  }
+
+  places
+}
+
+fn outcome_by_hand(work: Bench, step: Step) -> Outcome {
+  var there = copy work, best = (-1, 0, 0), outcome = Outcome.all_ruled_out
+  held = pinned_slits(work)
+  for pose in places_in_order(work.survey, step) {
+    if not is_within(work.survey.limit, pose.angle) { continue }
+    there.move_to(pose)
+    kept = pinned_slits(there)
+    stars = there.design.slits.count(slit => slit.source.kind is :star)
+    value = there.design.slits.sum(slit => Int(slit.source.priority))
+    score = (kept.size, min(stars, work.device.required_stars), value)
+    if held.all(pin => kept.has(pin)) and score > best {
+      best = score
+      outcome = if pose == work.survey.pose {
+        :nothing_better
+      } else {
+        :offer(Offer { pose, design: there.design })
+      }
+    }
+  }
+
+  outcome
+}
+
+type Grid = Int where -9 <= it <= 9
+type Worth = Int where 0 <= it <= 3
+data Body { east: Grid, north: Grid, priority: Worth, is_star: Bool, is_pinned: Bool }
+type Bodies = List<Body> where 1 <= it.size <= 6
+
+// The plate and the field are scaled to the step, so that each step has something to find.
+test "a search agrees with trying every place by hand" (
+  bodies: Bodies,
+  step: Step,
+  angle: projection.Angle,
+  limit: AngleLimit?,
+  is_second_plate: Bool,
+) {
+  set_time_limit(120s)
+  scale = match step {
+    :coarse => 40
+    :medium => 8
+    :fine => 1
+  }
+
+  unit = Arcseconds.units(10_000 * scale)
+  device = Instrument {
+    plate_width_arcsec: unit * 5,
+    plate_height_arcsec: unit * 8,
+    slit_length_arcsec: unit,
+    star_box_arcsec: unit,
+    required_stars: 1,
+  }
+
+  var text = ""
+  for index, body in bodies {
+    (east, north) =
+      (Degrees.units(1500 * scale * body.east), Degrees.units(1500 * scale * body.north))
+    text.add(
+      "{index},{150 + east},{north},{body.priority},{if body.is_star { "star" } else { "" }}\n"
+    )
+  }
+
+  var work = bench_with(text, [], device)
+  if is_second_plate and work.why_unready() is none { work.mark_ready() }
+  for index, body in bodies {
+    if body.is_pinned { work.toggle_pin("{index}") }
+  }
+
+  work.move_to(middle.turned(angle))
+  work.set_limit(limit)
+  expect outcome_from(work, step) == outcome_by_hand(work, step)
 }
