@@ -4,14 +4,20 @@ import ./camera { Camera }
 import ./catalog { Catalog, Source }
 import ./instrument { Instrument }
 import ./projection { Plane, Pose, Step }
+import ./search { Offer, Search }
 import ./sky { Position }
 import ./survey { Survey, Unready }
 import ./typed { Mistake }
 
-pub type Dialog = help | mark_ready | reopen | set_limit | go_to
+pub type Dialog = help | mark_ready | reopen | set_limit | go_to | searching(Search) | offer(Offer)
 
 // The answer to the last key, which shows until the next.
-pub type Notice = marked_ready | unready(Unready) | nothing_to_reopen
+pub type Notice =
+  | marked_ready
+  | unready(Unready)
+  | nothing_to_reopen
+  | nothing_better
+  | all_ruled_out
 
 pub type App {
   pub readonly bench: Bench,
@@ -90,15 +96,35 @@ pub fn App.ask_to_reopen(edit self) {
 pub fn App.ask_for_limit(edit self) { @ask_for_line(:set_limit) }
 pub fn App.ask_for_place(edit self) { @ask_for_line(:go_to) }
 
+pub fn App.start_search(edit self) { @dialog = :searching(Search.new(@bench, @step)) }
+
+// Tries more places, until `should_pause` says so. The call after the last of them gives the
+// outcome, so that a key that was pressed meanwhile still finds the search open.
+pub fn App.continue_search(edit self, should_pause: fn() -> Bool) {
+  some(:searching(running)) = edit @dialog else return
+  if not running.is_done() {
+    running.try_next()
+    while not (running.is_done() or should_pause()) { running.try_next() }
+    return
+  }
+
+  (@dialog, @notice) = match running.outcome() {
+    :offer(offer) => (:offer(offer), none)
+    :nothing_better => (none, :nothing_better)
+    :all_ruled_out => (none, :all_ruled_out)
+  }
+}
+
 // Does what the open dialog asks about, and closes it. If what was typed is bad, it stays open.
 pub fn App.confirm(edit self) {
   {
     match @dialog else return {
-      :help => {}
+      :help | :searching(_) => {}
       :mark_ready => @mark_ready()
       :reopen => @bench.reopen()
       :set_limit => @bench.set_limit(typed.read_limit(@entry))
       :go_to => @bench.move_to(typed.read_place(@entry, @bench.survey.pose.angle))
+      :offer(offer) => @bench.move_to(offer.pose)
     }
   } catch mistake {
     @mistake = mistake

@@ -3,7 +3,11 @@ import extra/term_ui as ui
 import extra/tui { Style }
 import ./app { App }
 import ./marks { Mark }
+import ./search
 import ./wording
+
+// How long a search runs before the keys are read and the screen is drawn again.
+const search_slice = 50ms
 
 const keys = [
   ("arrows", "slide the plate"),
@@ -11,6 +15,7 @@ const keys = [
   ("s", "change the step: coarse, medium or fine"),
   ("j k", "select in the list, as do PgUp, PgDn, Home and End"),
   ("c", "center the plate on the selection"),
+  ("f", "find the plate's best place nearby, by the step"),
   ("g", "go to a place that you type"),
   ("a", "set or remove the angle limit"),
   ("Space or p", "pin or unpin the selection"),
@@ -44,12 +49,18 @@ pub fn show(edit state: App) {
       "Go to a place",
       "Type a right ascension, a declination and, if you like, an angle, as in 150.1 2.2 or 10:00:24 +02:12:00 35.5",
     )
+    :searching(running) => progress(edit state, running.tried)
+    :offer(offer) => {
+      here = wording.place("Here: ", state.bench.survey.pose, state.bench.design)
+      there = wording.place("There:", offer.pose, offer.design)
+      ask(edit state, "Move the plate?", "{here}\n\n{there}", width: 68)
+    }
   }
 }
 
 // Enter doesn't answer, so holding it down can't mark one plate after another.
-fn ask(edit state: App, question: Str, detail: Str) {
-  ui.dialog("question", question, gap: 1, () => {
+fn ask(edit state: App, question: Str, detail: Str, width: Size = 50) {
+  ui.dialog("question", question, width: :fixed(width), gap: 1, () => {
     ui.text(detail)
     ui.label("y yes  n no")
     if ui.is_pressed(:char('y')) { state.confirm() }
@@ -67,6 +78,20 @@ fn prompt(edit state: App, title: Str, detail: Str) {
 
     ui.label("Enter accepts  Esc cancels")
     if ui.is_pressed(:escape) { state.dismiss() }
+  })
+}
+
+fn progress(edit state: App, tried: Size) {
+  ui.dialog("search", "Searching", gap: 1, () => {
+    ui.label("{100 * tried / search.place_count}% done")
+    ui.progress_bar(tried, search.place_count)
+    ui.label("Esc stops  q quits")
+    if ui.is_pressed(:escape) { state.dismiss() }
+    if ui.is_pressed(:char('q')) { ui.quit() }
+    if ui.every("search", 1ms) {
+      pause_at = Clock.monotonic() + search_slice
+      state.continue_search(() => Clock.monotonic() >= pause_at)
+    }
   })
 }
 

@@ -67,6 +67,7 @@ fn handle_key(edit state: App, key: Key) {
     :char('+' | '=') => state.zoom_by(1)
     :char('-') => state.zoom_by(-1)
     :char('c') => state.center_on_selected()
+    :char('f') => state.start_search()
     :char('g') => state.ask_for_place()
     :char('a') => state.ask_for_limit()
     :char('j') => state.select_by(1)

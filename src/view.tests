@@ -24,6 +24,12 @@ fn type_into(edit state: App, keys: Str, size: (Int, Int) = (80, 24)) -> Frame {
   session.render((edit provider) => with ui.View = edit provider { show(edit state) })
 }
 
+// Presses f, and lets the search run to its end.
+fn finish_search(edit state: App) {
+  _ = type_into(edit state, "f")
+  while state.dialog is some(:searching(_)) { state.continue_search(() => false) }
+}
+
 fn screen_after(keys: Str) -> Text {
   var state = fresh()
   type_into(edit state, keys).text()
@@ -258,9 +264,41 @@ test "g is a move like any other, so it may leave a pin or the angle limit behin
   expect screen_after("a0 5\rg150 0 6\r").contains("outside the angle limit")
 }
 
+test "a search shows its progress, Esc stops it with nothing changed, and other keys are ignored" {
+  var state = state_after("f")
+  for _ in 0..5000 { state.continue_search(() => true) }
+  expect type_into(edit state, "y{up}[ sga?b\rnf").text().contains("40% done")
+  expect type_into(edit state, escape).text() == screen_after("")
+  expect state.bench.survey == fresh().bench.survey
+}
+
+test "an offer shows both places, and only y moves the plate, to just what was offered" {
+  var state = state_after("{end} ")
+  finish_search(edit state)
+  some(:offer(offer)) = copy state.dialog else panic("it has an offer")
+  shown = type_into(edit state, "{up}[ f\r").text()
+  expect [
+    "Move the plate?",
+    "Here:  10:00:00.00 +00:00:00.0  PA 0.0°  0 pins held",
+    "2 targets worth 11, and 3 of 3 stars",
+    "There: 09:59:56.00 +00:00:00.0  PA 15.0°  1 pin held",
+    "4 targets worth 22, and 3 of 3 stars",
+  ].all(line => shown.contains(" {line} "))
+
+  answer = each("y", "n", escape)
+  _ = type_into(edit state, answer)
+  if answer == "y" {
+    expect state.bench.survey.pose == offer.pose and state.bench.design == offer.design
+  } else {
+    expect type_into(edit state, "").text() == screen_after("{end} ")
+  }
+}
+
 test "the help fits on the screen, and closes" {
   expect screen_after("?").contains("reopen the last")
     and screen_after("?").contains("selection's rows")
+  expect screen_after("?")
+    .contains(each("f           find", "g           go to", "a           set"))
   expect screen_after("??") == screen_after("")
 }
 
@@ -316,7 +354,7 @@ test "whatever is pressed, a pin is cut or announced, and goes only when she say
 
 test "it draws on a screen of any size, at any zoom" {
   var state = fresh()
-  keys = each("?", "\r", "a1\r", "g0 90\r", "a90 1\r", "+".repeat(15), "-".repeat(25))
+  keys = each("?", "\r", "f", "a1\r", "g0 90\r", "a90 1\r", "+".repeat(15), "-".repeat(25))
   size = each((0, 0), (1, 1), (30, 6), (33, 7), (200, 60))
   expect type_into(edit state, keys, size).rows == size.1
 }

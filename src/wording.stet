@@ -9,6 +9,7 @@ import ./cutting_list
 import ./layout { BrokenPin, Layout, Trouble }
 import ./optics { Slit }
 import ./picker
+import ./projection { Pose }
 import ./survey { Unready }
 
 // A sentence has at most three names, so even with the longest it takes only a few lines of 80.
@@ -34,6 +35,12 @@ pub fn contents(design: Layout) -> Text {
   "{targets} worth {design.value()}, and {design.star_count()} of {design.device.required_stars} stars"
 }
 
+// Two lines on a place and its plate, for comparing it with another.
+pub fn place(heading: Str, pose: Pose, design: Layout) -> Text {
+  pins = design.held_count().with_noun("pin", "pins")
+  "{heading} {pose.center.sexagesimal()}  PA {pose.angle}°  {pins} held\n{contents(design)}"
+}
+
 pub fn limit(given: AngleLimit) -> Text {
   "Angle limit {given.angle.text().without_trailing_zeros()}° ± {given.leeway.text().without_trailing_zeros()}°"
 }
@@ -47,6 +54,8 @@ pub fn notice(work: Bench, what: Notice) -> Text {
     }
     :unready(why) => "This plate can't be marked ready: {remedy(why)}."
     :nothing_to_reopen => "There's no ready plate to reopen."
+    :nothing_better => "Nothing better nearby."
+    :all_ruled_out => "No place nearby keeps your pins within the angle limit."
   }
 }
 
