@@ -6,7 +6,7 @@ import server/scenarios {
   CommandResult, HostProcess, becomes_true, main_host, read_file, read_file_bytes, remove_file,
   run_command, start_command, write_file,
 }
-import ./samples { demo, field }
+import ./samples { demo, field, pair, spread }
 import ./units { Band }
 
 fn with_field(scene: fn()) {
@@ -536,5 +536,173 @@ test "a bad place stays open, and nothing moves or quits" with scenarios {
     earlier = screen(process)
     press(process, "g{line}\r", why)
     press(process, "\x1b", earlier)
+  })
+}
+
+// Presses the keys and f, and waits for an offer that shows all of these.
+fn expect_offer(process: HostProcess, keys: Str, expected: [Str]) {
+  press(process, "{keys}f", "Move the plate?")
+  for text in expected { expect screen(process).contains(text) }
+}
+
+// Answers the offer, and waits for the plate to be at this place with the question gone.
+fn answer(process: HostProcess, key: Str, place: Str) {
+  process.type_text(key)
+  expect becomes_true(2s, () => not screen(process).contains("Move the plate?"))
+  expect screen(process).lines()[0].contains(place)
+}
+
+fn quit(process: HostProcess) {
+  process.type_text("q")
+  expect process.wait_for_exit(2s) == 0
+}
+
+test "a coarse search and then a medium one find the demo's best plate, which is kept"
+    with scenarios {
+  with_demo(() => {
+    process = start()
+    earlier = screen(process)
+    expect_offer(process, "", ["PA 40.0°", "worth 170, and 3 of 3", "worth 93, and 3 of 3"])
+    press(process, "n", earlier)
+
+    expect_offer(process, "", [])
+    answer(process, "y", "10:00:22.44 +02:11:42.6  PA 40.0°")
+    expect screen(process).contains("worth 170")
+
+    expect_offer(process, "s", [])
+    answer(process, "y", "10:00:22.44 +02:11:42.6  PA 53.0°")
+    _ = tasks.sleep(510ms)
+    process.signal(:kill)
+    _ = process.wait_for_exit(2s)
+    visit("", ["10:00:22.44 +02:11:42.6  PA 53.0°", "worth 171"])
+  })
+}
+
+// Goes down the list until the line below the panels is about this source.
+fn select(process: HostProcess, name: Str) {
+  process.type_text("\x1b[H")
+  for _ in 0..200 {
+    _ = tasks.sleep(10ms)
+    if screen(process).contains("\n{name} ") { return }
+    process.type_text("j")
+  }
+
+  panic("{name} isn't in the list")
+}
+
+test "a search keeps a pin, though a plate without it is worth more" with scenarios {
+  with_demo(() => {
+    process = start()
+    select(process, "gal-013")
+    expect_offer(process, " ", ["PA 40.0°  1 pin held"])
+    answer(process, "y", "10:00:25.11 +02:12:02.6  PA 40.0°")
+    expect screen(process).contains("worth 161") and screen(process).contains("is pinned on rows")
+  })
+}
+
+test "an angle limit steers the search, outlasts its plate, and leaves a ready one alone"
+    with scenarios {
+  with_demo(() => {
+    first = start()
+    press(first, "a120 15\r", "outside the angle limit")
+    press(first, "\r", "can't be marked ready")
+    expect screen(first).contains("PA 0.0°")
+    expect_offer(first, "", [])
+    answer(first, "y", "10:00:25.11 +02:10:22.6  PA 285.0°")
+    expect screen(first).contains("worth 160") and not screen(first).contains("outside")
+    press(first, "\ry", "Plate 1 is ready")
+    quit(first)
+
+    list = contents_of("plate-01.csv")
+    visit("", ["Plate 2 ", "Angle limit 120° ± 15°"])
+    visit("a0 10\r", ["Angle limit 0° ± 10°"])
+    expect contents_of("plate-01.csv") == list
+
+    visit("by\ry", ["Plate 1 ", "PA 285.0°", "outside the angle limit"])
+    expect read_file("out/plate-01.csv") is none
+    visit("a\r\ry", ["Plate 1 is ready"])
+    expect contents_of("plate-01.csv") == list
+  })
+}
+
+// Starts on these sources, and goes to 150, 0.
+fn start_on(sources: Str, required_stars: Int = 0) -> HostProcess {
+  write_file("field.csv", "name,ra,dec,priority,kind\n{sources}")
+  write_file("out/instrument.json", "\{\"required_stars\": {required_stars}}")
+  process = start()
+  press(process, "g150 0 0\r", upright)
+  process
+}
+
+const upright = "10:00:00.00 +00:00:00.0  PA 0.0°"
+
+// Expects an offer of this place, worth so much, and turns it down.
+fn decline_offer(process: HostProcess, keys: Str, place: Str, value: Int) {
+  expect_offer(process, keys, ["There: {place}", "worth {value},"])
+  answer(process, "\x1b", upright)
+}
+
+test "a search turns the plate to part two targets, by the step and within the limit"
+    with scenarios {
+  with_field(() => {
+    process = start_on(pair)
+    center = "10:00:00.00 +00:00:00.0"
+    expect_offer(process, "", ["There: {center}  PA 10.0°", "worth 8,"])
+    press(process, "yf", "Nothing better nearby.")
+    decline_offer(process, "g150 0 0\rs", "{center}  PA 9.0°", 8)
+    press(process, "sf", "Nothing better nearby.")
+    decline_offer(process, "sa175 5\r", "{center}  PA 350.0°", 8)
+    expect not screen(process).contains("outside")
+    decline_offer(process, "a42.5 0\r", "{center}  PA 42.5°", 8)
+
+    process.type_text("a\r")
+    for name in ["a", "b"] { pin(process, name) }
+    decline_offer(process, "", "{center}  PA 10.0°  2 pins held", 8)
+  })
+}
+
+fn pin(process: HostProcess, name: Str) {
+  select(process, name)
+  press(process, " ", "{name} is pinned")
+}
+
+const far_north = "10:00:00.00 +00:01:40.0  PA 0.0°"
+
+test "a search slides to a better target, unless that would cost a held pin" with scenarios {
+  with_field(() => {
+    process = start_on(spread)
+    expect screen(process).contains("worth 6,")
+    decline_offer(process, "", far_north, 14)
+    if each(false, true) { pin(process, "far") }
+    pin(process, "low")
+    press(process, "f", "Nothing better nearby.")
+  })
+}
+
+test "a search says so if no place keeps the pins within the angle limit" with scenarios {
+  with_field(() => {
+    process = start_on(spread)
+    pin(process, "low")
+    press(process, "a90 0\rsf", "No place nearby keeps your pins within the angle limit.")
+    expect screen(process).contains(upright)
+    decline_offer(process, "ss", "10:00:00.00 -00:01:20.0  PA 90.0°", 1)
+  })
+}
+
+test "a search counts only the targets that are still to be observed" with scenarios {
+  with_field(() => decline_offer(start_on(spread), "\ry", far_north, 9))
+}
+
+test "a search gives up value for a required star" with scenarios {
+  with_field(() => {
+    process = start_on(spread.replace("0.08,9,", "0.08,,star"), 1)
+    expect_offer(process, "", ["There: {far_north}", "worth 5, and 1 of 1", "worth 6, and 0 of 1"])
+  })
+}
+
+test "q quits during a search, and the move before it is saved" with scenarios {
+  with_demo(() => {
+    run_with("[f")
+    visit("", ["PA 5.0°"])
   })
 }

@@ -18,6 +18,12 @@ pub const field = """
   s3,150.005,-0.02,,star,,
   """
 
+// These two have no heading. `a` and `b` want the same rows.
+pub const pair = "a,150,0,5,\nb,150.02,0,3,"
+
+// No plate has both `far` and `low`.
+pub const spread = "a,150,0,5,\nfar,150,0.08,9,\nlow,150,-0.05,1,"
+
 pub const demo: [u8] = embed "../demo/cluster.csv"
 
 pub const middle = Pose { center: Position { ra: 150, dec: 0 } }

@@ -2,17 +2,11 @@ import ./angle_limit { AngleLimit }
 import ./catalog { Catalog }
 import ./instrument { Instrument }
 import ./projection { Plane, Tenths }
-import ./samples { middle }
+import ./samples { middle, pair, spread }
 import ./sky { Degrees, Position }
 import ./units { Arcseconds }
 
 const starless = Instrument { required_stars: 0 }
-
-// `a` and `b` want the same rows.
-const pair = "a,150,0,5,\nb,150.02,0,3,"
-
-// No plate has both `far` and `low`.
-const spread = "a,150,0,5,\nfar,150,0.08,9,\nlow,150,-0.05,1,"
 
 fn bench_with(sources: Str, pins: [Str] = [], device: Instrument = starless) -> Bench {
   parsed = Catalog.parse("name,ra,dec,priority,kind\n{sources}")
