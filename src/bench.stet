@@ -74,9 +74,10 @@ pub fn Bench.move_to(edit self, pose: Pose) {
   @design = design_for(@catalog, @device, @survey.pose, @survey.pins, @observed)
 }
 
-// The slits that the plate would have if it were moved to this pose.
-pub fn Bench.design_at(self, pose: Pose) -> Layout {
-  design_for(@catalog, @device, pose, @survey.pins, @observed)
+// The slits that the plate would have if it were moved to this pose, and had these sources to pick
+// from.
+pub fn Bench.design_at(self, pose: Pose, sources: Catalog) -> Layout {
+  design_for(sources, @device, pose, @survey.pins, @observed)
 }
 
 pub fn Bench.set_limit(edit self, limit: AngleLimit?) {

@@ -17,8 +17,7 @@ pub fn Camera.plane(self) -> Plane { Plane.at(Pose { center: @center }) }
 
 // The arcseconds across the chart's shorter side.
 pub fn Camera.span(self, device: Instrument) -> F64 {
-  diagonal = F64(device.plate_width_arcsec).hypot(F64(device.plate_height_arcsec))
-  1.3 * diagonal / (1.5).powi(@zoom)
+  1.3 * device.plate_diagonal() / (1.5).powi(@zoom)
 }
 
 // Zooms in, or out if `steps` is negative, as far as it goes.

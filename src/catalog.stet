@@ -62,6 +62,32 @@ pub fn Catalog.parse(contents: [u8]) -> Catalog {
   }
 
   if sources.is_empty() { fail CatalogError { message: "it lists no targets" } }
+  Catalog.of(sources, index_by_name)
+}
+
+// Returns the sources within so many arcseconds of a place, in their order. The first is kept
+// wherever it is, since a catalog is never empty.
+pub fn Catalog.near(self, center: Position, arcseconds: F64) -> Catalog {
+  middle = Direction.toward(center)
+  var sources = List<Source>(), index_by_name = Map<Text, Size>()
+  for index, source in @sources {
+    if index == 0 or @directions[index].distance_to(middle) <= arcseconds {
+      index_by_name[source.name] = sources.size
+      sources.push(source)
+    }
+  }
+
+  Catalog.of(sources, index_by_name)
+}
+
+fn Catalog.of(take sources: List<Source>, take index_by_name: Map<Text, Size>) -> Catalog {
+  proved require sources.size > 0
+  proved require every name, index in index_by_name {
+    index < sources.size and sources[index].name == name
+  }
+
+  proved require every index, source in sources { index_by_name.get(source.name) == index }
+
   directions = sources.map(source => Direction.toward(source.position))
   by_priority =
     List.filled_by(sources.size, index => Size(index)).sorted_by(index => -sources[index].priority)

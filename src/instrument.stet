@@ -31,3 +31,8 @@ pub Instrument is Json { is_saved = true }
 pub fn Instrument.covers(self, at: Offset) -> Bool {
   at.x.abs() * 2 <= @plate_width_arcsec and at.y.abs() * 2 <= @plate_height_arcsec
 }
+
+// In arcseconds.
+pub fn Instrument.plate_diagonal(self) -> F64 {
+  F64(@plate_width_arcsec).hypot(F64(@plate_height_arcsec))
+}

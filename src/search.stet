@@ -1,6 +1,7 @@
 // Looks for the plate's best place near the present one. It tries one place at a time, so that its
 // caller can show progress and stop.
 import ./bench { Bench }
+import ./catalog { Catalog }
 import ./layout { Layout }
 import ./projection { Pose, Step }
 import ./survey { Survey }
@@ -20,12 +21,15 @@ pub type Outcome = offer(Offer) | nothing_better | all_ruled_out
 
 pub type Search {
   start: Frozen<Bench>,
+  nearby: Frozen<Catalog>,
   step: Step,
   pub readonly tried: Size = 0,
   best: Candidate? = none,
 }
 
-pub fn Search.new(start: Bench, step: Step) -> Search { Search { start: Frozen.of(start), step } }
+pub fn Search.new(start: Bench, step: Step) -> Search {
+  Search { start: Frozen.of(start), nearby: Frozen.of(within_reach(start, step)), step }
+}
 
 pub fn Search.is_done(self) -> Bool { @tried == place_count }
 
@@ -34,10 +38,11 @@ pub fn Search.try_next(edit self) {
 
   move = nth_move(@tried)
   @tried += 1
-  offer = try_place(@start, destination(@start.survey, @step, move)) else return
-  found = Candidate { move, offer }
-  if @best is some(best) and found.rank() <= best.rank() { return }
-  @best = found
+
+  // The nearby sources are enough to turn a place down, and much quicker. What's offered comes from
+  // the whole catalog, just as it will when the plate is moved.
+  if @improvement(move, @nearby) is none { return }
+  if @improvement(move, @start.catalog) is some(found) { @best = found }
 }
 
 pub fn Search.outcome(self) -> Outcome {
@@ -65,12 +70,23 @@ fn destination(work: Survey, step: Step, move: Move) -> Pose {
   pose.turned(step.degrees * move.turn)
 }
 
-// Returns none if the place is ruled out.
-fn try_place(start: Bench, pose: Pose) -> Offer? {
-  if not start.survey.allows(pose.angle) { return none }
-  design = start.design_at(pose)
-  if start.design.pins.any(pin => start.design.holds(pin) and not design.holds(pin)) { return none }
-  Offer { pose, design }
+// Leaves out the sources that are behind the plate at none of the places. No distance on the sky is
+// longer than it looks on the plate or the chart, and the extra arcsecond covers any rounding.
+fn within_reach(start: Bench, step: Step) -> Catalog {
+  to_corner = start.device.plate_diagonal() / 2.0
+  longest_slide = step.arcseconds * (6.0).hypot(6.0)
+  start.catalog.near(start.survey.pose.center, to_corner + longest_slide + 1.0)
+}
+
+// Returns none if the place is ruled out, or is no better than the best so far.
+fn Search.improvement(self, move: Move, sources: Catalog) -> Candidate? {
+  pose = destination(@start.survey, @step, move)
+  if not @start.survey.allows(pose.angle) { return none }
+  (here, there) = (@start.design, @start.design_at(pose, sources))
+  if here.pins.any(pin => here.holds(pin) and not there.holds(pin)) { return none }
+
+  found = Candidate { move, offer: Offer { pose, design: there } }
+  if @best is some(best) and found.rank() <= best.rank() { none } else { found }
 }
 
 // Higher is better. The first part judges the plate, and the second breaks ties.

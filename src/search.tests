@@ -1,10 +1,10 @@
 import ./angle_limit { AngleLimit }
-import ./catalog { Catalog }
 import ./instrument { Instrument }
+import ./layout
 import ./projection { Plane, Tenths }
 import ./samples { middle, pair, spread }
 import ./sky { Degrees, Position }
-import ./units { Arcseconds }
+import ./units { Arcseconds, Length }
 
 const starless = Instrument { required_stars: 0 }
 
@@ -108,6 +108,35 @@ test "with nothing in reach there's nothing better, even at a pole or at 0 hours
   var work = bench_with(pair)
   work.move_to(Pose { center: Position { ra: each(0, 359.9999999), dec: each(-90, 0, 90) } })
   expect summary(work) == "nothing better"
+}
+
+// The sources are at the plate's corners, for every turn at the farthest centers.
+test "no source that a place could reach is left out, on any plate anywhere" (
+  pose: Pose,
+  width: Length,
+  height: Length,
+  step: Step,
+) {
+  set_time_limit(120s)
+  var poses = List<Pose>(), text = ""
+  for (west, north) in [(-6, -6), (-6, 6), (6, -6), (6, 6)] {
+    for turn in -36..=36 {
+      there = destination(Survey.new(pose), step, Move { west, north, turn })
+      corner =
+        Plane.at(there).unproject(F64(width) / 2.0 - 0.001, F64(height) / 2.0 - 0.001).position()
+      text.add("{poses.size},{corner.ra},{corner.dec},1,\n")
+      poses.push(there)
+    }
+  }
+
+  var work =
+    bench_with(text, [], Instrument { plate_width_arcsec: width, plate_height_arcsec: height })
+  work.move_to(pose)
+  nearby = within_reach(work, step)
+  for there in poses {
+    expect layout.sight(work.device, nearby, there)
+      == layout.sight(work.device, work.catalog, there)
+  }
 }
 
 // A plain model of the search, written from the ticket. It moves a real plate to each place, in the
