@@ -117,6 +117,11 @@ pub fn App.continue_search(edit self, should_pause: fn() -> Bool) {
 
 // Does what the open dialog asks about, and closes it. If what was typed is bad, it stays open.
 pub fn App.confirm(edit self) {
+  claim if old @dialog is some(:offer(offer)) {
+    @bench.survey.pose == offer.pose
+      and @bench.design == (old @bench).design_at(offer.pose, old @bench.catalog)
+  }
+
   {
     match @dialog else return {
       :help | :searching(_) => {}

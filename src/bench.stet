@@ -69,6 +69,7 @@ pub fn Bench.new(take sources: Catalog, device: Instrument, take work: Survey) -
 pub fn Bench.move_to(edit self, pose: Pose) {
   claim @survey.pose == pose and @survey.pins == old @survey.pins
   claim @survey.plates == old @survey.plates and @survey.limit == old @survey.limit
+  claim @design == (old self).design_at(pose, old @catalog)
 
   @survey.move_to(pose)
   @design = design_for(@catalog, @device, @survey.pose, @survey.pins, @observed)
@@ -77,6 +78,9 @@ pub fn Bench.move_to(edit self, pose: Pose) {
 // The slits that the plate would have if it were moved to this pose, and had these sources to pick
 // from.
 pub fn Bench.design_at(self, pose: Pose, sources: Catalog) -> Layout {
+  claim result.pins == @design.pins and result.device == @device
+  claim if pose == @survey.pose and identical(sources, @catalog) { result == @design }
+
   design_for(sources, @device, pose, @survey.pins, @observed)
 }
 

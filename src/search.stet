@@ -1,8 +1,10 @@
 // Looks for the plate's best place near the present one. It tries one place at a time, so that its
 // caller can show progress and stop.
+import ./angle_limit { keeps_to }
 import ./bench { Bench }
 import ./catalog { Catalog }
-import ./layout { Layout }
+import ./layout { Layout, is_cut }
+import ./picker { stars_in, value_of }
 import ./projection { Pose, Step }
 import ./survey { Survey }
 
@@ -26,8 +28,27 @@ pub type Search {
   pub readonly tried: Size = 0,
   best: Candidate? = none,
 }
+  claim @tried <= place_count
+  claim if @best is some(best) {
+    best.offer.pose == destination(@start.survey, @step, best.move) and is_fair(best.offer, @start)
+  }
+  claim if @best is some(best) and best.offer.pose == @start.survey.pose {
+    best.offer.design == @start.design
+  }
+
+  // No place that's been tried beats the best, or would win a tie with it.
+  claim every move: Move {
+    if index_of(move) < @tried
+        and reached(@start, @nearby, @step, move) is some(rival)
+        and is_fair(rival, @start) {
+      @best is some(best)
+        and (merit(rival.design), ease(move)) <= (merit(best.offer.design), ease(best.move))
+    }
+  }
 
 pub fn Search.new(start: Bench, step: Step) -> Search {
+  claim identical(result.start, start) and result.step == step
+
   Search { start: Frozen.of(start), nearby: Frozen.of(within_reach(start, step)), step }
 }
 
@@ -35,18 +56,31 @@ pub fn Search.is_done(self) -> Bool { @tried == place_count }
 
 pub fn Search.try_next(edit self) {
   require not @is_done()
-
-  move = nth_move(@tried)
-  @tried += 1
+  claim identical(self, Search { ..old self, tried: old @tried + 1, best: @best })
 
   // The nearby sources are enough to turn a place down, and much quicker. What's offered comes from
   // the whole catalog, just as it will when the plate is moved.
-  if @improvement(move, @nearby) is none { return }
-  if @improvement(move, @start.catalog) is some(found) { @best = found }
+  move = nth_move(@tried)
+  if @improvement(move, @nearby) is not none and @improvement(move, @start.catalog) is some(found) {
+    @best = found
+  }
+
+  @tried += 1
 }
 
 pub fn Search.outcome(self) -> Outcome {
   require @is_done()
+  claim if result is :offer(offer) { is_fair(offer, @start) and offer.pose != @start.survey.pose }
+  claim if result is :nothing_better { keeps_to(@start.survey.pose.angle, @start.survey.limit) }
+  claim every move: Move {
+    if reached(@start, @nearby, @step, move) is some(rival) and is_fair(rival, @start) {
+      match result {
+        :offer(offer) => merit(rival.design) <= merit(offer.design)
+        :nothing_better => merit(rival.design) <= merit(@start.design)
+        :all_ruled_out => false
+      }
+    }
+  }
 
   best = @best else return :all_ruled_out
   if best.offer.pose == @start.survey.pose { :nothing_better } else { :offer(best.offer) }
@@ -54,6 +88,7 @@ pub fn Search.outcome(self) -> Outcome {
 
 fn nth_move(index: Size) -> Move {
   require index < place_count
+  claim every move: Move { (index_of(move) == index) == (move == result) }
 
   Move { west: index / 73 / 13 - 6, north: index / 73 % 13 - 6, turn: index % 73 - 36 }
 }
@@ -91,11 +126,56 @@ fn Search.improvement(self, move: Move, sources: Catalog) -> Candidate? {
 
 // Higher is better. The first part judges the plate, and the second breaks ties.
 fn Candidate.rank(self) -> ((Int, Int, Int), (Int, Int, Int, Int, Int)) {
+  claim result == (merit(@offer.design), ease(@move))
+
   design = @offer.design
   stars = min(design.star_count(), design.device.required_stars)
   Move { west, north, turn } = @move
   (
     (design.held_count(), stars, design.value()),
     (-turn.abs(), -(west * west + north * north), north, west, turn),
+  )
+}
+
+// The rules, stated apart from the code above.
+
+spec fn index_of(move: Move) -> Int {
+  ((move.west + 6) * 13 + move.north + 6) * 73 + move.turn + 36
+}
+
+// Whether an offer is the plate that she'd get there by hand, is within the angle limit, and costs
+// her no pin that's held.
+spec fn is_fair(offer: Offer, start: Bench) -> Bool {
+  offer.design == start.design_at(offer.pose, start.catalog)
+    and keeps_to(offer.pose.angle, start.survey.limit)
+    and every pin in start.design.pins {
+      if is_cut(start.design.slits, pin) { is_cut(offer.design.slits, pin) }
+    }
+}
+
+// The place that a move leads to, with its plate. It's none if the nearby sources would have other
+// slits there than the whole catalog. That never happens, but it rests on floats, so it's only
+// tested.
+fn reached(start: Bench, nearby: Catalog, step: Step, move: Move) -> Offer? {
+  pose = destination(start.survey, step, move)
+  design = start.design_at(pose, start.catalog)
+  if start.design_at(pose, nearby).slits == design.slits { Offer { pose, design } } else { none }
+}
+
+// The pins that are held, then the required stars, and then the value.
+spec fn merit(design: Layout) -> (Int, Int, Int) {
+  held = design.pins.count(pin => is_cut(design.slits, pin))
+  (held, min(stars_in(design.slits), design.device.required_stars), value_of(design.slits))
+}
+
+// The fewest steps of turning, then the nearest center, the northernmost, the westernmost, and last
+// the counterclockwise turn.
+spec fn ease(move: Move) -> (Int, Int, Int, Int, Int) {
+  (
+    -move.turn.abs(),
+    -(move.west * move.west + move.north * move.north),
+    move.north,
+    move.west,
+    move.turn,
   )
 }
