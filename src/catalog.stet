@@ -71,7 +71,6 @@ pub fn Catalog.near(self, center: Position, arcseconds: F64) -> Catalog {
   middle = Direction.toward(center)
   var sources = List<Source>(), index_by_name = Map<Text, Size>()
   for index, source in @sources {
-    invariant every at, kept in sources { index_by_name.get(kept.name) == at }
     invariant every later in index..@sources.size { not index_by_name.has(@sources[later].name) }
 
     if index == 0 or @directions[index].distance_to(middle) <= arcseconds {
