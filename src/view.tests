@@ -272,6 +272,14 @@ test "a search shows its progress, Esc stops it with nothing changed, and other 
   expect state.bench.survey == fresh().bench.survey
 }
 
+test "a key that's pressed while the last places are tried doesn't answer the offer" {
+  var state = state_after("f")
+  state.continue_search(() => false)
+  expect type_into(edit state, "y").text().contains("100% done")
+  state.continue_search(() => false)
+  expect type_into(edit state, "").text().contains("Move the plate?")
+}
+
 test "an offer shows both places, and only y moves the plate, to just what was offered" {
   var state = state_after("{end} ")
   finish_search(edit state)
