@@ -18,12 +18,26 @@ you go, and the same command carries on from there. The screen wants 80 by 24 or
 | `s` | change the step: coarse, medium or fine |
 | `j` `k` | select a target or a star. The line below the panels says why it has a slit, or hasn't |
 | `c` | center the plate on the selection |
+| `f` | find the best place nearby, and offer to move there |
+| `g` | go to a typed place, such as `150.1 2.2` or `10:00:24 +02:12:00 35.5`. The angle may be left out |
+| `a` | set the angle limit, such as `40 15`. An empty line removes it |
 | Space | pin or unpin the selection |
 | `u` | unpin the pin that's named as not held |
 | `+` `-` | zoom the sky |
 | Enter | mark the plate ready, and start the next |
 | `b` | reopen the last ready plate |
 | `?` `q` | show the keys and symbols, and quit |
+
+## Finding a place
+`f` tries the 169 centers up to 6 steps east or west and 6 north or south, and at each, every angle up
+to 36 steps either way. It uses the present step, so search coarsely and then finely. A place is ruled
+out if it's outside the angle limit, or would cost a pin that's held. Of the rest, the best holds the
+most pins, then has the most of the required stars, and then is worth most. Esc stops a search. With
+100,000 sources over a square degree it takes about 2 seconds, and with a million, half a minute.
+
+The angle limit keeps the slits near one direction, such as the parallactic angle. `40 15` allows 25°
+to 55°, and also 205° to 235°, since a half turn leaves the slits lying the same way. You can turn the
+plate outside the limit, but can't mark it ready there. The limit stays for later plates.
 
 ## The catalog
 A CSV file, of which only `name`, `ra`, `dec` and `priority` are needed:
@@ -52,7 +66,7 @@ the new place, unpin it and pin it again.
   sizes of the plate, the slits and the detector, the scales, the filter, and the number of alignment
   stars. `central_nm` is the color that lands on the middle column from the middle of the plate, and
   `spill_rows` is how far light spreads past each end of a slit.
-- `survey.json` is the record of the ready plates, and of the next one's place and pins.
+- `survey.json` is the record of the ready plates, the next one's place and pins, and the angle limit.
 
 ## Limits
 - The spectrograph is taken to be ideal: no distortion, straight stripes along the rows, and the same
@@ -66,7 +80,8 @@ the new place, unpin it and pin it again.
 - A setting that's left out of `instrument.json` takes its usual value.
 - Nothing else may change the folder during a run. It's read only at the start, so a file that's put
   there later may be written over.
-- `survey.json` isn't for editing by hand. Once this version has saved it, earlier ones can't read it.
+- `survey.json` isn't for editing by hand. Once this version has saved it, earlier ones can't read it,
+  except that the one before can while there's no angle limit.
 
 ## What's proved
 These hold for any catalog, instrument, place and pins, from the catalog as it was read to the plate
@@ -86,8 +101,18 @@ proofs take their answers as given.
 - No other set of slits that could go with the held pins has more of the required stars, or as many
   and a higher total priority. That counts every star and unobserved target in the catalog, except
   those that have moved from their pins.
-- A plate can be marked ready exactly when it has the required stars, all its pins and a target. It
-  then keeps the slits, pins, place and instrument that it was designed with.
+- A plate can be marked ready exactly when it's within the angle limit and has the required stars,
+  all its pins and a target. It then keeps the slits, pins, place and instrument that it was designed
+  with.
+- Setting the angle limit leaves the place, the pins and the ready plates as they were. Moving,
+  pinning, marking ready and reopening leave the limit as it was.
+- What a search offers is the plate that moving there gives. It's within the angle limit, and holds
+  every pin that's held now. Accepting moves the plate there. That no key changes anything between
+  the search's start and your answer is only tested.
+- Of a search's 12,337 places, none that isn't ruled out beats its best, or would win a tie with it.
+  It finds nothing better only if none beats the present plate, and no place only if all are ruled
+  out. This takes two things as given, which are only tested: where so many steps lead on the sky, and
+  that the far sources, which it skips for speed, could have no slit at any of its places.
 - A target counts as observed only if its present coordinates lie inside a ready plate's slit, as that
   was cut. That such a target does count, if it has the slit's name and is within 1 arcsecond, is only
   tested.
@@ -108,15 +133,19 @@ slits' places aren't checked against their coordinates. At each start, the lists
 compared with their plates, and the screen says if any differs.
 
 ## What's only tested
-- Reading the catalog and the instrument, and that the record reads back as it was saved.
-- That a folder from before pins had coordinates opens, with its plates and lists unchanged.
+- Reading the catalog, the instrument and typed lines, and that the record reads back as it was saved.
+- That a folder from before angle limits, or before pins had coordinates, opens with no limit and with
+  its plates and lists unchanged.
 - That a lost list or instrument is written again from the record.
 - The screen and its keys. At 80 by 24, the reason why a pin isn't held shows whole, even with very
   long names.
 - That no spare star, and no target of priority 0, is cut unless it's pinned. Small surveys are
   compared with a plain model after every step, for that and for each source's status.
-- That a plate is saved at once, and a move or a pin within half a second or before Ctrl-Z.
+- That a search agrees with moving a plate to each place by hand, on small fields.
+- That a plate is saved at once, and a move, a pin or a limit within half a second or before Ctrl-Z.
 - That a crash, a power cut or a failing disk leaves no list without its plate, and loses no finished
   save. That's simulated.
 - The built program's plates for 100,000 sources, on three instruments, against separate geometry and
   a separate search.
+- That the built program searches 100,000 sources in under half a minute, shows its progress, and
+  heeds Esc and `q` meanwhile.
