@@ -1,7 +1,13 @@
 # Notes
 
 ## Open questions
-None.
+- How should two slits share the free rows between them, if both can't have all their extra sky? The
+  ticket doesn't say. For now all slits grow together, a tenth of an arcsecond at a time, and each stops
+  when it can't take another. If two want the same row at the same tenth, the higher priority gets it,
+  and then the upper slit. Pins make no difference.
+- Does a target count as observed if a correction to the catalog leaves it in its slit's extra sky? For
+  now it does, since that's the slit that was cut. With 0 it would have carried over. This can only
+  happen to a slit that's under 2 arcseconds long before it grows.
 
 ## Rules that must always hold
 1. No two stripes share a detector row.
@@ -13,11 +19,13 @@ None.
 6. A target counts as observed only if it lies inside a ready plate's slit. One that's observed isn't
    cut again unless it's pinned, and any other carries over to the next plate.
 7. A saved plate is never lost or half written, and a cutting list exists only for a ready plate.
-8. A folder that an earlier version saved still opens, with no angle limit, and with its plates and
-   lists unchanged.
+8. A folder that an earlier version saved still opens, with its plates and lists unchanged. It has no
+   angle limit or extra sky unless she set them.
 9. No plate is marked ready outside the angle limit that's then in force.
 10. A search never costs a held pin. No place that it's meant to try beats the one that it offers, and
     accepting gives exactly the plate that was offered.
+11. Extra sky never costs a target, a star or a pin, and never makes a slit shorter.
+12. A ready plate's list has the lengths and rows that the screen showed when it was marked ready.
 
 ## Other rules
 - An alignment star's box makes a stripe too, and takes rows like any slit. Stars are used again on
@@ -39,9 +47,13 @@ None.
 - A target with priority 0 is cut only if it's pinned.
 - A source that asks for no colors needs only the central one to land.
 - A slit is centered on its source, and is never shortened, shifted or tilted to fit.
+- A slit's extra sky stops at the plate's edge, the detector's edge or another stripe, spill included.
+  A source that has no slit never stops it, and is said to lose its rows only to slits that would have
+  them with no extra sky.
+- The chart of the sky draws a slit at the length that it will be cut.
 - The catalog is read afresh at each start, and its names must differ.
 - Whether a target lies inside a slit goes by its present coordinates, and by the slit as it was cut,
-  at that plate's place, angle and sizes. The edge is inside.
+  at that plate's place, angle and sizes, with its extra sky. The edge is inside.
 - Blank lines before the catalog's heading are passed over. A comment needn't be UTF-8, and line
   numbers in errors count comments.
 - A new survey starts at angle 0, on the source nearest the middle of the field. Each later plate
