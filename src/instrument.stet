@@ -1,6 +1,6 @@
 // The spectrograph that the plates are for.
 import json { Json }
-import ./projection { Offset }
+import ./projection { Offset, Tenths }
 import ./units { Band, Length, Wavelength }
 
 pub type Pixels = Int where 1 <= it <= 1_000_000
@@ -8,6 +8,7 @@ pub type PixelScale = Length where it <= 100
 pub type Dispersion = Wavelength where it <= 100
 pub type StarCount = Int where 0 <= it <= 100
 pub type Spill = Int where 0 <= it <= 1000
+pub type ExtraSky = Tenths where 0 <= it <= 60  // in arcseconds, at each end of a slit
 
 // The middle of the plate is imaged on the middle of the detector.
 pub data Instrument {
@@ -15,7 +16,8 @@ pub data Instrument {
   plate_height_arcsec: Length = 400,  // the way that slits run
   slit_width_arcsec: Length = 1,
   slit_length_arcsec: Length = 10,
-  star_box_arcsec: Length = 4,  // the side of an alignment star's square hole
+  extra_sky_arcsec: ExtraSky = 0,  // the most that a target's slit grows, where there's room
+  star_box_arcsec: Length = 4,     // the side of an alignment star's square hole
   required_stars: StarCount = 3,
   columns: Pixels = 2048,
   rows: Pixels = 2048,

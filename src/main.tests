@@ -317,6 +317,7 @@ const other_instrument = Instrument {
   plate_height_arcsec: 380,
   slit_width_arcsec: 0.7,
   slit_length_arcsec: 8.5,
+  extra_sky_arcsec: 1.5,
   star_box_arcsec: 5,
   required_stars: 2,
   columns: 1900,
@@ -353,6 +354,32 @@ test "an instrument with a misspelled or impossible setting is refused" with sce
     (name, value) = each(("stars", "4"), ("rows", "0"), ("filter_nm", `{"blue":700,"red":500}`))
     write_file("out/instrument.json", "\{\"{name}\": {value}}")
     expect run_command("field.csv out").stderr.contains("In instrument.json: \"{name}\"")
+  })
+}
+
+test "extra sky is 0 to 60 in tenths, and any other is refused with the folder left alone"
+    with scenarios {
+  with_field(() => {
+    run_with("\ry")
+    expect contents_of("instrument.json").contains(`"extra_sky_arcsec": 0.0,`)
+    names: List<Text> = ["survey.json", "plate-01.csv"]
+    earlier = names.map(name => contents_of(name))
+    (range, places) = ("must be 0 to 60", "must have at most 1 digits after the point")
+    for (bad, why) in [("-1", range), ("60.1", range), ("2.55", places)] {
+      write_file("out/instrument.json", "\{\"extra_sky_arcsec\": {bad}}")
+      expect run_command("field.csv out") == CommandResult {
+        exit_code: 1,
+        stderr: "slitmask: out can't be used. In instrument.json: \"extra_sky_arcsec\" {why}\n",
+      }
+
+      expect names.map(name => contents_of(name)) == earlier
+    }
+
+    for good in ["0", "60", "0.1", "2.50"] {
+      write_file("out/instrument.json", "\{\"extra_sky_arcsec\": {good}}")
+      run_with("")
+      expect names.map(name => contents_of(name)) == earlier
+    }
   })
 }
 
