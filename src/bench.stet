@@ -3,7 +3,7 @@ import ./angle_limit { AngleLimit }
 import ./catalog { Catalog }
 import ./instrument { Instrument }
 import ./layout { Layout, Sighting, Trouble, has_true_reason, is_held_or_yields, pinned_among }
-import ./optics { Obstacle, Slit, is_sound }
+import ./optics { Obstacle, Slit, is_bare }
 import ./picker { are_apart, beats, share_a_row }
 import ./projection { Plane, Pose }
 import ./survey { Pin, Survey, Unready, has_left_pin, moved_names, names_of, takes }
@@ -192,7 +192,7 @@ fn design_for(
 spec fn is_possible(sources: Catalog, device: Instrument, pose: Pose, slit: Slit) -> Bool {
   sources.sources.has(slit.source)
     and pose.offset_of(slit.source.position) == slit.at
-    and is_sound(device, slit)
+    and is_bare(device, slit)
 }
 
 // Whether every pin that could have a slit has it, unless its source has left it or an earlier pin

@@ -60,7 +60,7 @@ fn line(plate: Plate, slit: Slit) -> List<Text> {
     "{slit.at.x}",
     "{slit.at.y}",
     "{optics.slit_width(plate.device, source)}",
-    "{optics.slit_length(plate.device, source)}",
+    "{slit.length(plate.device)}",
     "{slit.first_row}",
     "{slit.end_row - 1}",
     "{source.priority}",
@@ -82,7 +82,7 @@ spec fn describes(cells: [Text], plate: Plate, slit: Slit) -> Bool {
     and Arcseconds.read(cells[2]) == slit.at.x
     and Arcseconds.read(cells[3]) == slit.at.y
     and Arcseconds.read(cells[4]) == optics.slit_width(plate.device, source)
-    and Arcseconds.read(cells[5]) == optics.slit_length(plate.device, source)
+    and Arcseconds.read(cells[5]) == slit.length(plate.device)
     and cells[6].to_int() == slit.first_row
     and cells[7].to_int() == slit.end_row - 1
     and cells[8].to_int() == source.priority

@@ -1,7 +1,8 @@
-// The slits for a plate where it now lies: first the pins, and then the best of the rest.
+// The slits for a plate where it now lies: first the pins, and then the best of the rest. They're
+// bare, so extra sky has no say in which are picked.
 import ./catalog { Catalog, Source }
 import ./instrument { Instrument, StarCount }
-import ./optics { Obstacle, Slit, can_be_cut, is_sound, stands_in_way }
+import ./optics { Obstacle, Slit, can_be_cut, is_bare, stands_in_way }
 import ./picker { are_apart, beats, share_a_row, stars_in }
 import ./projection { Offset, Plane, Pose }
 
@@ -18,7 +19,7 @@ pub type Layout {
   pub readonly broken_pins: List<BrokenPin>,
 }
   claim are_apart(@slits)
-  claim every slit in @slits { is_sound(@device, slit) }
+  claim every slit in @slits { is_bare(@device, slit) }
 
   // No pin is dropped silently.
   claim every pin in @pins {
@@ -115,7 +116,7 @@ fn hold_pins(
 
   claim are_apart(result.0)
   claim every slit in result.0 {
-    is_sound(device, slit)
+    is_bare(device, slit)
       and is_sighted(sightings, slit)
       and pins.has(slit.source.name)
       and not moved.has(slit.source.name)
@@ -128,7 +129,7 @@ fn hold_pins(
   var held = List<Slit>(), broken = List<BrokenPin>()
   for done, name in pins {
     invariant every slit: Slit {
-      if is_sound(device, slit)
+      if is_bare(device, slit)
           and is_sighted(sightings, slit)
           and pins[..done].has(slit.source.name)
           and not moved.has(slit.source.name) {
@@ -215,7 +216,7 @@ spec fn holds_all_it_can(
   cut: [Slit],
 ) -> Bool {
   every slit: Slit {
-    if is_sound(device, slit)
+    if is_bare(device, slit)
         and is_sighted(sightings, slit)
         and pins.has(slit.source.name)
         and not moved.has(slit.source.name) {
@@ -250,7 +251,7 @@ pub spec fn has_true_reason(
       and is_pinned_before(pins, name, pin.name)
       and any other in cut {
         other.source.name == name and every slit: Slit {
-          if is_sound(device, slit)
+          if is_bare(device, slit)
               and is_sighted(sightings, slit)
               and slit.source.name == pin.name {
             share_a_row(slit, other)
@@ -274,7 +275,7 @@ spec fn is_open(
   held: [Slit],
   slit: Slit,
 ) -> Bool {
-  is_sound(device, slit)
+  is_bare(device, slit)
     and is_sighted(sightings, slit)
     and not moved.has(slit.source.name)
     and not observed.has(slit.source.name)

@@ -1,13 +1,18 @@
 // Where a slit's light lands on the detector, and whether it can be cut at all.
 import ./catalog { Source }
-import ./instrument { Instrument }
+import ./instrument { ExtraSky, Instrument }
 import ./projection { Offset }
-import ./units { Band, Length, Wavelength }
+import ./units { Arcseconds, Band, Length, Wavelength }
 
 // A hole in the plate. Its stripe takes the rows from `first_row` up to, but not including,
 // `end_row`, counted from the bottom.
-pub data Slit { source: Source, at: Offset, first_row: Size, end_row: Size }
-  where first_row < end_row
+pub data Slit {
+  source: Source,
+  at: Offset,
+  first_row: Size,
+  end_row: Size,
+  extra_sky: ExtraSky = 0,  // how far it has grown at each end, which the rows include
+} where first_row < end_row
 
 // Why a source can't have a slit. A message follows the source's name.
 pub table Obstacle | label: Str  | message: Str {
@@ -25,6 +30,7 @@ pub fn slit_width(device: Instrument, source: Source) -> Length {
   if source.kind is :star { device.star_box_arcsec } else { device.slit_width_arcsec }
 }
 
+// The length that a source needs, before any extra sky.
 pub fn slit_length(device: Instrument, source: Source) -> Length {
   claim if source.kind is :star { result == device.star_box_arcsec }
   claim if source.kind is :target and source.slit_length is some(own) { result == own }
@@ -36,6 +42,13 @@ pub fn slit_length(device: Instrument, source: Source) -> Length {
   source.slit_length else device.slit_length_arcsec
 }
 
+// The whole length that's cut.
+pub fn Slit.length(self, device: Instrument) -> Arcseconds {
+  claim result.units == whole_length(device, self)
+
+  slit_length(device, @source) + Arcseconds.units(1000 * @extra_sky.units) * 2
+}
+
 // A source that asks for no colors still needs the central one, which lands where its image does.
 pub fn needed_colors(device: Instrument, source: Source) -> Band {
   claim if source.colors is some(asked) { result == asked }
@@ -44,11 +57,11 @@ pub fn needed_colors(device: Instrument, source: Source) -> Band {
   source.colors else Band { blue: device.central_nm, red: device.central_nm }
 }
 
-// Returns the slit for a source at this place on the plate, or fails with why there's none.
+// Returns the bare slit for a source at this place on the plate, or fails with why there's none.
 pub fn cut(device: Instrument, source: Source, at: Offset) -> Slit {
   claim succeeds == can_be_cut(device, source, at)
   claim if succeeds {
-    result.source == source and result.at == at and is_sound(device, result)
+    result.source == source and result.at == at and is_bare(device, result)
   }
 
   claim if fails Obstacle(obstacle) { stands_in_way(obstacle, device, source, at) }
@@ -60,28 +73,42 @@ pub fn cut(device: Instrument, source: Source, at: Offset) -> Slit {
     }
   }
 
-  (width, length) = (slit_width(device, source).units, slit_length(device, source).units)
-
   // Distances are doubled here, so that half a slit is a whole number.
-  (x, y) = (2 * at.x.units, 2 * at.y.units)
+  (x, width) = (2 * at.x.units, slit_width(device, source).units)
   if x.abs() + width > device.plate_width_arcsec.units { fail Obstacle.off_plate }
-  if y.abs() + length > device.plate_height_arcsec.units { fail Obstacle.off_plate }
-
-  scale = device.arcsec_per_pixel.units
-  middle = device.rows * scale
-  first_row = (middle + y - length).floor_div(2 * scale) - device.spill_rows
-  end_row = (middle + y + length).ceil_div(2 * scale) + device.spill_rows
-  if first_row < 0 or end_row > device.rows { fail Obstacle.off_rows }
+  (first_row, end_row) = stripe_rows(device, at, slit_length(device, source))
 
   // Stars are aligned without the filter.
   colors = needed_colors(device, source)
   is_blocked = colors.blue < device.filter_nm.blue or colors.red > device.filter_nm.red
   if source.kind is :target and is_blocked { fail Obstacle.filtered }
 
-  edge = device.columns * scale * device.nm_per_pixel.units
+  edge = device.columns * device.arcsec_per_pixel.units * device.nm_per_pixel.units
   if displacement(device, x - width, colors.blue) < -edge { fail Obstacle.loses_blue }
   if displacement(device, x + width, colors.red) > edge { fail Obstacle.loses_red }
   Slit { source, at, first_row, end_row }
+}
+
+// Returns the slit with a tenth of an arcsecond more sky at each end, or none if it can't have that
+// even with the plate to itself.
+pub fn lengthen(device: Instrument, slit: Slit) -> Slit? {
+  if slit.source.kind is :star or slit.extra_sky >= device.extra_sky_arcsec { return none }
+  longer = Slit { ..slit, extra_sky: slit.extra_sky + 0.1 }
+  (first_row, end_row) = stripe_rows(device, slit.at, longer.length(device)) catch _ { return none }
+  Slit { ..longer, first_row, end_row }
+}
+
+// Returns the first and end rows for a slit of this length, or fails if its ends don't fit.
+fn stripe_rows(device: Instrument, at: Offset, length: Arcseconds) -> (Size, Size) {
+  y = 2 * at.y.units  // doubled, as in `cut`
+  if y.abs() + length.units > device.plate_height_arcsec.units { fail Obstacle.off_plate }
+
+  scale = device.arcsec_per_pixel.units
+  middle = device.rows * scale
+  first_row = (middle + y - length.units).floor_div(2 * scale) - device.spill_rows
+  end_row = (middle + y + length.units).ceil_div(2 * scale) + device.spill_rows
+  if first_row < 0 or end_row > device.rows { fail Obstacle.off_rows }
+  (first_row, end_row)
 }
 
 // Returns the column where one color lands from the middle of a slit. It may be off the detector.
@@ -115,16 +142,14 @@ pub spec fn lands(device: Instrument, source: Source, half_x: Int, color: Int) -
   passes_filter(device, source, color) and 0 <= column <= 2 * device.columns * scale * dispersion
 }
 
-// Whether these rows hold all the light of a slit, with its spill.
-pub spec fn rows_hold(
-  device: Instrument,
-  source: Source,
-  at: Offset,
-  first: Int,
-  end: Int,
-) -> Bool {
+// Extra sky is in tenths, and goes at both ends.
+pub spec fn whole_length(device: Instrument, slit: Slit) -> Int {
+  slit_length(device, slit.source).units + 2 * 1000 * slit.extra_sky.units
+}
+
+// Whether these rows hold all the light of a slit of this length, with its spill.
+pub spec fn rows_hold(device: Instrument, length: Int, at: Offset, first: Int, end: Int) -> Bool {
   scale = device.arcsec_per_pixel.units
-  length = slit_length(device, source).units
   (2 * (first + device.spill_rows) - device.rows) * scale <= 2 * at.y.units - length
     and 2 * at.y.units + length <= (2 * (end - device.spill_rows) - device.rows) * scale
 }
@@ -134,7 +159,7 @@ pub spec fn can_be_cut(device: Instrument, source: Source, at: Offset) -> Bool {
   colors = needed_colors(device, source)
   2 * at.x.units.abs() + width <= device.plate_width_arcsec.units
     and 2 * at.y.units.abs() + slit_length(device, source).units <= device.plate_height_arcsec.units
-    and rows_hold(device, source, at, 0, device.rows)
+    and rows_hold(device, slit_length(device, source).units, at, 0, device.rows)
     and lands(device, source, 2 * at.x.units - width, colors.blue.units)
     and lands(device, source, 2 * at.x.units + width, colors.red.units)
 }
@@ -153,7 +178,7 @@ pub spec fn stands_in_way(
   match obstacle {
     :off_plate => 2 * at.x.units.abs() + width > device.plate_width_arcsec.units
       or 2 * at.y.units.abs() + slit_length(device, source).units > device.plate_height_arcsec.units
-    :off_rows => not rows_hold(device, source, at, 0, device.rows)
+    :off_rows => not rows_hold(device, slit_length(device, source).units, at, 0, device.rows)
     :filtered => not gets_through
     :loses_blue =>
       gets_through and not lands(device, source, 2 * at.x.units - width, colors.blue.units)
@@ -162,13 +187,22 @@ pub spec fn stands_in_way(
   }
 }
 
-// Whether a slit can be cut, and its rows are just those that its light touches.
+// Whether a slit can be cut with its extra sky, and its rows are just those that its light touches.
 pub spec fn is_sound(device: Instrument, slit: Slit) -> Bool {
+  length = whole_length(device, slit)
   can_be_cut(device, slit.source, slit.at)
+    and slit.extra_sky <= device.extra_sky_arcsec
+    and (slit.source.kind is :target or slit.extra_sky == 0)
+    and 2 * slit.at.y.units.abs() + length <= device.plate_height_arcsec.units
     and slit.end_row <= device.rows
-    and rows_hold(device, slit.source, slit.at, slit.first_row, slit.end_row)
-    and not rows_hold(device, slit.source, slit.at, slit.first_row + 1, slit.end_row)
-    and not rows_hold(device, slit.source, slit.at, slit.first_row, slit.end_row - 1)
+    and rows_hold(device, length, slit.at, slit.first_row, slit.end_row)
+    and not rows_hold(device, length, slit.at, slit.first_row + 1, slit.end_row)
+    and not rows_hold(device, length, slit.at, slit.first_row, slit.end_row - 1)
+}
+
+// Whether a slit is sound and has no extra sky, like all those that a plate's are picked from.
+pub spec fn is_bare(device: Instrument, slit: Slit) -> Bool {
+  is_sound(device, slit) and slit.extra_sky == 0
 }
 
 // `can_be_cut` looks only at the two ends, but no color that was asked for is lost, through any
@@ -184,7 +218,7 @@ pub proof fn no_color_is_lost(device: Instrument, slit: Slit, half_x: Int, color
 pub proof fn light_never_mixes(device: Instrument, lower: Slit, upper: Slit) {
   require is_sound(device, lower), is_sound(device, upper), lower.end_row <= upper.first_row
   claim 2 * (upper.at.y.units - lower.at.y.units)
-    >= slit_length(device, lower.source).units
-      + slit_length(device, upper.source).units
+    >= whole_length(device, lower)
+      + whole_length(device, upper)
       + 4 * device.spill_rows * device.arcsec_per_pixel.units
 }

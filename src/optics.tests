@@ -51,10 +51,35 @@ test "a star needs its image on the detector, whatever the filter blocks" {
   expect rows(star, Offset { x: 98.0001, y: 0 }, device) fails :loses_red
 }
 
+// Returns the length and rows of the longest slit that a source could have.
+fn longest(source: Source, at: Offset, device: Instrument) -> (Arcseconds, Int, Int) {
+  var slit = cut(device, source, at)
+  while lengthen(device, slit) is some(longer) { slit = longer }
+  (slit.length(device), slit.first_row, slit.end_row)
+}
+
+test "a target's slit grows at both ends up to the setting, and a star's box doesn't" {
+  (roomy, middle) = (Instrument { extra_sky_arcsec: 5 }, Offset { x: 0, y: 0 })
+  expect longest(galaxy(), middle, usual) == (10, 997, 1051)
+  expect longest(galaxy(), middle, roomy) == (20, 972, 1076)
+  expect longest(Source { ..galaxy(), slit_length: 0.0001 }, middle, roomy) == (10.0001, 996, 1052)
+  expect longest(Source { ..galaxy(), kind: :star }, middle, roomy) == (4, 1012, 1036)
+}
+
+test "a slit grows in whole tenths, as far as the plate's edge or the detector's" {
+  roomy = Instrument { extra_sky_arcsec: 60 }
+  expect longest(galaxy(), Offset { x: 0, y: 192.3 }, roomy) == (15.4, 1945, 2026)
+  expect longest(galaxy(), Offset { x: 0, y: -192.3001 }, roomy) == (15.2, 22, 103)
+
+  short = Instrument { ..roomy, rows: 1000 }
+  expect longest(galaxy(), Offset { x: 0, y: 90 }, short) == (19.2, 900, 1000)
+  expect longest(galaxy(), Offset { x: 0, y: -90.0001 }, short) == (19, 0, 100)
+}
+
 test "no instrument or source overflows the arithmetic" (
   device: Instrument,
   source: Source,
   at: Offset,
 ) {
-  _ = cut(device, source, at) catch _ { return }
+  _ = longest(source, at, device) catch _ { return }
 }

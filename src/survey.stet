@@ -259,7 +259,7 @@ pub fn Survey.observed(self, sources: Catalog) -> Map<Text, Size> {
 spec fn lets_through(plate: Plate, slit: Slit, position: Position) -> Bool {
   (x, y) = (2 * slit.at.x.units, 2 * slit.at.y.units)
   width = optics.slit_width(plate.device, slit.source).units
-  length = optics.slit_length(plate.device, slit.source).units
+  length = optics.whole_length(plate.device, slit)
   plate.pose.offset_of(position) is some(at)
     and x - width <= 2 * at.x.units <= x + width
     and y - length <= 2 * at.y.units <= y + length
@@ -279,5 +279,5 @@ fn Plate.observes(self, slit: Slit, sources: Catalog) -> Bool {
     and listed.kind is :target
     and is_same_place(listed.position, cut.position)
     and (at.x - slit.at.x).abs() * 2 <= optics.slit_width(@device, cut)
-    and (at.y - slit.at.y).abs() * 2 <= optics.slit_length(@device, cut)
+    and (at.y - slit.at.y).abs() * 2 <= slit.length(@device)
 }
