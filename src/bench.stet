@@ -1,6 +1,7 @@
 // A survey with its catalog and instrument, and the slits that follow from them.
 import ./angle_limit { AngleLimit }
 import ./catalog { Catalog }
+import ./growth { grow }
 import ./instrument { Instrument }
 import ./layout { Layout, Sighting, Trouble, has_true_reason, is_held_or_yields, pinned_among }
 import ./optics { Obstacle, Slit, is_bare }
@@ -14,11 +15,13 @@ pub type Bench {
   pub readonly survey: Survey,
   pub readonly observed: Map<Text, Size>,
   pub readonly design: Layout,
+  pub readonly to_cut: List<Slit>,  // the design's slits, with their extra sky
 }
   // What's shown, and what's marked ready, is never left over from another pose or other pins.
   claim identical(@observed, @survey.observed(@catalog))
   claim @design == design_for(@catalog, @device, @survey.pose, @survey.pins, @observed)
   claim @design.pins == @survey.pin_names() and @design.device == @device
+  claim @to_cut == grow(@device, @design.slits)
 
   // Each slit is for one of the catalog's sources, at the place where that source falls.
   claim every slit in @design.slits { is_possible(@catalog, @device, @survey.pose, slit) }
@@ -63,7 +66,8 @@ pub fn Bench.new(take sources: Catalog, device: Instrument, take work: Survey) -
   placed.place_pins(sources)
   observed = placed.observed(sources)
   design = design_for(sources, device, placed.pose, placed.pins, observed)
-  Bench { catalog: Frozen.of(sources), device, survey: placed, observed, design }
+  to_cut = grow(device, design.slits)
+  Bench { catalog: Frozen.of(sources), device, survey: placed, observed, design, to_cut }
 }
 
 pub fn Bench.move_to(edit self, pose: Pose) {
@@ -73,10 +77,11 @@ pub fn Bench.move_to(edit self, pose: Pose) {
 
   @survey.move_to(pose)
   @design = design_for(@catalog, @device, @survey.pose, @survey.pins, @observed)
+  @to_cut = grow(@device, @design.slits)
 }
 
-// The slits that the plate would have if it were moved to this pose, and had these sources to pick
-// from.
+// The bare slits that the plate would have if it were moved to this pose, and had these sources to
+// pick from.
 pub fn Bench.design_at(self, pose: Pose, sources: Catalog) -> Layout {
   claim result.pins == @design.pins and result.device == @device
   claim if pose == @survey.pose and identical(sources, @catalog) { result == @design }
@@ -100,6 +105,7 @@ pub fn Bench.toggle_pin(edit self, name: Str) {
 
   @survey.toggle_pin(name, @catalog)
   @design = design_for(@catalog, @device, @survey.pose, @survey.pins, @observed)
+  @to_cut = grow(@device, @design.slits)
 }
 
 pub fn Bench.why_unready(self) -> Unready? { @survey.why_unready(@design) }
@@ -111,7 +117,7 @@ pub fn Bench.mark_ready(edit self) {
   claim if succeeds {
     @survey.plates.last() is some(plate)
       and @survey.plates == old @survey.plates + [plate]
-      and plate.slits == old @design.slits
+      and plate.slits == old @to_cut
       and plate.pins == (old @survey).pin_names()
       and plate.pose == old @survey.pose
       and plate.device == @device
@@ -120,6 +126,7 @@ pub fn Bench.mark_ready(edit self) {
   @survey.mark_ready(@design)
   @observed = @survey.observed(@catalog)
   @design = design_for(@catalog, @device, @survey.pose, @survey.pins, @observed)
+  @to_cut = grow(@device, @design.slits)
 }
 
 pub fn Bench.reopen(edit self) {
@@ -132,6 +139,7 @@ pub fn Bench.reopen(edit self) {
   @survey.reopen()
   @observed = @survey.observed(@catalog)
   @design = design_for(@catalog, @device, @survey.pose, @survey.pins, @observed)
+  @to_cut = grow(@device, @design.slits)
 }
 
 // How many of the catalog's targets no ready plate has taken.
@@ -139,7 +147,7 @@ pub fn Bench.unobserved_count(self) -> Int { @catalog.target_count - @observed.s
 
 pub fn Bench.status(self, index: Size) -> Status {
   source = @catalog.sources[index]
-  if @design.slits.first_where(slit => slit.source.name == source.name) is some(slit) {
+  if @to_cut.first_where(slit => slit.source.name == source.name) is some(slit) {
     return if @survey.is_pinned(source.name) { :pinned(slit) } else { :chosen(slit) }
   }
 

@@ -27,7 +27,7 @@ pub fn draw(edit frame: Frame, state: App) {
   var light = List<Color?>.filled(width * height, none)
 
   // Stars go first, since a target should show if the screen is too small to keep them apart.
-  for slit in work.design.slits.sorted_by(slit => slit.source.kind is :target) {
+  for slit in work.to_cut.sorted_by(slit => slit.source.kind is :target) {
     for line in 0..height {
       if not lights(work.device, slit, line, height) { continue }
       for column in 0..width {
@@ -48,7 +48,7 @@ pub fn draw(edit frame: Frame, state: App) {
 
 fn draw_gutter(edit frame: Frame, state: App) {
   (work, height) = (state.bench, 2 * frame.rows)
-  for slit in work.design.slits {
+  for slit in work.to_cut {
     is_pinned = work.survey.is_pinned(slit.source.name)
     if not is_pinned and slit.source.kind is :target { continue }
     mark: Mark = if is_pinned { :pinned } else { :star_box }

@@ -64,8 +64,7 @@ fn Chart.draw_plate(edit self, work: Bench) {
       if down % 4 == 2 and across % 2 == 1 { cell.is_metal = true }
       if past_side > -reach or past_end > -reach {
         cell.add_dot(across, down, if past_end > -reach and y > 0.0 { top_rim } else { rim })
-      } else if work.design.slits.first_where(slit => is_in_slit(work, slit, x, y, reach))
-          is some(slit) {
+      } else if work.to_cut.first_where(slit => is_in_slit(work, slit, x, y, reach)) is some(slit) {
         cell.add_dot(
           across,
           down,
@@ -78,7 +77,7 @@ fn Chart.draw_plate(edit self, work: Bench) {
 
 // A slit that's only a few dots long is left to its symbol.
 fn is_in_slit(work: Bench, slit: Slit, x: F64, y: F64, reach: F64) -> Bool {
-  half_length = F64(optics.slit_length(work.device, slit.source)) / 2.0
+  half_length = F64(slit.length(work.device)) / 2.0
   half_length > 4.0 * reach
     and (y - F64(slit.at.y)).abs() <= half_length
     and (x - F64(slit.at.x)).abs()

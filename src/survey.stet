@@ -2,6 +2,7 @@
 import json { Json }
 import ./angle_limit { AngleLimit, keeps_to }
 import ./catalog { Catalog, Source }
+import ./growth
 import ./instrument { Instrument }
 import ./layout { Layout, is_cut }
 import ./optics { Slit, is_sound }
@@ -161,7 +162,7 @@ pub fn Survey.why_unready(self, design: Layout) -> Unready? {
   none
 }
 
-// Adds the plate, and starts the next in the same place with no pins.
+// Adds the plate, with its slits' extra sky, and starts the next in the same place with no pins.
 pub fn Survey.mark_ready(edit self, design: Layout) {
   proved require design.pins == @pin_names()
   proved require every slit in design.slits { not has_left_pin(slit.source, @pins) }
@@ -178,7 +179,7 @@ pub fn Survey.mark_ready(edit self, design: Layout) {
           pose: @pose,
           device: design.device,
           pins: (old self).pin_names(),
-          slits: design.slits,
+          slits: growth.grow(design.device, design.slits),
         },
       ]
   }
@@ -196,7 +197,8 @@ pub fn Survey.mark_ready(edit self, design: Layout) {
   }
 
   if @why_unready(design) is some(reason) { fail reason }
-  @plates.push(Plate { pose: @pose, device: design.device, pins: design.pins, slits: design.slits })
+  slits = growth.grow(design.device, design.slits)
+  @plates.push(Plate { pose: @pose, device: design.device, pins: design.pins, slits })
   @pins = []
 }
 

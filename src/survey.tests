@@ -73,6 +73,16 @@ test "a slit's edge is inside it, and its size is the one that was cut" {
   expect work.observed(sources).has("a") == is_observed
 }
 
+// The slit grows to 1.44 arcseconds, so it reaches 0.0002 degrees to each end.
+test "a slit's extra sky is inside it" {
+  heading = "name,ra,dec,priority,slit_arcsec\n"
+  device = Instrument { extra_sky_arcsec: 0.3, required_stars: 0 }
+  var work = Survey.new(middle)
+  work.mark_ready(design_for(work, heading + "a,150,0,1,0.84", device))
+  (dec, is_observed) = each(("0.0002", true), ("-0.0002", true), ("0.0002001", false))
+  expect work.observed(Catalog.parse(heading + "a,150,{dec},1,0.84")).has("a") == is_observed
+}
+
 test "a star's box doesn't count as observing it, if it later becomes a target" {
   sources = Catalog.parse(field.replace("s1,150,0.01,,star", "s1,150,0.01,5,target"))
   expect not with_plates(1).observed(sources).has("s1")
@@ -120,6 +130,23 @@ test "a survey reads back, unless one of its plates has been made to break a rul
     (`"pins":[]`, `"pins":["far"]`),
     (`"central_nm":630`, `"central_nm":500`),
     (`"y":72.0000},"first_row":1357,"end_row":1411`, `"y":0},"first_row":997,"end_row":1051`),
+  )
+  expect json.decode_saved<Survey>(saved.replace(from, to)) fails json.Error { .. }
+}
+
+test "a plate's extra sky reads back, unless its rows or its instrument don't bear it out" {
+  var work = Survey.new(middle)
+  work.mark_ready(design_for(work, device: Instrument { extra_sky_arcsec: 5 }))
+  saved = json.encode(work)
+  expect json.decode_saved<Survey>(saved) == work
+
+  (from, to) = each(
+    (`"extra_sky":5.0`, `"extra_sky":4.0`),
+    (`"extra_sky_arcsec":5.0`, `"extra_sky_arcsec":4.9`),
+    (
+      `"first_row":1192,"end_row":1216,"extra_sky":0.0`,
+      `"first_row":1191,"end_row":1217,"extra_sky":0.2`,
+    ),
   )
   expect json.decode_saved<Survey>(saved.replace(from, to)) fails json.Error { .. }
 }

@@ -94,6 +94,38 @@ test "a spare star and a target with no priority say why they have no slit" {
   expect type_into(edit state, "j").text().contains("guide is a spare star.")
 }
 
+fn with_extra_sky(extra_sky_arcsec: instrument.ExtraSky, sources: Str = field) -> App {
+  App.new(Catalog.parse(sources), Instrument { extra_sky_arcsec }, Survey.new(middle))
+}
+
+test "a slit that has grown gives its whole length, and no other does" {
+  var state = with_extra_sky(2.6, "{field}\nedge,150,0.05415,1,,,")
+  expect type_into(edit state, "").text().contains("\nedge has rows 1971-2025.\n")
+  expect type_into(edit state, "j").text().contains(`north has rows 1344-1423, and is 15.2" long.`)
+  expect type_into(edit state, " ")
+    .text()
+    .contains(`is pinned on rows 1344-1423, and is 15.2" long.`)
+  expect type_into(edit state, "j").text().contains("\ns1 has rows 1192-1215.\n")
+}
+
+test "no source is said to lose its rows to extra sky" {
+  sources = "name,ra,dec,priority,kind\nidle,150,0.004,0,\na,150,0,1,\nguide,150,-0.004,,star"
+  device = Instrument { required_stars: 0, extra_sky_arcsec: 20 }
+  var state = App.new(Catalog.parse(sources), device, Survey.new(middle))
+  expect type_into(edit state, "").text().contains("idle is cut only if it's pinned.")
+  expect type_into(edit state, "j").text().contains(`a has rows 897-1150, and is 50" long.`)
+  expect type_into(edit state, "j").text().contains("guide is a spare star.")
+}
+
+test "both pictures draw a grown slit like one that has that length of its own" {
+  sources = "name,ra,dec,priority,slit_arcsec\na,150,0,1,"
+  var grown = with_extra_sky(45, sources), own = with_extra_sky(0, "{sources}100")
+  var bare = with_extra_sky(0, sources)
+  panels = type_into(edit grown, "").text().lines()[..21].join("\n")
+  expect type_into(edit own, "").text().starts_with(panels)
+  expect not type_into(edit bare, "").text().starts_with(panels)
+}
+
 test "Space pins a slit, and unpins it" {
   expect names_in(state_after("jj ").bench.design) == "north rival s1 s2 s3"
   expect names_in(state_after("jj  ").bench.design) == "best north s1 s2 s3"

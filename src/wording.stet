@@ -6,6 +6,7 @@ import ./app { Notice }
 import ./bench { Bench }
 import ./catalog { Source }
 import ./cutting_list
+import ./instrument { Instrument }
 import ./layout { BrokenPin, Layout, Trouble }
 import ./optics { Slit }
 import ./picker
@@ -70,8 +71,8 @@ table remedy(why: Unready) -> Str {
 pub fn describe(work: Bench, index: Size) -> Text {
   source = work.catalog.sources[index]
   fate = match work.status(index) {
-    :chosen(slit) => "has {rows(slit)}"
-    :pinned(slit) => "is pinned on {rows(slit)}"
+    :chosen(slit) => "has {extent(work.device, slit)}"
+    :pinned(slit) => "is pinned on {extent(work.device, slit)}"
     :broken_pin(trouble) => "is pinned, but {trouble_text(trouble)}"
     :observed(plate) => "is on plate {plate}. Pin it to observe it again"
     :blocked(obstacle) => "{obstacle.message}"
@@ -94,6 +95,7 @@ fn trouble_text(trouble: Trouble) -> Text {
   }
 }
 
+// The rivals are bare, since extra sky only takes rows that were left over.
 fn why_passed_over(work: Bench, slit: Slit) -> Text {
   rivals = work.design.slits.filter(other => picker.share_a_row(slit, other))
   match rivals.map(other => shown(other.source.name)) {
@@ -114,4 +116,8 @@ fn needs(source: Source) -> Text {
   " ({band.blue.text().without_trailing_zeros()}-{band.red.text().without_trailing_zeros()} nm)"
 }
 
-fn rows(slit: Slit) -> Text { "rows {slit.first_row}-{slit.end_row - 1}" }
+fn extent(device: Instrument, slit: Slit) -> Text {
+  rows = "rows {slit.first_row}-{slit.end_row - 1}"
+  if slit.extra_sky == 0 { return rows }
+  "{rows}, and is {slit.length(device).text().without_trailing_zeros()}\" long"
+}
