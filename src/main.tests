@@ -733,3 +733,94 @@ test "q quits during a search, and the move before it is saved" with scenarios {
     visit("", ["PA 5.0°"])
   })
 }
+
+// Starts on these sources with this setting, or with it left out, and goes to 150, 0.
+fn start_with_sky(sources: Str, extra_sky: Str?, required_stars: Int = 0) -> HostProcess {
+  write_file("field.csv", "name,ra,dec,priority,kind,slit_arcsec\n{sources}")
+  setting = if extra_sky is some(value) { ", \"extra_sky_arcsec\": {value}" } else { "" }
+  write_file("out/instrument.json", "\{\"required_stars\": {required_stars}{setting}}")
+  process = start()
+  press(process, "g150 0 0\r", upright)
+  process
+}
+
+// Each sentence starts with the name of the source that it's about.
+fn expect_sentences(process: HostProcess, sentences: [Str]) {
+  for sentence in sentences {
+    select(process, sentence.cut(' ').0)
+    expect screen(process).contains("\n{sentence}\n")
+  }
+}
+
+const guided_pair = "a,150,0,5,,\nb,150,0.025,3,,14\nguide,150,-0.025,,star,"
+
+test "with the setting left out, or 0, no slit grows" with scenarios {
+  with_field(() => {
+    process = start_with_sky(guided_pair, each(none, "0"), 1)
+    expect_sentences(process, [
+      "a has rows 997-1050.",
+      "b has rows 1437-1510.",
+      "guide has rows 562-585.",
+    ])
+    expect screen(process).contains("worth 8,")
+  })
+}
+
+test "slits get their extra sky, and a ready plate keeps it until it's reopened" with scenarios {
+  with_field(() => {
+    first = start_with_sky(guided_pair, "5", 1)
+    (b, guide) = (`b has rows 1412-1535, and is 24" long.`, "guide has rows 562-585.")
+    expect_sentences(first, [`a has rows 972-1075, and is 20" long.`, b, guide])
+    expect screen(first).contains("worth 8,")
+    pin(first, "a")
+    expect_sentences(first, [`a is pinned on rows 972-1075, and is 20" long.`, b, guide])
+    expect screen(first).contains("worth 8,")
+    press(first, "\ry", "Plate 1 is ready")
+    quit(first)
+
+    list = contents_of("plate-01.csv")
+    pose = "150.0000000,0.0000000,0.0"
+    expect list.lines() == [
+      "name,kind,x_arcsec,y_arcsec,width_arcsec,length_arcsec,first_row,last_row,priority,pinned,ra,dec,plate_ra,plate_dec,plate_angle",
+      "b,target,0.0000,90.0000,1.0000,24.0000,1412,1535,3,no,150.0000000,0.0250000,{pose}",
+      "a,target,0.0000,0.0000,1.0000,20.0000,972,1075,5,yes,150.0000000,0.0000000,{pose}",
+      "guide,star,0.0000,-90.0000,4.0000,4.0000,562,585,0,no,150.0000000,-0.0250000,{pose}",
+    ]
+
+    if each(false, true) { remove_file("out/plate-01.csv") }
+    second = start_with_sky(guided_pair, "2.5", 1)
+    expect becomes_true(2s, () => read_file("out/plate-01.csv") == list)
+    expect screen(second).contains("0 to observe") and not screen(second).contains("doesn't match")
+    press(second, "by", "worth 8,")
+    expect_sentences(second, [
+      `a is pinned on rows 984-1063, and is 15" long.`,
+      `b has rows 1424-1523, and is 19" long.`,
+    ])
+  })
+}
+
+test "a slit near the plate's edge takes as much extra sky as fits" with scenarios {
+  with_field(() => {
+    process = start_with_sky("edge,150,0.0534,4,,\nout,150,-0.0545,9,,", "5")
+    expect_sentences(process, [
+      `edge has rows 1944-2025, and is 15.4" long.`,
+      "out is off the plate.",
+    ])
+    expect screen(process).contains("worth 4,")
+    press(process, "\x1b[A", "+00:00:20.0")
+    expect_sentences(process, [`edge has rows 1833-1937, and is 20" long.`])
+  })
+}
+
+test "a search offers the same place with extra sky as without" with scenarios {
+  with_field(() => {
+    (setting, a, far) = each(
+      ("10", `a has rows 446-600, and is 30" long.`, `far has rows 1905-2025, and is 23.2" long.`),
+      ("0", "a has rows 496-550.", "far has rows 1938-1992."),
+    )
+    process = start_with_sky("a,150,0,5,,\nfar,150,0.0801,9,,", setting)
+    expect_offer(process, "", ["There: {far_north}", "worth 14,"])
+    answer(process, "y", far_north)
+    expect_sentences(process, [a, far])
+  })
+}
