@@ -1,4 +1,5 @@
 import json
+import ./projection { Tenths }
 import ./samples { field, middle, names_in }
 import ./sky { Degrees, Position }
 import ./units { Band }
@@ -59,7 +60,18 @@ data Place { east: Grid = 0, north: Grid = 0, quarter_turns: Int = 0 }
 // In steps of 0.0001 degrees, which is 36 hundredths of an arcsecond.
 data Spot { east: Int, north: Int }
 data ModelPin { index: Size, spot: Spot }
-data ModelPlate { place: Place, pins: List<Size>, cut: List<Size>, spots: List<Spot> }
+data Hole { length: Int, first_row: Int, last_row: Int }
+
+data ModelPlate {
+  place: Place,
+  pins: List<Size>,
+  cut: List<Size>,
+  holes: Map<Size, Hole>,
+  spots: List<Spot>,
+}
+
+// Enough to reach a neighbor or an edge, and quick to try a tenth at a time.
+type SmallSky = Tenths where 0 <= it <= 8
 
 // A limit, and whether it allows a plate whose slits run north to south, or east to west.
 table Limit | typed: AngleLimit                      | upright: Bool | sideways: Bool {
@@ -72,6 +84,7 @@ table Limit | typed: AngleLimit                      | upright: Bool | sideways:
 // Bodies are named by their indexes.
 type Model {
   filter: Filter,
+  extra_sky: SmallSky,
   sorts: List<Sort>,
   spots: List<Spot>,  // where the catalog now puts each
   place: Place = Place {},
@@ -98,17 +111,19 @@ fn Model.has_moved(self, index: Size) -> Bool {
   @pins.any(pin => pin.index == index and not pin.spot.is_near(@spots[index]))
 }
 
-// Returns the rows that a body's slit would light, or none if it can't have one.
-fn Model.rows(self, index: Size) -> List<Int>? {
+// Returns the rows that a body's slit would light, or none if it can't have one that's this much
+// longer than it needs.
+fn Model.rows(self, index: Size, added: Int = 0) -> List<Int>? {
   if @has_moved(index) { return none }
   sort = @sorts[index]
+  length = sort.length + added
   (x, y) = @place.x_and_y(@spots[index])
-  if x.abs() + sort.width / 2 > 2210 or y.abs() + sort.length / 2 > 3130 { return none }
+  if x.abs() + sort.width / 2 > 2210 or y.abs() + length / 2 > 3130 { return none }
   if sort is not :star and sort.blue < @filter.blue { return none }
   if x - sort.width / 2 + 50 * (sort.blue - 600) < -3000 { return none }
   if x + sort.width / 2 + 50 * (sort.red - 600) > 3000 { return none }
 
-  (low, high) = (3100 + y - sort.length / 2 - 100, 3100 + y + sort.length / 2 + 100)
+  (low, high) = (3100 + y - length / 2 - 100, 3100 + y + length / 2 + 100)
   if low < 0 or high > 6200 { return none }
   var lit = List<Int>()
   for row in 0..62 {
@@ -122,6 +137,33 @@ fn Model.can_cut_all(self, chosen: [Size]) -> Bool {
   var lit = List<Int>()
   for index in chosen { lit.append(@rows(index) else return false) }
   Set.of(lit).size == lit.size
+}
+
+// The targets take turns to add a tenth at each end, the best first and then from the top down.
+fn Model.holes(self, cut: [Size]) -> Map<Size, Hole> {
+  var holes = Map.of(cut, index => (index, @hole(index, 0) else panic("it can be cut")))
+  turns = cut.sorted_by(index => (@sorts[index].priority, @place.x_and_y(@spots[index]).1))
+  for tenths in 1..=@extra_sky.units {
+    for index in turns.reversed() {
+      longer = @hole(index, 20 * tenths) else continue
+      is_clear = holes.all((other, hole) => {
+        other == index or hole.last_row < longer.first_row or hole.first_row > longer.last_row
+      })
+
+      if is_clear and not @is_star(index) { holes[index] = longer }
+    }
+  }
+
+  holes
+}
+
+fn Model.hole(self, index: Size, added: Int) -> Hole? {
+  lit = try @rows(index, added)
+  Hole {
+    length: @sorts[index].length + added,
+    first_row: try lit.first(),
+    last_row: try lit.last(),
+  }
 }
 
 fn Model.held(self) -> List<Size> {
@@ -145,8 +187,9 @@ fn Model.is_observed(self, index: Size) -> Bool { @plates.any(plate => @was_take
 fn Model.was_taken(self, index: Size, plate: ModelPlate) -> Bool {
   (sort, then, now) = (@sorts[index], plate.spots[index], @spots[index])
   ((slit_x, slit_y), (x, y)) = (plate.place.x_and_y(then), plate.place.x_and_y(now))
-  is_inside = (x - slit_x).abs() <= sort.width / 2 and (y - slit_y).abs() <= sort.length / 2
-  not @is_star(index) and plate.cut.has(index) and then.is_near(now) and is_inside
+  hole = plate.holes.get(index) else return false
+  is_inside = (x - slit_x).abs() <= sort.width / 2 and (y - slit_y).abs() <= hole.length / 2
+  not @is_star(index) and then.is_near(now) and is_inside
 }
 
 // More of the two stars is best, then more value, and then fewer slits that add nothing.
@@ -167,7 +210,9 @@ fn Model.best_score(self) -> (Int, Int, Int) {
   choices.map(chosen => @score(chosen)).max() else panic("there's a choice")
 }
 
-fn Model.device(self) -> Instrument { Instrument { ..small, filter_nm: @filter.band } }
+fn Model.device(self) -> Instrument {
+  Instrument { ..small, filter_nm: @filter.band, extra_sky_arcsec: @extra_sky }
+}
 
 fn Model.catalog(self) -> Catalog {
   var text = "name,ra,dec,kind,priority,blue_nm,red_nm,slit_arcsec\n"
@@ -205,19 +250,29 @@ fn expect_agreement(work: Bench, model: Model) {
   expect work.design.broken_pins.map(pin => pin.name)
     == model.pinned().filter(pin => not held.has(pin)).map(pin => "{pin}")
 
+  holes = model.holes(cut)
+  expect holes_of(work.device, work.to_cut) == holes
+  expect work.survey.plates.map(plate => holes_of(plate.device, plate.slits))
+    == model.plates.map(plate => plate.holes)
+  without =
+    Bench.new(model.catalog(), Instrument { ..work.device, extra_sky_arcsec: 0 }, work.survey)
+  expect indexes(without.to_cut) == indexes(work.to_cut)
+  expect without.design.broken_pins == work.design.broken_pins
+
   var waiting = 0
   for index in 0..model.sorts.size {
     (is_pinned, is_observed) = (model.pinned().has(index), model.is_observed(index))
     if not (is_observed or model.is_star(index)) { waiting += 1 }
     match work.status(index) {
-      :pinned(slit) => expect held.has(index) and has_rows(slit, model.rows(index))
+      :pinned(slit) => expect held.has(index) and hole_of(work.device, slit) == holes.get(index)
       :broken_pin(_) => expect is_pinned and not held.has(index)
       :observed(plate) => expect is_observed
         and not is_pinned
         and model.plates.find_last_where(ready => model.was_taken(index, ready)) == plate - 1
       :blocked(_) => expect not (is_pinned or is_observed) and model.rows(index) is none
       :chosen(slit) | :passed_over(slit) => {
-        expect not (is_pinned or is_observed) and has_rows(slit, model.rows(index))
+        expect not (is_pinned or is_observed)
+        expect hole_of(work.device, slit) == (holes.get(index) else model.hole(index, 0))
         expect cut.has(index) == (work.status(index) is :chosen(_))
       }
     }
@@ -226,8 +281,18 @@ fn expect_agreement(work: Bench, model: Model) {
   expect work.unobserved_count() == waiting
 }
 
-fn has_rows(slit: Slit, rows: List<Int>?) -> Bool {
-  rows is some(lit) and lit.first() == slit.first_row and lit.last() == slit.end_row - 1
+fn hole_of(device: Instrument, slit: Slit) -> Hole {
+  Hole {
+    length: slit.length(device).units / 100,
+    first_row: slit.first_row,
+    last_row: slit.end_row - 1,
+  }
+}
+
+fn holes_of(device: Instrument, slits: [Slit]) -> Map<Size, Hole> {
+  var holes = Map<Size, Hole>()
+  for at, index in indexes(slits) { holes[index] = hole_of(device, slits[at]) }
+  holes
 }
 
 fn restarted(work: Bench, model: Model) -> Bench {
@@ -244,12 +309,19 @@ type Action =
   | mark_ready
   | reopen
   | restart
+  | set_extra_sky(SmallSky)
   | correct(u8, Nudge, Nudge)
   | renumber(u8, u8)
 
 type Actions = List<Action> where it.size <= 16
 
-test "a survey agrees with a plain model after every step" (drawn: Bodies, actions: Actions) {
+test "a survey agrees with a plain model after every step" (
+  drawn: Bodies,
+  extra_sky: SmallSky,
+  actions: Actions,
+) {
+  set_time_limit(120s)
+
   // With these, a plate can usually be marked ready.
   staples: List<Body> = [
     Body { sort: :star, east: 2, north: 4 },
@@ -259,6 +331,7 @@ test "a survey agrees with a plain model after every step" (drawn: Bodies, actio
   bodies = drawn + staples
   var model = Model {
     filter: each(Filter.all),
+    extra_sky,
     sorts: bodies.map(body => body.sort),
     spots: bodies.map(body => grid_spot(body.east, body.north)),
   }
@@ -297,6 +370,7 @@ test "a survey agrees with a plain model after every step" (drawn: Bodies, actio
             place: model.place,
             pins: model.pinned(),
             cut,
+            holes: model.holes(cut),
             spots: model.spots,
           })
 
@@ -313,6 +387,10 @@ test "a survey agrees with a plain model after every step" (drawn: Bodies, actio
         work.reopen()
       }
       :restart => work = restarted(work, model)
+      :set_extra_sky(setting) => {
+        model.extra_sky = setting
+        work = restarted(work, model)
+      }
       :correct(choice, east, north) => {
         edit spot = model.spots[choice % bodies.size]
         spot = Spot { east: spot.east + east, north: spot.north + north }

@@ -3,7 +3,8 @@
 
 The cutting lists are then checked against the brief, with spherical trigonometry and a search of
 this script's own, so that a mistake in the program's geometry can't hide behind itself. That's
-done for the usual instrument, for one that differs from it in every setting, and for a red filter.
+done for the usual instrument, for one that differs from it in every setting, for a red filter, and
+for the most extra sky.
 """
 import csv, fcntl, json, math, os, pty, random, select, struct, subprocess, sys, termios, time
 from types import SimpleNamespace
@@ -13,19 +14,22 @@ MOVES = [b"", b"[[[\x1b[A\x1b[D", b"s]]]]]]]\x1b[C\x1b[B", b"s[\x1b[B"]
 
 USUAL = SimpleNamespace(
     plate_width_arcsec=240, plate_height_arcsec=400, slit_width_arcsec=1, slit_length_arcsec=10,
-    star_box_arcsec=4, required_stars=3, columns=2048, rows=2048, arcsec_per_pixel=0.2, spill_rows=2,
+    extra_sky_arcsec=0, star_box_arcsec=4, required_stars=3, columns=2048, rows=2048, arcsec_per_pixel=0.2, spill_rows=2,
     nm_per_pixel=0.2, central_nm=630, filter_nm=dict(blue=450, red=800),
 )
 
 # No two settings are alike, so one that's used in place of another shows. Its plate is taller than its detector.
 OTHER = SimpleNamespace(
     plate_width_arcsec=310, plate_height_arcsec=380, slit_width_arcsec=0.7, slit_length_arcsec=8.5,
-    star_box_arcsec=5, required_stars=4, columns=1900, rows=1401, arcsec_per_pixel=0.25, spill_rows=3,
+    extra_sky_arcsec=0.3, star_box_arcsec=5, required_stars=4, columns=1900, rows=1401, arcsec_per_pixel=0.25, spill_rows=3,
     nm_per_pixel=0.16, central_nm=610, filter_nm=dict(blue=480, red=760),
 )
 
 # Its filter blocks the central color, which is the one that stars are aligned by.
 RED = SimpleNamespace(**{**vars(USUAL), "filter_nm": dict(blue=690, red=800)})
+
+# Its plate is so narrow that few targets are behind it, which leaves room between their slits.
+ROOMY = SimpleNamespace(**{**vars(USUAL), "extra_sky_arcsec": 60, "plate_width_arcsec": 1.3, "required_stars": 0})
 
 
 def write_catalog():
@@ -94,10 +98,11 @@ def hole_size(device, source):
     return device.slit_width_arcsec, source["slit_arcsec"] or device.slit_length_arcsec
 
 
-def rows_for(device, source, x, y):
+def rows_for(device, source, x, y, extra=0):
     """Returns the stripe's rows, or None if the source can't have a slit there."""
     width, length = hole_size(device, source)
-    if abs(x) + width / 2 > device.plate_width_arcsec / 2 or abs(y) + length / 2 > device.plate_height_arcsec / 2:
+    length += 2 * extra
+    if abs(x) + width / 2 > device.plate_width_arcsec / 2 or round(abs(y) + length / 2, 6) > device.plate_height_arcsec / 2:
         return None
 
     for color in [device.central_nm] if source["kind"] == "star" else [source["blue_nm"], source["red_nm"]]:
@@ -133,15 +138,22 @@ def check_plate(device, folder, number, waiting):
     with open(f"{folder}/plate-{number:02}.csv", newline="") as file:
         slits = list(csv.DictReader(file))
 
-    lit = []
+    lit, rows_to_grow = [], []
     for slit in slits:
         source = waiting[slit["name"]]
         x, y = place_on_plate(source, slit)
         assert math.dist((x, y), (float(slit["x_arcsec"]), float(slit["y_arcsec"]))) < 0.0002, slit
-        assert (float(slit["width_arcsec"]), float(slit["length_arcsec"])) == hole_size(device, source), slit
+        width, length = hole_size(device, source)
+        extra = round((float(slit["length_arcsec"]) - length) / 2, 6)
+        most = device.extra_sky_arcsec if source["kind"] == "target" else 0
+        assert float(slit["width_arcsec"]) == width and 0 <= extra <= most and extra == round(extra, 1), slit
         rows = range(int(slit["first_row"]), int(slit["last_row"]) + 1)
-        assert rows == rows_for(device, source, x, y), slit
+        assert rows == rows_for(device, source, x, y, extra), slit
         lit += rows
+        if extra < most and (longer := rows_for(device, source, x, y, extra + 0.1)):
+            rows_to_grow.append(set(longer) - set(rows))
+
+    assert all(rows.intersection(lit) for rows in rows_to_grow), "a slit could have had more sky"
 
     targets = [slit["name"] for slit in slits if slit["kind"] == "target"]
     assert len(lit) == len(set(lit)) and len(slits) - len(targets) == device.required_stars
@@ -151,12 +163,12 @@ def check_plate(device, folder, number, waiting):
 
 
 catalog = write_catalog()
-for device, folder in [(OTHER, "other"), (RED, "red")]:
+for device, folder in [(OTHER, "other"), (RED, "red"), (ROOMY, "roomy")]:
     os.mkdir(folder)
     with open(f"{folder}/instrument.json", "w") as file:
         json.dump(vars(device), file)
 
-for device, folder in [(USUAL, "usual"), (OTHER, "other"), (RED, "red")]:
+for device, folder in [(USUAL, "usual"), (OTHER, "other"), (RED, "red"), (ROOMY, "roomy")]:
     started = time.monotonic()
     design_plates(folder)
     print(f"{len(MOVES)} plates from {COUNT} sources took {time.monotonic() - started:.1f} s")
