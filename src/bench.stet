@@ -1,10 +1,10 @@
 // A survey with its catalog and instrument, and the slits that follow from them.
 import ./angle_limit { AngleLimit }
 import ./catalog { Catalog }
-import ./growth { grow }
+import ./growth { grow, is_longest, loses_nothing }
 import ./instrument { Instrument }
 import ./layout { Layout, Sighting, Trouble, has_true_reason, is_held_or_yields, pinned_among }
-import ./optics { Obstacle, Slit, is_bare }
+import ./optics { Obstacle, Slit, is_bare, is_sound }
 import ./picker { are_apart, beats, share_a_row }
 import ./projection { Plane, Pose }
 import ./survey { Pin, Survey, Unready, has_left_pin, moved_names, names_of, takes }
@@ -49,6 +49,12 @@ pub type Bench {
 
   claim honors_pins(@catalog, @device, @survey.pose, @survey.pins, @design.slits)
   claim is_best(@catalog, @device, @survey.pose, @survey.pins, @observed, @design.slits)
+
+  // Extra sky costs no slit, shortens none and mixes no light, and no slit could have more.
+  claim loses_nothing(@to_cut, @design.slits) and are_apart(@to_cut)
+  claim every index, slit in @to_cut {
+    is_sound(@device, slit) and is_longest(@device, @to_cut, index)
+  }
 
 // What has become of a source on the plate that's being designed.
 pub type Status =

@@ -138,6 +138,7 @@ fn hold_pins(
     }
 
     invariant every pin in broken { has_true_reason(pin, device, sightings, pins, moved, held) }
+    invariant every slit in held { pins[..done].has(slit.source.name) }
 
     prove every slit in held { is_pinned_before(pins, slit.source.name, name) }
     if moved.has(name) {
@@ -161,6 +162,19 @@ fn hold_pins(
 }
 
 fn pinned_slit(device: Instrument, sightings: [Sighting], name: Str) -> Slit {
+  proved require have_own_names(sightings)
+  claim if succeeds {
+    is_bare(device, result) and is_sighted(sightings, result) and result.source.name == name
+  }
+
+  claim every slit: Slit {
+    if is_bare(device, slit) and is_sighted(sightings, slit) and slit.source.name == name {
+      succeeds and result == slit
+    }
+  }
+
+  claim if fails Obstacle(obstacle) { is_blocked_by(obstacle, device, sightings, name) }
+
   sighting = sightings.first_where(each => each.source.name == name) else fail Obstacle.off_plate
   optics.cut(device, sighting.source, sighting.at)
 }
@@ -242,11 +256,7 @@ pub spec fn has_true_reason(
 ) -> Bool {
   pins.has(pin.name) and (pin.trouble is :moved) == moved.has(pin.name) and match pin.trouble {
     :moved => true
-    :blocked(obstacle) => (obstacle is :off_plate
-        or any seen in sightings { seen.source.name == pin.name })
-      and every seen in sightings {
-        if seen.source.name == pin.name { stands_in_way(obstacle, device, seen.source, seen.at) }
-      }
+    :blocked(obstacle) => is_blocked_by(obstacle, device, sightings, pin.name)
     :clashes_with(name) => could_be_cut(device, sightings, pin.name)
       and is_pinned_before(pins, name, pin.name)
       and any other in cut {
@@ -259,6 +269,18 @@ pub spec fn has_true_reason(
         }
       }
   }
+}
+
+spec fn is_blocked_by(
+  obstacle: Obstacle,
+  device: Instrument,
+  sightings: [Sighting],
+  name: Str,
+) -> Bool {
+  (obstacle is :off_plate or any seen in sightings { seen.source.name == name })
+    and every seen in sightings {
+      if seen.source.name == name { stands_in_way(obstacle, device, seen.source, seen.at) }
+    }
 }
 
 spec fn could_be_cut(device: Instrument, sightings: [Sighting], name: Str) -> Bool {

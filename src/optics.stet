@@ -92,6 +92,16 @@ pub fn cut(device: Instrument, source: Source, at: Offset) -> Slit {
 // Returns the slit with a tenth of an arcsecond more sky at each end, or none if it can't have that
 // even with the plate to itself.
 pub fn lengthen(device: Instrument, slit: Slit) -> Slit? {
+  proved require is_sound(device, slit)
+  claim if result is some(longer) {
+    is_sound(device, longer) and extends(longer, slit) and longer.extra_sky == slit.extra_sky + 0.1
+  }
+
+  // Any slit with more sky has at least its rows.
+  claim every other: Slit {
+    if has_more_sky(device, other, slit) { result is some(longer) and extends(other, longer) }
+  }
+
   if slit.source.kind is :star or slit.extra_sky >= device.extra_sky_arcsec { return none }
   longer = Slit { ..slit, extra_sky: slit.extra_sky + 0.1 }
   (first_row, end_row) = stripe_rows(device, slit.at, longer.length(device)) catch _ { return none }
@@ -203,6 +213,24 @@ pub spec fn is_sound(device: Instrument, slit: Slit) -> Bool {
 // Whether a slit is sound and has no extra sky, like all those that a plate's are picked from.
 pub spec fn is_bare(device: Instrument, slit: Slit) -> Bool {
   is_sound(device, slit) and slit.extra_sky == 0
+}
+
+// Whether `longer` is the slit, with at least its sky and its rows.
+pub spec fn extends(longer: Slit, slit: Slit) -> Bool {
+  longer.source == slit.source
+    and longer.at == slit.at
+    and longer.extra_sky >= slit.extra_sky
+    and longer.first_row <= slit.first_row
+    and longer.end_row >= slit.end_row
+}
+
+// Whether `other` could be cut in the slit's place, if it were alone on the plate, and has more
+// sky.
+pub spec fn has_more_sky(device: Instrument, other: Slit, slit: Slit) -> Bool {
+  is_sound(device, other)
+    and other.source == slit.source
+    and other.at == slit.at
+    and other.extra_sky > slit.extra_sky
 }
 
 // `can_be_cut` looks only at the two ends, but no color that was asked for is lost, through any

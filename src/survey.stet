@@ -186,8 +186,8 @@ pub fn Survey.mark_ready(edit self, design: Layout) {
 
   // No plate is ready without what she pinned.
   claim if succeeds {
-    every pin in old @pins {
-      design.slits.any(slit => slit.source.name == pin.name and pin.is_at(slit.source.position))
+    @plates.last() is some(plate) and every pin in old @pins {
+      plate.slits.any(slit => slit.source.name == pin.name and pin.is_at(slit.source.position))
     }
   }
 
