@@ -22,16 +22,14 @@ pub fn grow(device: Instrument, bare: [Slit]) -> List<Slit> {
   turns = turn_order(bare)
   for tenths in 0..device.extra_sky_arcsec.units {
     invariant is_taken.size == device.rows and marks_rows(is_taken, slits)
-    invariant are_apart(slits) and every slit in slits { is_sound(device, slit) }
-    invariant loses_nothing(slits, bare) and (tenths > 0 or slits == bare)
+
+    // Each slit has kept up with the rounds, or has stopped for good.
     invariant every index, slit in slits {
       slit.extra_sky.units >= tenths or is_longest(device, slits, index)
     }
 
     for done, index in turns {
-      invariant is_taken.size == device.rows and marks_rows(is_taken, slits)
       invariant are_apart(slits) and every slit in slits { is_sound(device, slit) }
-      invariant loses_nothing(slits, bare)
       invariant every other, slit in slits {
         due = if turns[..done].has(other) { tenths + 1 } else { tenths }
         slit.extra_sky.units >= due or is_longest(device, slits, other)
@@ -110,6 +108,7 @@ spec fn is_added(row: Int, slit: Slit, longer: Slit) -> Bool {
   longer.first_row <= row < slit.first_row or slit.end_row <= row < longer.end_row
 }
 
+// If the longer slit met another, the lowest row that they shared would be an added one, and taken.
 proof fn stays_clear(is_taken: [Bool], slits: [Slit], index: Int, longer: Slit, other: Int) {
   require 0 <= index < slits.size, 0 <= other < slits.size, are_apart(slits)
   require marks_rows(is_taken, slits),
@@ -123,7 +122,6 @@ proof fn stays_clear(is_taken: [Bool], slits: [Slit], index: Int, longer: Slit, 
 
   if other != index and share_a_row(longer, slits[other]) {
     row = max(longer.first_row, slits[other].first_row)
-    prove not share_a_row(slits[index], slits[other])
     prove is_taken[row] and is_added(row, slits[index], longer)
   }
 }

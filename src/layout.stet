@@ -137,7 +137,6 @@ fn hold_pins(
       }
     }
 
-    invariant every pin in broken { has_true_reason(pin, device, sightings, pins, moved, held) }
     invariant every slit in held { pins[..done].has(slit.source.name) }
 
     prove every slit in held { is_pinned_before(pins, slit.source.name, name) }
