@@ -90,6 +90,19 @@ test "an observed target adds nothing, and a required star comes before value" {
   expect summary(bench_with(with_star)) == "nothing better"
 }
 
+test "extra sky changes neither where the demo's search leads nor what's picked there" {
+  set_time_limit(120s)
+  offers = [Instrument {}, Instrument { extra_sky_arcsec: 60 }].map(device => {
+    sources = Catalog.parse(samples.demo)
+    start = Survey.new(Pose { center: sources.most_central().position })
+    :offer(offer) =
+      outcome_from(Bench.new(sources, device, start), :coarse) else panic("it has an offer")
+    (offer.pose, copy offer.design.slits)
+  })
+
+  expect offers[0] == offers[1]
+}
+
 // Each target takes 6 steps to reach, and the plate is too small for two.
 test "of centers that are as near, the northernmost wins, and then the westernmost" {
   tiny = Instrument { ..starless, plate_width_arcsec: 20, plate_height_arcsec: 20 }
