@@ -39,6 +39,16 @@ The angle limit keeps the slits near one direction, such as the parallactic angl
 to 55°, and also 205° to 235°, since a half turn leaves the slits lying the same way. You can turn the
 plate outside the limit, but can't mark it ready there. The limit stays for later plates.
 
+## Extra sky
+Set `extra_sky_arcsec` in `instrument.json` to have each target's slit grow by up to that much at each
+end, for subtracting the night sky. It's 0 to 60, with one decimal place at most, and usually 0. An
+older folder's file doesn't have the line, so add it.
+
+The slits are picked first, just as with 0, and then grow into the room that's left. A slit stays
+centered, so it stops when either end meets the plate's edge, the detector's edge or another stripe.
+Neighbors share the rows between them. A star's box never grows. The screen and the cutting list have
+the rows and the length as they'll be cut, and a ready plate keeps its own until you reopen it.
+
 ## The catalog
 A CSV file, of which only `name`, `ra`, `dec` and `priority` are needed:
 
@@ -63,9 +73,9 @@ the new place, unpin it and pin it again.
   x and y are arcseconds from the center. Slits run along y, and red light is bent toward +x. At an
   angle of 0, y is north and x is west. Rows count from 0 at the bottom.
 - `instrument.json` is written at the first start. Quit, and edit it to match your spectrograph: the
-  sizes of the plate, the slits and the detector, the scales, the filter, and the number of alignment
-  stars. `central_nm` is the color that lands on the middle column from the middle of the plate, and
-  `spill_rows` is how far light spreads past each end of a slit.
+  sizes of the plate, the slits and the detector, the extra sky, the scales, the filter, and the number
+  of alignment stars. `central_nm` is the color that lands on the middle column from the middle of the
+  plate, and `spill_rows` is how far light spreads past each end of a slit.
 - `survey.json` is the record of the ready plates, the next one's place and pins, and the angle limit.
 
 ## Limits
@@ -80,8 +90,8 @@ the new place, unpin it and pin it again.
 - A setting that's left out of `instrument.json` takes its usual value.
 - Nothing else may change the folder during a run. It's read only at the start, so a file that's put
   there later may be written over.
-- `survey.json` isn't for editing by hand. Once this version has saved it, earlier ones can't read it,
-  except that the one before can while there's no angle limit.
+- `survey.json` isn't for editing by hand. Once this version has saved it, earlier ones may not
+  read the folder. They refuse any plate or `instrument.json` that it writes, even with no extra sky.
 
 ## What's proved
 These hold for any catalog, instrument, place and pins, from the catalog as it was read to the plate
@@ -89,8 +99,13 @@ that's marked ready. They don't say that the program never panics. The formulas 
 coordinate falls on the plate, and for whether two are within 1 arcsecond, are only tested, and the
 proofs take their answers as given.
 - Every slit is for one of the catalog's sources, at the place where it falls. Its width and length
-  are the instrument's, unless its target has a length of its own.
-- No two stripes share a detector row, and a stripe's rows hold all of its slit's light.
+  are the instrument's, unless its target has a length of its own, with any extra sky added at both ends.
+- No two stripes share a detector row, and a stripe's rows hold all of its slit's light, extra sky
+  included.
+- Growing keeps every slit that was picked, in its place and no shorter, and adds none. With 0 it
+  changes nothing. No slit grows by more than the setting, and no star's box grows. A target's slit that
+  has less couldn't take another tenth without leaving the plate or the detector, or meeting another
+  stripe. How neighbors share the rows between them is only tested.
 - Every slit is wholly on the plate, and every color that its target asks for gets through the filter
   and lands on the detector, from every part of the slit. The filter never rules out a star.
 - A pin that could be cut is, unless its source has moved or an earlier pin has its rows. Any other
@@ -100,10 +115,12 @@ proofs take their answers as given.
   unless each pin has a slit within 1 arcsecond of that pin's coordinates.
 - No other set of slits that could go with the held pins has more of the required stars, or as many
   and a higher total priority. That counts every star and unobserved target in the catalog, except
-  those that have moved from their pins.
+  those that have moved from their pins. Here and for pins, a slit needs no room for extra sky, so that
+  never costs a pin, a required star or any value. That it doesn't change which of two equally good
+  plates is picked is only tested.
 - A plate can be marked ready exactly when it's within the angle limit and has the required stars,
-  all its pins and a target. It then keeps the slits, pins, place and instrument that it was designed
-  with.
+  all its pins and a target. It then keeps the slits, extra sky, pins, place and instrument that it was
+  designed with. That the screen shows those slits is only tested.
 - Setting the angle limit leaves the place, the pins and the ready plates as they were. Moving,
   pinning, marking ready and reopening leave the limit as it was.
 - What a search offers is the plate that moving there gives. It's within the angle limit, and holds
@@ -128,24 +145,26 @@ proofs take their answers as given.
   record's plate of that number. What that leaves on the disk is only tested.
 
 ## What's checked as it runs
-A plate that's read from `survey.json` is checked again for its rows, colors, pins and stars. Its
-slits' places aren't checked against their coordinates. At each start, the lists in the folder are
+A plate that's read from `survey.json` is checked again for its rows, lengths, colors, pins and stars.
+Its slits' places aren't checked against their coordinates. At each start, the lists in the folder are
 compared with their plates, and the screen says if any differs.
 
 ## What's only tested
 - Reading the catalog, the instrument and typed lines, and that the record reads back as it was saved.
-- That a folder from before angle limits, or before pins had coordinates, opens with no limit and with
-  its plates and lists unchanged.
+- That a folder from before extra sky, angle limits or pins' coordinates opens with its plates and
+  lists unchanged, and with no limit if it had none.
 - That a lost list or instrument is written again from the record.
 - The screen and its keys. At 80 by 24, the reason why a pin isn't held shows whole, even with very
   long names.
 - That no spare star, and no target of priority 0, is cut unless it's pinned. Small surveys are
-  compared with a plain model after every step, for that and for each source's status.
-- That a search agrees with moving a plate to each place by hand, on small fields.
+  compared with a plain model after every step, for that, for each source's status and for each slit's
+  extra sky.
+- That a search agrees with moving a plate to each place by hand, on small fields, and offers the same
+  place with extra sky as without.
 - That a plate is saved at once, and a move, a pin or a limit within half a second or before Ctrl-Z.
 - That a crash, a power cut or a failing disk leaves no list without its plate, and loses no finished
   save. That's simulated.
-- The built program's plates for 100,000 sources, on three instruments, against separate geometry and
+- The built program's plates for 100,000 sources, on four instruments, against separate geometry and
   a separate search.
 - That the built program searches 100,000 sources in under half a minute, shows its progress, and
   heeds Esc and `q` meanwhile.
