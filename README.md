@@ -95,53 +95,62 @@ the new place, unpin it and pin it again.
 
 ## What's proved
 These hold for any catalog, instrument, place and pins, from the catalog as it was read to the plate
-that's marked ready. They don't say that the program never panics. The formulas for where a
-coordinate falls on the plate, and for whether two are within 1 arcsecond, are only tested, and the
-proofs take their answers as given.
-- Every slit is for one of the catalog's sources, at the place where it falls. Its width and length
-  are the instrument's, unless its target has a length of its own, with any extra sky added at both ends.
+that's marked ready. The proofs don't say that the program never panics, and they leave out:
+- The screen and the keys. What's shown, and which key does what, is only tested.
+- The formulas for where a coordinate falls on the plate, and for whether two are within 1 arcsecond.
+  They're only tested, and the proofs take their answers as given.
+
+**Slits**
+- Every slit is for one of the catalog's sources, at the place where it falls. It has the instrument's
+  width, and the instrument's length or its target's own, plus any extra sky at both ends.
 - No two stripes share a detector row, and a stripe's rows hold all of its slit's light, extra sky
   included.
-- Growing keeps every slit that was picked, in its place and no shorter, and adds none. With 0 it
-  changes nothing. No slit grows by more than the setting, and no star's box grows. A target's slit that
-  has less couldn't take another tenth without leaving the plate or the detector, or meeting another
-  stripe. How neighbors share the rows between them is only tested.
 - Every slit is wholly on the plate, and every color that its target asks for gets through the filter
   and lands on the detector, from every part of the slit. The filter never rules out a star.
-- A pin that could be cut is, unless its source has moved or an earlier pin has its rows. Any other
-  is in the list of pins that aren't held, with a reason that's true. Showing that on the screen is
-  only tested.
+- With the pins that are held, no other choice of slits has more of the required stars, or as many and
+  a higher total priority. The choice is among all the sources that don't count as observed and haven't
+  moved from their pins.
+
+**Pins**
+- A pin that could be cut is, unless its source has moved or an earlier pin has its rows. A pin that
+  isn't cut is always listed as not held, with a reason that's true.
 - A source that has moved more than 1 arcsecond from its pin has no slit, and no plate is marked ready
   unless each pin has a slit within 1 arcsecond of that pin's coordinates.
-- No other set of slits that could go with the held pins has more of the required stars, or as many
-  and a higher total priority. That counts every star and unobserved target in the catalog, except
-  those that have moved from their pins. Here and for pins, a slit needs no room for extra sky, so that
-  never costs a pin, a required star or any value. That it doesn't change which of two equally good
+
+**Extra sky**
+- It never costs a pin, a required star or any value. That it doesn't change which of two equally good
   plates is picked is only tested.
+- Growing keeps every slit that was picked, in its place and no shorter, and adds none. With 0 it
+  changes nothing. No slit grows by more than the setting, and no star's box grows.
+- A target's slit stops short of the setting only if another tenth of an arcsecond would leave the plate
+  or the detector, or meet another stripe. How neighbors share the rows between them is only tested.
+
+**Ready plates**
 - A plate can be marked ready exactly when it's within the angle limit and has the required stars,
   all its pins and a target. It then keeps the slits, extra sky, pins, place and instrument that it was
-  designed with. That the screen shows those slits is only tested.
-- Setting the angle limit leaves the place, the pins and the ready plates as they were. Moving,
-  pinning, marking ready and reopening leave the limit as it was.
-- What a search offers is the plate that moving there gives. It's within the angle limit, and holds
-  every pin that's held now. Accepting moves the plate there. That no key changes anything between
-  the search's start and your answer is only tested.
-- Of a search's 12,337 places, none that isn't ruled out beats its best, or would win a tie with it.
-  It finds nothing better only if none beats the present plate, and no place only if all are ruled
-  out. This takes two things as given, which are only tested: where so many steps lead on the sky, and
-  that the far sources, which it skips for speed, could have no slit at any of its places.
+  designed with.
 - A target counts as observed only if its present coordinates lie inside a ready plate's slit, as that
-  was cut. That such a target does count, if it has the slit's name and is within 1 arcsecond, is only
-  tested.
-- An observed target isn't cut again unless it's pinned, and every other one is in the running for
-  the next plate, unless it has moved from its pin.
+  was cut. It isn't cut again unless it's pinned. Two things here are only tested: that a target does
+  count once its slit is on a ready plate, and that a star never counts, so later plates can use it too.
 - Moving, pinning and marking ready leave the earlier plates as they were. Reopening takes back just
   the last, and leaves every pinned name pinned. That plate's pins get the coordinates that their
-  slits were cut for. Which key does which is only tested.
+  slits were cut for.
+- Setting the angle limit leaves the place, the pins and the ready plates as they were. Moving,
+  pinning, marking ready and reopening leave the limit as it was.
+
+**Searches**
+- What a search offers is the plate that moving there gives. It's within the angle limit, and holds
+  every pin that's held now. Accepting moves the plate there.
+- Of a search's 12,337 places, the best that isn't ruled out wins. It says that there's nothing better
+  only if none beats the present plate, and that there's no place only if all are ruled out. Two things
+  here are only tested: where on the sky those places are, and that the far sources, which it skips for
+  speed, could have no slit at any of them.
+
+**Files**
 - A cutting list has one line for each of its plate's slits, whose cells read back as that slit's
   name, place, width, length, rows and the rest. The columns' headings and the order of the lines
   are only tested.
-- A save removes lists only before it writes the record, and writes a list only afterward, for the
+- A save removes lists only before it writes the record. It writes lists only afterward, each from the
   record's plate of that number. What that leaves on the disk is only tested.
 
 ## What's checked as it runs
@@ -166,5 +175,5 @@ compared with their plates, and the screen says if any differs.
   save. That's simulated.
 - The built program's plates for 100,000 sources, on four instruments, against separate geometry and
   a separate search.
-- That the built program searches 100,000 sources in under half a minute, shows its progress, and
-  heeds Esc and `q` meanwhile.
+- That the built program searches 100,000 sources over a square degree in under half a minute, on the
+  usual instrument. It shows its progress, and heeds Esc and `q` meanwhile.
