@@ -824,3 +824,47 @@ test "a search offers the same place with extra sky as without" with scenarios {
     expect_sentences(process, [a, far])
   })
 }
+
+const lone_target = "name,ra,dec,priority\na,150,0,5\n"
+const no_stars = `{"required_stars": 0}`
+
+fn with_lone_target(scene: fn()) {
+  with_field(() => {
+    write_file("field.csv", lone_target)
+    write_file("out/instrument.json", no_stars)
+    scene()
+  })
+}
+
+const catalog_has_changed = "The catalog has changed. Quit and start again."
+const instrument_has_changed = "The instrument has changed. Quit and start again."
+
+test "a plate isn't marked ready with a slit width that she has since corrected" with scenarios {
+  with_lone_target(() => {
+    process = start()
+    write_file("out/instrument.json", `{"required_stars": 0, "slit_width_arcsec": 0.7}`)
+    press(process, "\r", instrument_has_changed)
+    press(process, "y ", "a is pinned")
+    quit(process)
+    expect read_file("out/plate-01.csv") is none
+
+    run_with("\ry")
+    expect contents_of("plate-01.csv")
+      .contains("\na,target,0.0000,0.0000,0.7000,10.0000,997,1050,5,yes,")
+  })
+}
+
+test "y is refused if the catalog was edited meanwhile, until that's undone or the file is gone"
+    with scenarios {
+  with_lone_target(() => {
+    process = start()
+    press(process, "\r", "Mark plate 1 ready?")
+    write_file("field.csv", lone_target.replace("a,150,", "a,150.001,"))
+    press(process, "y", catalog_has_changed)
+    expect read_file("out/plate-01.csv") is none
+
+    if each(false, true) { write_file("field.csv", lone_target) } else { remove_file("field.csv") }
+    press(process, "\ry", "Plate 1 is ready")
+    expect contents_of("plate-01.csv").contains("\na,target,")
+  })
+}

@@ -1,0 +1,54 @@
+"""Runs the built program, PROGRAM, on a terminal of its own, for the scripts beside this file."""
+import fcntl, json, os, pty, re, select, struct, subprocess, termios, time
+
+FRAME_END = b"\x1b[?2026l"
+
+
+def make_folder(folder, **settings):
+    os.mkdir(folder)
+    with open(f"{folder}/instrument.json", "w") as file:
+        json.dump(settings, file)
+
+
+class Run:
+    """A run at 80 by 24, which is killed at the end of a `with` block if it hasn't ended."""
+
+    def __init__(self, catalog, folder):
+        self.terminal, self.child_side = pty.openpty()
+        fcntl.ioctl(self.terminal, termios.TIOCSWINSZ, struct.pack("4H", 24, 80, 0, 0))
+        command = [os.environ["PROGRAM"], catalog, folder]
+        self.child = subprocess.Popen(command, stdin=self.child_side, stdout=self.child_side, stderr=self.child_side)
+        self.rows, self.unread = [""] * 24, b""
+
+    def __enter__(self):
+        return self
+
+    def __exit__(self, *_):
+        self.child.kill()
+        self.child.wait()
+        os.close(self.terminal)
+        os.close(self.child_side)
+
+    def screen(self):
+        return "\n".join(self.rows)
+
+    def press(self, keys, expected="", limit=30):
+        os.write(self.terminal, keys.encode())
+        self.wait_until(lambda: expected in self.screen(), limit)
+
+    def wait_until(self, condition, limit):
+        deadline = time.monotonic() + limit
+        while not condition():
+            assert time.monotonic() < deadline, f"after {limit} s, it shows\n{self.screen()}"
+            if select.select([self.terminal], [], [], 0.002)[0]:
+                *frames, self.unread = (self.unread + os.read(self.terminal, 65536)).split(FRAME_END)
+                for frame in frames:
+                    self.draw(frame.decode())
+
+    def draw(self, frame):
+        """The program places each piece of text by its row and column, and styles don't matter here."""
+        for row, column, styled in re.findall(r"\x1b\[(\d+);(\d+)H(.*?)(?=\x1b\[\d+;\d+H|$)", frame):
+            row, column = int(row) - 1, int(column) - 1
+            old = ("" if "\x1b[2K" in styled else self.rows[row]).ljust(80)
+            text = re.sub(r"\x1b\[[^a-zA-Z]*[a-zA-Z]", "", styled)
+            self.rows[row] = old[:column] + text + old[column + len(text):]
