@@ -26,6 +26,8 @@
     accepting gives exactly the plate that was offered.
 11. Extra sky never costs a target, a star or a pin, and never makes a slit shorter.
 12. A ready plate's list has the lengths and rows that the screen showed when it was marked ready.
+13. No plate is marked ready while the catalog or the settings on disk differ from those that it was
+    designed with.
 
 ## Other rules
 - An alignment star's box makes a stripe too, and takes rows like any slit. Stars are used again on
@@ -52,6 +54,8 @@
   them with no extra sky.
 - The chart of the sky draws a slit at the length that it will be cut.
 - The catalog is read afresh at each start, and its names must differ.
+- An edit to the catalog or `instrument.json` during a run is given before any other reason why a plate
+  can't be marked ready. If it refuses a `y`, the question closes.
 - Whether a target lies inside a slit goes by its present coordinates, and by the slit as it was cut,
   at that plate's place, angle and sizes, with its extra sky. The edge is inside.
 - Blank lines before the catalog's heading are passed over. A comment needn't be UTF-8, and line

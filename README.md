@@ -28,6 +28,10 @@ you go, and the same command carries on from there. The screen wants 80 by 24 or
 | `b` | reopen the last ready plate |
 | `?` `q` | show the keys and symbols, and quit |
 
+If you edit the catalog or `instrument.json` during a run, even by a space or a comment, no plate can
+be marked ready until you undo that, or quit and start again. Everything else still works and is saved.
+A file that's gone or unreadable doesn't stop you, and nor does one that came through a pipe.
+
 ## Finding a place
 `f` tries the 169 centers up to 6 steps east or west and 6 north or south, and at each, every angle up
 to 36 steps either way. It uses the present step, so search coarsely and then finely. A place is ruled
@@ -88,8 +92,8 @@ the new place, unpin it and pin it again.
   that's renamed is a new one.
 - Only the number of alignment stars counts, so three neighbors in a line will do. Pin better ones.
 - A setting that's left out of `instrument.json` takes its usual value.
-- Nothing else may change the folder during a run. It's read only at the start, so a file that's put
-  there later may be written over.
+- Nothing else may change the record or the lists during a run. They're read only at the start, so one
+  that's put there later may be written over.
 - `survey.json` isn't for editing by hand. Once this version has saved it, earlier ones may not
   read the folder. They refuse any plate or `instrument.json` that it writes, even with no extra sky.
 
@@ -129,6 +133,8 @@ that's marked ready. The proofs don't say that the program never panics, and the
 - A plate can be marked ready exactly when it's within the angle limit and has the required stars,
   all its pins and a target. It then keeps the slits, extra sky, pins, place and instrument that it was
   designed with.
+- No plate is marked ready without first looking for edits to the catalog and `instrument.json`, and
+  finding none. That looking finds every edit is only tested.
 - A target counts as observed only if its present coordinates lie inside a ready plate's slit, as that
   was cut. It isn't cut again unless it's pinned. Two things here are only tested: that a target does
   count once its slit is on a ready plate, and that a star never counts, so later plates can use it too.

@@ -3,6 +3,7 @@ import ./bench { Bench }
 import ./camera { Camera }
 import ./catalog { Catalog, Source }
 import ./instrument { Instrument }
+import ./originals { Input, Originals }
 import ./projection { Plane, Pose, Step }
 import ./search { Offer, Search }
 import ./sky { Position }
@@ -15,6 +16,7 @@ pub type Dialog = help | mark_ready | reopen | set_limit | go_to | searching(Sea
 pub type Notice =
   | marked_ready
   | unready(Unready)
+  | changed(Input)
   | nothing_to_reopen
   | nothing_better
   | all_ruled_out
@@ -27,19 +29,25 @@ pub type App {
   pub readonly step: Step = :coarse,
   pub readonly dialog: Dialog? = none,
   pub readonly notice: Notice? = none,
-  pub entry: Text = "",                   // what's been typed into the open dialog
+  pub entry: Text = "",  // what's been typed into the open dialog
   pub readonly mistake: Mistake? = none,  // why that was last refused
+  files: Frozen<Originals?>,  // what the catalog and the instrument were read from, if anything
 }
 
 // With no saved survey, the plate starts in the middle of the field.
-pub fn App.new(take sources: Catalog, device: Instrument, take saved: Survey?) -> App {
+pub fn App.new(
+  take sources: Catalog,
+  device: Instrument,
+  take saved: Survey?,
+  take files: Originals? = none,
+) -> App {
   claim result.bench.device == device
   claim if saved is some(earlier) { result.bench.survey.carries_on(earlier) }
 
   work = saved else Survey.new(Pose { center: sources.most_central().position })
   camera = Camera.new(work.pose.center)
   started = Bench.new(sources, device, work)
-  App { list: Frozen.of(list_order(started)), bench: started, camera }
+  App { list: Frozen.of(list_order(started)), bench: started, camera, files: Frozen.of(files) }
 }
 
 pub fn App.selected(self) -> Size { @list[@line] }
@@ -82,7 +90,9 @@ pub fn App.unpin_broken(edit self) {
 pub fn App.open_help(edit self) { @dialog = :help }
 
 pub fn App.ask_to_mark_ready(edit self) {
-  if @bench.why_unready() is some(reason) {
+  if @changed_input() is some(input) {
+    @notice = :changed(input)
+  } else if @bench.why_unready() is some(reason) {
     @notice = :unready(reason)
   } else {
     @dialog = :mark_ready
@@ -145,7 +155,17 @@ pub fn App.dismiss(edit self) { (@dialog, @notice) = (none, none) }
 
 fn App.ask_for_line(edit self, dialog: Dialog) { (@dialog, @entry, @mistake) = (dialog, "", none) }
 
+fn App.changed_input(self) -> Input? { (try @files.value).first_changed() }
+
+// She may have edited a file while the question was open.
 fn App.mark_ready(edit self) {
+  claim before Bench.mark_ready(_) { last App.changed_input returned none }
+
+  if @changed_input() is some(input) {
+    @notice = :changed(input)
+    return
+  }
+
   @notice = :marked_ready
   @bench.mark_ready() catch reason { @notice = :unready(reason) }
 }

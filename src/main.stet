@@ -12,11 +12,15 @@ import ./app { App }
 import ./archive { Archive }
 import ./catalog { Catalog }
 import ./instrument { Instrument }
+import ./originals { Original, Originals }
 import ./survey { Survey }
 import ./view
 
-// Once the folder is open, only `Archive.save` touches it, so its order of writes always holds.
-claim never uses files except [load_catalog, open_folder, Archive.save]
+// Once the folder is open, only `Archive.save` changes it, so its order of writes always holds.
+claim never uses files except [load_catalog, open_folder, Archive.save, Originals.first_changed]
+
+// Every plate is marked ready by `App.mark_ready`, which first looks for edits to the files.
+claim never uses Survey.mark_ready except [App.mark_ready]
 
 // Designs slit masks for the targets in a CSV file, and keeps the plates in FOLDER.
 data Options { targets: cli.File, folder: cli.File }
@@ -30,17 +34,21 @@ type State { app: App, archive: Archive, save_failure: Text? = none }
 const time_to_stop = 5s
 const save_interval = 500ms
 
-fn load_catalog(path: Path) -> Catalog {
-  contents = io.read(path) catch e { fail Failure { message: "{e.unquoted()}" } }
-  Catalog.parse(contents) catch e { fail Failure { message: "{path.display()}: {e.message}" } }
+fn load_catalog(path: Path) -> (Catalog, Original) {
+  file = Original.read(path) catch e { fail Failure { message: "{e.unquoted()}" } }
+  sources = Catalog.parse(file.contents) catch e {
+    fail Failure { message: "{path.display()}: {e.message}" }
+  }
+
+  (sources, file)
 }
 
-fn open_folder(folder: Path) -> (io.Lock, Archive, Instrument, Survey?) {
+fn open_folder(folder: Path) -> (io.Lock, Archive, Instrument, Original, Survey?) {
   {
     lock = archive.lock(folder)
     (opened, saved) = Archive.open(folder)
-    device = opened.load_instrument(saved)
-    (lock, opened, device, saved)
+    (device, file) = opened.load_instrument(saved)
+    (lock, opened, device, file, saved)
   } catch e {
     message = match e {
       io.Error(problem) => "{problem.unquoted()}"
@@ -109,9 +117,10 @@ fn save_at_end(edit state: State) {
 }
 
 fn run(options: Options) -> ui.Ending {
-  sources = load_catalog(options.targets.path())
-  (_lock, opened, device, saved) = open_folder(options.folder.path())
-  var state = State { app: App.new(sources, device, saved), archive: opened }
+  (sources, catalog_file) = load_catalog(options.targets.path())
+  (_lock, opened, device, instrument_file, saved) = open_folder(options.folder.path())
+  files = Originals { catalog: catalog_file, instrument: instrument_file }
+  var state = State { app: App.new(sources, device, saved, files), archive: opened }
   ending = run_on_screen(edit state) catch e {
     save_at_end(edit state)
     fail Failure { message: "can't use the terminal: {e}" }
