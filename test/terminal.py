@@ -1,5 +1,5 @@
 """Runs the built program, PROGRAM, on a terminal of its own, for the scripts beside this file."""
-import fcntl, json, os, pty, re, select, struct, subprocess, termios, time
+import fcntl, json, os, pty, random, re, select, struct, subprocess, termios, time
 
 FRAME_END = b"\x1b[?2026l"
 
@@ -8,6 +8,16 @@ def make_folder(folder, **settings):
     os.mkdir(folder)
     with open(f"{folder}/instrument.json", "w") as file:
         json.dump(settings, file)
+
+
+def write_square_degree(name, count):
+    """Writes the field that REVIEWS.md draws."""
+    draw = random.Random(2)
+    with open(name, "w") as file:
+        print("name,ra,dec,priority,kind", file=file)
+        for index in range(count):
+            ra, dec = 150 + (draw.random() - 0.5), draw.random() - 0.5
+            print(f"s{index},{ra:.7f},{dec:.7f},{draw.randrange(1, 100)},{'' if index % 50 else 'star'}", file=file)
 
 
 class Run:
