@@ -133,6 +133,20 @@ test "a move and a pin are on the disk when Ctrl-Z suspends the program" with sc
   })
 }
 
+test "no press of a burst is lost, whatever comes straight after it" with scenarios {
+  with_field(() => {
+    first = start()
+    _ = tasks.sleep(1s)
+    ending = each("", "q", "\x03", "\x1a")
+    first.type_text("[[\x1b[A[{ending}")
+    _ = tasks.sleep(if ending == "" { 510ms } else { 50ms })
+    expect has_left_screen(first) == (ending != "")
+    first.signal(:kill)
+    _ = first.wait_for_exit(2s)
+    expect screen(start()).contains("+00:00:20.0  PA 15.0°")
+  })
+}
+
 test "whichever key follows a pin, it's saved in half a second, or as the screen is left"
     with scenarios {
   set_time_limit(120s)

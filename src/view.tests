@@ -392,6 +392,23 @@ test "whatever is pressed, a pin is cut or announced, and goes only when she say
   }
 }
 
+fn single_keys(keys: Str) -> List<Text> {
+  if keys.starts_with(escape) { return List.filled(keys.size / up.size, "{keys[..up.size]}") }
+  keys.char_list().map(key => "{key}")
+}
+
+test "keys that come all at once do just what they do one at a time" (presses: Presses) {
+  set_time_limit(120s)
+  var quick = fresh(), slow = fresh()
+  for press in presses {
+    for key in single_keys(press.keys) { _ = type_into(edit slow, key, (0, 0)) }
+  }
+
+  shown = type_into(edit quick, presses.map(press => press.keys).join(""))
+  expect quick.bench.survey == slow.bench.survey and quick.bench.to_cut == slow.bench.to_cut
+  expect quick.selected() == slow.selected() and shown.text() == type_into(edit slow, "").text()
+}
+
 test "it draws on a screen of any size, at any zoom" {
   var state = fresh()
   keys = each("?", "\r", "f", "a1\r", "g0 90\r", "a90 1\r", "+".repeat(15), "-".repeat(25))

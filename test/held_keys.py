@@ -2,26 +2,27 @@
 """Holds keys down over a million sources, which only the built program on a real clock can show."""
 import json, signal, time
 from pathlib import Path
-from terminal import Run, make_folder, write_square_degree
+from terminal import WIDE_PLATE, Run, make_folder, write_square_degree
 
-PRESSES_A_SECOND = 30
+UP, DOWN, RIGHT, LEFT = (f"\x1b[{letter}" for letter in "ABCD")
+MOVES = {UP, DOWN, RIGHT, LEFT, "[", "]", ",", "."}
 
 
-def hold(run, keys):
+def hold(run, keys, presses_a_second):
     """Presses the keys at a steady beat, whether or not the program keeps up."""
     started = changed = time.monotonic()
     heading = run.rows[0]
 
-    def is_due(count):
+    def is_due(count, key):
         nonlocal changed, heading
-        if run.rows[0] != heading:
+        if run.rows[0] != heading or key not in MOVES:
             changed, heading = time.monotonic(), run.rows[0]
-        assert time.monotonic() - changed < 1, f"the screen stood still for a second, at press {count}"
-        return time.monotonic() >= started + count / PRESSES_A_SECOND
+        assert time.monotonic() - changed < 1, f"the screen stood still for a second, at press {count} of {key!r}"
+        return time.monotonic() >= started + count / presses_a_second
 
     for count, key in enumerate(keys, 1):
         run.press(key)
-        run.wait_until(lambda: is_due(count), 5)
+        run.wait_until(lambda: is_due(count, key), 5)
 
 
 def saved(folder):
@@ -32,8 +33,12 @@ def saved(folder):
         return survey["pose"]["angle"], len(survey["pins"])
 
 
-def is_pinned(run):
-    return " is pinned" in run.screen()
+def expect_prompt_pin(run, folder, angle):
+    """Presses Space, and gives the pin and the plate's angle a second to be shown and saved."""
+    pressed = time.monotonic()
+    run.press(" ")
+    run.wait_until(lambda: f"PA {angle}.0°" in run.rows[0] and " is pinned" in run.screen() and saved(folder) == (angle, 1), 1)
+    print(f"a pin in {folder} was shown and saved in {time.monotonic() - pressed:.2f} s")
 
 
 write_square_degree("field.csv", 1_000_000)
@@ -41,11 +46,22 @@ for stop in [signal.SIGHUP, signal.SIGTERM]:
     make_folder(stop.name)
     with Run("field.csv", stop.name) as run:
         run.press("", "q quit", 60)
-        hold(run, "[" * 90)
-        pressed = time.monotonic()
-        run.press(" ")
-        run.wait_until(lambda: "PA 90.0°" in run.rows[0] and is_pinned(run) and saved(stop.name) == (90, 1), 1)
-        print(f"the pin was shown and saved in {time.monotonic() - pressed:.2f} s")
+        hold(run, "[" * 90, 30)
+        expect_prompt_pin(run, stop.name, 90)
         run.child.send_signal(stop)
         run.wait_until(lambda: run.child.poll() is not None, 5)
         assert saved(stop.name) == (90, 1)
+
+# Every key that repeats, on a faster keyboard, where a move and a picture cost the most. One turn follows
+# each, so that the pin can't be mistaken for one of the presses of Space before it.
+make_folder("wide", **WIDE_PLATE)
+with Run("field.csv", "wide", columns=200, rows=60) as run:
+    run.press("", "q quit", 60)
+    angle = 0
+    for keys, turn in [([UP, RIGHT] * 30 + [DOWN, LEFT] * 30, 0), ("]" * 60 + "," * 30 + "." * 30, -300)] + [(key * 60, 0) for key in "jkcs+- "]:
+        hold(run, keys, 60)
+        run.press("[")
+        angle = (angle + turn + 5) % 360
+        expect_prompt_pin(run, "wide", angle)
+        run.press(" ")
+        run.wait_until(lambda: saved("wide") == (angle, 0), 1)

@@ -2,6 +2,7 @@
 import fcntl, json, os, pty, random, re, select, struct, subprocess, termios, time
 
 FRAME_END = b"\x1b[?2026l"
+WIDE_PLATE = dict(plate_width_arcsec=1600, plate_height_arcsec=1600, rows=8192, columns=8192)
 
 
 def make_folder(folder, **settings):
@@ -21,14 +22,14 @@ def write_square_degree(name, count):
 
 
 class Run:
-    """A run at 80 by 24, which is killed at the end of a `with` block if it hasn't ended."""
+    """A run, which is killed at the end of a `with` block if it hasn't ended."""
 
-    def __init__(self, catalog, folder):
+    def __init__(self, catalog, folder, columns=80, rows=24):
         self.terminal, self.child_side = pty.openpty()
-        fcntl.ioctl(self.terminal, termios.TIOCSWINSZ, struct.pack("4H", 24, 80, 0, 0))
+        fcntl.ioctl(self.terminal, termios.TIOCSWINSZ, struct.pack("4H", rows, columns, 0, 0))
         command = [os.environ["PROGRAM"], catalog, folder]
         self.child = subprocess.Popen(command, stdin=self.child_side, stdout=self.child_side, stderr=self.child_side)
-        self.rows, self.unread = [""] * 24, b""
+        self.rows, self.unread = [""] * rows, b""
 
     def __enter__(self):
         return self
@@ -59,6 +60,6 @@ class Run:
         """The program places each piece of text by its row and column, and styles don't matter here."""
         for row, column, styled in re.findall(r"\x1b\[(\d+);(\d+)H(.*?)(?=\x1b\[\d+;\d+H|$)", frame):
             row, column = int(row) - 1, int(column) - 1
-            old = ("" if "\x1b[2K" in styled else self.rows[row]).ljust(80)
+            old = ("" if "\x1b[2K" in styled else self.rows[row]).ljust(column)
             text = re.sub(r"\x1b\[[^a-zA-Z]*[a-zA-Z]", "", styled)
             self.rows[row] = old[:column] + text + old[column + len(text):]
