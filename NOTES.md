@@ -28,6 +28,7 @@
 12. A ready plate's list has the lengths and rows that the screen showed when it was marked ready.
 13. No plate is marked ready while the catalog or the settings on disk differ from those that it was
     designed with.
+14. Sliding, turning and pinning quickly give the same plate and pins as doing it slowly.
 
 ## Other rules
 - An alignment star's box makes a stripe too, and takes rows like any slit. Stars are used again on
@@ -82,6 +83,8 @@
   plate in any way, or can't be read, is left alone, and the screen names the first such and counts
   the rest. The program won't start if the folder has a list for a plate that it doesn't know, or is
   open in another run.
+- While a key that slides or turns the plate is held, the screen changes at least once a second. It may
+  skip places, but no press is lost. A pin that's pressed next is shown and saved within a second.
 - A plate is saved at once, and a move, a pin or the angle limit within half a second, or before
   Ctrl-Z. If saving fails, the screen says why and it keeps trying. If it still fails at the end, the
   record is printed and the exit code is 1.

@@ -177,6 +177,9 @@ compared with their plates, and the screen says if any differs.
 - That a search agrees with moving a plate to each place by hand, on small fields, and offers the same
   place with extra sky as without.
 - That a plate is saved at once, and a move, a pin or a limit within half a second or before Ctrl-Z.
+- That keys do the same in a burst as one at a time. With a million sources, the built program's screen
+  changes at least once a second while a key slides or turns the plate, and a pin that's pressed next
+  is shown and saved within a second.
 - That a crash, a power cut or a failing disk leaves no list without its plate, and loses no finished
   save. That's simulated.
 - The built program's plates for 100,000 sources, on four instruments, against separate geometry and

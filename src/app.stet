@@ -26,6 +26,7 @@ pub type App {
   pub readonly list: Frozen<List<Size>>,  // each source's index in the catalog, in the order shown
   pub readonly line: Size = 0,            // the one in the list that's selected
   pub readonly camera: Camera,
+  destination: Pose? = none,  // where she has sent the plate, if it has yet to follow
   pub readonly step: Step = :coarse,
   pub readonly dialog: Dialog? = none,
   pub readonly notice: Notice? = none,
@@ -56,7 +57,7 @@ pub fn App.selected_source(self) -> read Source { @bench.catalog.sources[@select
 // Moves the selection down the list, or up if `lines` is negative, and stops at its ends.
 pub fn App.select_by(edit self, lines: Int) {
   @line = (@line + lines).clamp(0, @list.size - 1)
-  @camera.follow(@subject(), @bench.device)
+  @follow()
 }
 
 pub fn App.next_step(edit self) { @step = Step.all[(Int(@step) + 1) % Step.all.size] }
@@ -68,17 +69,26 @@ pub fn App.zoom_by(edit self, steps: Int) {
 
 // Slides the plate by so many steps to the west and north.
 pub fn App.slide(edit self, right: F64, up: F64) {
-  @move_to(@bench.survey.pose.slid(right * @step.arcseconds, up * @step.arcseconds))
+  @aim_at(@aim().slid(right * @step.arcseconds, up * @step.arcseconds))
 }
 
 // Turns the plate by so many steps toward the east, which is counterclockwise.
-pub fn App.turn(edit self, steps: Int) {
-  @move_to(@bench.survey.pose.turned(@step.degrees * steps))
-}
+pub fn App.turn(edit self, steps: Int) { @aim_at(@aim().turned(@step.degrees * steps)) }
 
 pub fn App.center_on_selected(edit self) {
-  @move_to(Pose { center: @selected_source().position, angle: @bench.survey.pose.angle })
+  @aim_at(Pose { center: @selected_source().position, angle: @aim().angle })
 }
+
+// Picking slits can take longer than a held key takes to repeat, so the three moves above only note
+// where the plate is to go. Call this before anything else uses the bench or the list.
+pub fn App.finish_moving(edit self) {
+  claim @destination is none and @bench.survey.pose == (old self).aim()
+
+  @bench.move_to(@destination.take() else return)
+  @relist()
+}
+
+pub fn App.is_moving(self) -> Bool { @destination is not none }
 
 pub fn App.toggle_pin(edit self) { @bench.toggle_pin(@bench.catalog.sources[@selected()].name) }
 
@@ -147,7 +157,8 @@ pub fn App.confirm(edit self) {
   }
 
   @dialog = none
-  @catch_up()
+  @relist()
+  @follow()
 }
 
 // Closes the dialog, and clears the notice.
@@ -170,25 +181,28 @@ fn App.mark_ready(edit self) {
   @bench.mark_ready() catch reason { @notice = :unready(reason) }
 }
 
-fn App.move_to(edit self, pose: Pose) {
-  @bench.move_to(pose)
-  @catch_up()
+fn App.aim(self) -> Pose { @destination else @bench.survey.pose }
+
+fn App.aim_at(edit self, pose: Pose) {
+  @destination = pose
+  @follow()
 }
+
+fn App.follow(edit self) { @camera.follow(@subject(), @bench.device) }
 
 // The chart follows the plate, but from close up it follows the selected source across the plate.
 fn App.subject(self) -> Position {
-  pose = @bench.survey.pose
+  pose = @aim()
   at = Plane.at(pose).offset(@bench.catalog.directions[@selected()])
   is_behind_plate = at is some(offset) and @bench.device.covers(offset)
   if @camera.is_close() and is_behind_plate { @selected_source().position } else { pose.center }
 }
 
-// Brings the list and the chart up to date with the plate. The selection stays with its source.
-fn App.catch_up(edit self) {
+// Brings the list up to date with the plate. The selection stays with its source.
+fn App.relist(edit self) {
   selected = @selected()
   @list = Frozen.of(list_order(@bench))
   @line = @list.find(selected) else panic("every source is listed")
-  @camera.follow(@subject(), @bench.device)
 }
 
 // The sources behind the plate come first, from its top down as on the detector. The others follow

@@ -69,6 +69,10 @@ pub fn Archive.load_instrument(self, work: Survey?) -> (Instrument, Original) {
 
 pub fn Archive.holds(self, work: Survey) -> Bool { @saved is some(saved) and saved == work }
 
+pub fn Archive.has_other_pins(self, work: Survey) -> Bool {
+  @saved is some(saved) and saved.pins != work.pins
+}
+
 // After a failure, call it again, with the same survey or a later one.
 pub fn Archive.save(edit self, work: Survey) {
   claim before write_list(_, _, _) { write_record(_, work) returned _ }

@@ -14,7 +14,7 @@ import ./catalog { Catalog }
 import ./instrument { Instrument }
 import ./originals { Original, Originals }
 import ./survey { Survey }
-import ./view
+import ./view { KeptChart }
 
 // Once the folder is open, only `Archive.save` changes it, so its order of writes always holds.
 claim never uses files except [load_catalog, open_folder, Archive.save, Originals.first_changed]
@@ -28,7 +28,13 @@ data Options { targets: cli.File, folder: cli.File }
 Options is cli.Cli { targets as "TARGETS", folder as "FOLDER" }
 
 type Failure { message: Text }
-type State { app: App, archive: Archive, save_failure: Text? = none }
+
+type State {
+  app: App,
+  archive: Archive,
+  chart: KeptChart = KeptChart.new(),
+  save_failure: Text? = none,
+}
 
 // How long the program has to finish after a signal such as SIGTERM.
 const time_to_stop = 5s
@@ -71,12 +77,14 @@ fn explain(refusal: archive.Refusal) -> Text {
   }
 }
 
-// A plate is saved as soon as it's marked ready or reopened, and a move or a pin a little later.
-// After a failure the observer can carry on, and the save is tried again.
+// A plate is saved as soon as it's marked ready or reopened, a pin once the keys that are waiting
+// have been read, and a move a little later. After a failure the observer can carry on, and the
+// save is tried again.
 fn autosave(edit state: State) {
   has_plate_changed = ui.has_changed("plates", "{state.app.bench.survey.plates.size}")
-  if state.archive.holds(state.app.bench.survey) { return }
-  if ui.every("save", save_interval) or has_plate_changed { try_to_save(edit state) }
+  if not state.app.is_moving() and state.archive.holds(state.app.bench.survey) { return }
+  interval = if state.archive.has_other_pins(state.app.bench.survey) { 1ms } else { save_interval }
+  if ui.every("save", interval) or has_plate_changed { try_to_save(edit state) }
 
   // Ctrl-Z goes on to suspend the program, and the timer with it.
   ui.intercept_keys(event => {
@@ -86,6 +94,7 @@ fn autosave(edit state: State) {
 }
 
 fn try_to_save(edit state: State) {
+  state.app.finish_moving()
   state.save_failure = none
   state.archive.save(state.app.bench.survey) catch e { state.save_failure = "{e.unquoted()}" }
 }
@@ -95,7 +104,7 @@ fn run_on_screen(edit state: State) -> ui.Ending {
   options = ui.Options { uses_mouse: false, uses_alt: false }
   (ending, received) = terminal.full_screen(time_to_stop, screen => with ScreenIo = screen.io() {
     ui.run(edit state, options, (edit draft, edit provider) => with ui.View = edit provider {
-      view.show(edit draft.app)
+      view.show(edit draft.app, edit draft.chart)
       autosave(edit draft)
       view.warn_mismatched(draft.archive.mismatched)
       if draft.save_failure is some(why) { view.warn_unsaved(why) }
@@ -108,6 +117,7 @@ fn run_on_screen(edit state: State) -> ui.Ending {
 }
 
 fn save_at_end(edit state: State) {
+  state.app.finish_moving()
   work = state.app.bench.survey
   if state.archive.holds(work) { return }
   state.archive.save(work) catch e {

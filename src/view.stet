@@ -1,6 +1,6 @@
 // What the screen shows, and what each key does.
 import extra/term_ui as ui
-import extra/tui { Color, Key, Style }
+import extra/tui { Color, Frame, Key, Style }
 import ./app { App }
 import ./detector_view
 import ./dialogs
@@ -11,13 +11,20 @@ import ./wording
 const key_hints = "←↑↓→ slide  [ ] turn  j k select  Space pin  Enter ready  ? help  q quit"
 const alarm = Style { color: :red, bold: true }
 
-// This runs again after every key or timer, so it changes the state only inside a handler.
-pub fn show(edit state: App) {
+// The sky's picture, which only keys change. With many sources, drawing it takes longer than a held
+// key takes to repeat, so it's kept from one frame to the next.
+pub type KeptChart { picture: Frame? = none, is_behind: Bool = false }
+
+pub fn KeptChart.new() -> KeptChart { KeptChart {} }
+
+// This runs again after every key or timer, so it changes the app only inside a handler.
+pub fn show(edit state: App, edit chart: KeptChart) {
+  catch_up(edit state, edit chart)
   header(state)
   angle_limit(state)
   ui.row(() => {
     ui.panel("Sky: north up, east left", width: :weighted(2), () => {
-      ui.canvas((edit frame) => sky_view.draw(edit frame, state))
+      ui.canvas((edit frame) => chart.draw(edit frame, state))
     })
 
     ui.panel("Detector", width: :weighted(1), () => {
@@ -54,6 +61,29 @@ pub fn warn_mismatched(lists: [Int]) {
 // It wraps, since the reason comes after a path of any length.
 pub fn warn_unsaved(why: Str) { ui.text("NOT SAVED, and still trying: {why}", style: alarm) }
 
+// The slow work is done once for all the keys that were waiting, since a timer falls due only after
+// they've been handled. One with no delay would fall due after each.
+fn catch_up(edit state: App, edit chart: KeptChart) {
+  ui.intercept_keys(_ => {
+    chart.is_behind = true
+    false
+  })
+
+  if chart.is_behind and ui.after("catch up", 1ms) {
+    state.finish_moving()
+    chart = KeptChart.new()
+  }
+}
+
+fn KeptChart.draw(edit self, edit frame: Frame, state: App) {
+  if @picture is some(kept) and kept.columns == frame.columns and kept.rows == frame.rows {
+    return frame.put_frame(0, 0, kept)
+  }
+
+  sky_view.draw(edit frame, state)
+  @picture = frame
+}
+
 fn handle_key(edit state: App, key: Key) {
   state.dismiss()
   match key {
@@ -63,10 +93,19 @@ fn handle_key(edit state: App, key: Key) {
     :down => state.slide(0.0, -1.0)
     :char('[' | ',') => state.turn(1)
     :char(']' | '.') => state.turn(-1)
+    :char('c') => state.center_on_selected()
+    else => {
+      state.finish_moving()
+      handle_other_key(edit state, key)
+    }
+  }
+}
+
+fn handle_other_key(edit state: App, key: Key) {
+  match key {
     :char('s') => state.next_step()
     :char('+' | '=') => state.zoom_by(1)
     :char('-') => state.zoom_by(-1)
-    :char('c') => state.center_on_selected()
     :char('f') => state.start_search()
     :char('g') => state.ask_for_place()
     :char('a') => state.ask_for_limit()

@@ -19,9 +19,17 @@ fn fresh() -> App {
 }
 
 fn type_into(edit state: App, keys: Str, size: (Int, Int) = (80, 24)) -> Frame {
-  var session = ui.Session.new(size)
+  var session = ui.Session.new(size), chart = KeptChart.new()
   session.send_keys(keys, uses_alt: false)
-  session.render((edit provider) => with ui.View = edit provider { show(edit state) })
+  _ = render(edit session, edit state, edit chart)
+
+  // The screen catches up with the keys a moment later. That would run a whole search too.
+  if state.dialog is not some(:searching(_)) { session.advance(1ms) }
+  render(edit session, edit state, edit chart)
+}
+
+fn render(edit session: ui.Session, edit state: App, edit chart: KeptChart) -> Frame {
+  session.render((edit provider) => with ui.View = edit provider { show(edit state, edit chart) })
 }
 
 // Presses f, and lets the search run to its end.

@@ -5,7 +5,8 @@ from pathlib import Path
 from terminal import WIDE_PLATE, Run, make_folder, write_square_degree
 
 UP, DOWN, RIGHT, LEFT = (f"\x1b[{letter}" for letter in "ABCD")
-MOVES = {UP, DOWN, RIGHT, LEFT, "[", "]", ",", "."}
+TURNS = {"[": 1, ",": 1, "]": -1, ".": -1}
+MOVES = {UP, DOWN, RIGHT, LEFT, *TURNS}
 
 
 def hold(run, keys, presses_a_second):
@@ -52,16 +53,26 @@ for stop in [signal.SIGHUP, signal.SIGTERM]:
         run.wait_until(lambda: run.child.poll() is not None, 5)
         assert saved(stop.name) == (90, 1)
 
-# Every key that repeats, on a faster keyboard, where a move and a picture cost the most. One turn follows
-# each, so that the pin can't be mistaken for one of the presses of Space before it.
+
+def hold_each(folder, runs_of_keys, presses_a_second, **size):
+    """A turn follows each run of keys, so that the pin can't be mistaken for an earlier press of Space."""
+    with Run("field.csv", folder, **size) as run:
+        run.press("", "q quit", 60)
+        angle = 0
+        for keys in runs_of_keys:
+            hold(run, keys, presses_a_second)
+            run.press("[")
+            angle = (angle + 5 * sum(TURNS.get(key, 0) for key in [*keys, "["])) % 360
+            expect_prompt_pin(run, folder, angle)
+            run.press(" ")
+            run.wait_until(lambda: saved(folder) == (angle, 0), 1)
+
+
+# The keys that repeat, on a faster keyboard, where a move and a picture cost the most.
 make_folder("wide", **WIDE_PLATE)
-with Run("field.csv", "wide", columns=200, rows=60) as run:
-    run.press("", "q quit", 60)
-    angle = 0
-    for keys, turn in [([UP, RIGHT] * 30 + [DOWN, LEFT] * 30, 0), ("]" * 60 + "," * 30 + "." * 30, -300)] + [(key * 60, 0) for key in "jkcs+- "]:
-        hold(run, keys, 60)
-        run.press("[")
-        angle = (angle + turn + 5) % 360
-        expect_prompt_pin(run, "wide", angle)
-        run.press(" ")
-        run.wait_until(lambda: saved("wide") == (angle, 0), 1)
+moves = [[UP, RIGHT] * 30 + [DOWN, LEFT] * 30, "]" * 60 + "," * 30 + "." * 30]
+hold_each("wide", moves + [key * 60 for key in "jkcs+-"], 60, columns=200, rows=60)
+
+# Each press of Space picks the slits afresh, so that keeps up only on a plate with fewer sources behind it.
+make_folder("usual")
+hold_each("usual", [" " * 60], 30)
