@@ -955,3 +955,46 @@ test "however the files are edited, a plate is marked ready just when neither di
     }
   })
 }
+
+// Writes a catalog with `a` so many hundredths of an arcsecond north of 10:00:00 +02:12:00.
+fn put_a_at(hundredths: Int) {
+  seconds = "{(hundredths / 100).zero_pad(2)}.{(hundredths % 100).zero_pad(2)}"
+  write_file("field.csv", "name,ra,dec,priority\na,10:00:00,+02:12:{seconds},5\n")
+}
+
+test "a pin is held after a correction of exactly 1 arcsecond, and not of 1.01" with scenarios {
+  with_lone_target(() => {
+    from = 100 * each(0..10)
+    put_a_at(from)
+    run_with(" ")
+    put_a_at(from + 100)
+    visit("", ["a is pinned on rows"])
+    put_a_at(from + 101)
+    visit("", ["Pin not held (u unpins): a has moved in the catalog."])
+  })
+}
+
+test "a target is observed after a correction of exactly 1 arcsecond, and not of 1.01"
+    with scenarios {
+  with_lone_target(() => {
+    from = 100 * each(0..10)
+    put_a_at(from)
+    run_with("\ry")
+    put_a_at(from + 100)
+    visit("", ["a is on plate 1."])
+    put_a_at(from + 101)
+    visit("", ["Plate 2 ", "a has rows"])
+  })
+}
+
+test "a target is observed on its slit's very edge, and not a hundredth beyond" with scenarios {
+  with_lone_target(() => {
+    from = 100 * each(0..10)
+    put_a_at(from)
+    run_with("g10:00:00 +02:12:00 90\r\ry")
+    put_a_at(from + 50)
+    visit("", ["a is on plate 1."])
+    put_a_at(from + 51)
+    visit("", ["Plate 2 ", "a has rows"])
+  })
+}
