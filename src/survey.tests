@@ -1,3 +1,4 @@
+import random
 import ./samples { design_for, field, middle, names_in, toggle_pin, with_plates }
 
 test "the targets that were left out carry over, and the stars are used again" {
@@ -149,4 +150,68 @@ test "a plate's extra sky reads back, unless its rows or its instrument don't be
     ),
   )
   expect json.decode_saved<Survey>(saved.replace(from, to)) fails json.Error { .. }
+}
+
+// Returns a catalog whose one target is so many arcseconds along the axes of a plate at `ra`, `dec`
+// and `angle`. It's by the textbook's formulas, and has far more places than the program keeps.
+fn catalog_with_target(ra: F64, dec: F64, angle: F64, x: F64, y: F64) -> Text {
+  (sin, cos) = (angle.to_radians().sin(), angle.to_radians().cos())
+  east = ((y * sin - x * cos) / 3600.0).to_radians()
+  north = ((y * cos + x * sin) / 3600.0).to_radians()
+  outward = dec.to_radians().cos() - north * dec.to_radians().sin()
+  upward = dec.to_radians().sin() + north * dec.to_radians().cos()
+  its_ra = (ra + east.atan2(outward).to_degrees()).floor_mod(360.0)
+  its_dec = upward.atan2(east.hypot(outward)).to_degrees()
+  "name,ra,dec,priority\na,{its_ra.to_fixed(12)},{its_dec.to_fixed(12)},1"
+}
+
+test "anywhere on the sky and in any direction, 1 arcsecond is within it and 1.01 isn't" (
+  near: Position,
+  seed: u32,
+) {
+  var rng = random.new(seed)
+  for _ in 0..20 {
+    // Most of these are between the places that the program can keep.
+    (ra, dec) = (F64(near.ra) + rng.float() / 1000.0, F64(near.dec) * (1.0 - rng.float() / 1e6))
+    bearing = 360.0 * rng.float()
+    first = catalog_with_target(ra, dec, bearing, 0.0, 0.0)
+    var pinned = Survey.new(Pose { center: Catalog.parse(first).sources[0].position })
+    toggle_pin(edit pinned, "a", first)
+    var ready = copy pinned
+    ready.mark_ready(design_for(ready, first, Instrument {
+      slit_width_arcsec: 3,
+      required_stars: 0,
+    }))
+
+    for (step, is_within) in [(0.99, true), (1.0, true), (1.01, false)] {
+      corrected = catalog_with_target(ra, dec, bearing, 0.0, step)
+      expect design_for(pinned, corrected).holds("a") == is_within
+      expect ready.observed(Catalog.parse(corrected)).has("a") == is_within
+    }
+  }
+}
+
+test "on any plate anywhere, a slit's sides, ends and corners are inside it, and no more" (
+  pose: Pose,
+  seed: u32,
+) {
+  device = Instrument {
+    slit_width_arcsec: 0.7,
+    slit_length_arcsec: 1,
+    extra_sky_arcsec: 0.1,
+    required_stars: 0,
+  }
+
+  (ra, dec, angle) = (F64(pose.center.ra), F64(pose.center.dec), F64(pose.angle))
+  var rng = random.new(seed)
+  for (across, along) in [(-1, -1), (-1, 0), (-1, 1), (0, -1), (0, 1), (1, -1), (1, 0), (1, 1)] {
+    (x, y) = (200.0 * rng.float() - 100.0, 380.0 * rng.float() - 190.0)
+    var work = Survey.new(pose)
+    work.mark_ready(design_for(work, catalog_with_target(ra, dec, angle, x, y), device))
+    for (beyond, is_inside) in [(-0.01, true), (0.0, true), (0.01, false)] {
+      (to_x, to_y) = (x + F64(across) * (0.35 + beyond), y + F64(along) * (0.6 + beyond))
+      corrected = Catalog.parse(catalog_with_target(ra, dec, angle, to_x, to_y))
+      expect work.observed(corrected).has("a") == is_inside
+    }
+  }
 }
