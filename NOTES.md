@@ -58,7 +58,7 @@
 - An edit to the catalog or `instrument.json` during a run is given before any other reason why a plate
   can't be marked ready. If it refuses a `y`, the question closes.
 - Whether a target lies inside a slit goes by its present coordinates, and by the slit as it was cut,
-  at that plate's place, angle and sizes, with its extra sky. The edge is inside.
+  at that plate's place, angle and sizes, with its extra sky.
 - Blank lines before the catalog's heading are passed over. A comment needn't be UTF-8, and line
   numbers in errors count comments.
 - A new survey starts at angle 0, on the source nearest the middle of the field. Each later plate

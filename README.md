@@ -72,6 +72,9 @@ A pin belongs to a name and to the coordinates that it was made at. While the ca
 more than 1 arcsecond from there, the pin isn't held, and the screen says that it has moved. To accept
 the new place, unpin it and pin it again.
 
+Exactly 1 arcsecond is within 1 arcsecond, and a slit's edge is inside it. Coordinates are rounded to
+seven places of a degree, so both limits allow a thousandth of an arcsecond more.
+
 ## The folder
 - `plate-01.csv`, and so on, has a ready plate's slits, with its center and its angle east of north.
   x and y are arcseconds from the center. Slits run along y, and red light is bent toward +x. At an
@@ -136,8 +139,9 @@ that's marked ready. The proofs don't say that the program never panics, and the
 - No plate is marked ready without first looking for edits to the catalog and `instrument.json`, and
   finding none. That looking finds every edit is only tested.
 - A target counts as observed only if its present coordinates lie inside a ready plate's slit, as that
-  was cut. It isn't cut again unless it's pinned. Two things here are only tested: that a target does
-  count once its slit is on a ready plate, and that a star never counts, so later plates can use it too.
+  was cut, or within a thousandth of an arcsecond of its edges. It isn't cut again unless it's pinned.
+  Two things here are only tested: that a target does count once its slit is on a ready plate, and that
+  a star never counts, so later plates can use it too.
 - Moving, pinning and marking ready leave the earlier plates as they were. Reopening takes back just
   the last, and leaves every pinned name pinned. That plate's pins get the coordinates that their
   slits were cut for.
@@ -168,6 +172,8 @@ compared with their plates, and the screen says if any differs.
 - Reading the catalog, the instrument and typed lines, and that the record reads back as it was saved.
 - That a folder from before extra sky, angle limits or pins' coordinates opens with its plates and
   lists unchanged, and with no limit if it had none.
+- That a correction of exactly 1 arcsecond, or to a slit's very edge, is within the limit anywhere on
+  the sky, and that a hundredth of an arcsecond more isn't.
 - That a lost list or instrument is written again from the record.
 - The screen and its keys. At 80 by 24, the reason why a pin isn't held shows whole, even with very
   long names.

@@ -35,6 +35,10 @@ const arcseconds_per_radian = 648_000.0 / pi
 // another place.
 const max_correction = 1.0
 
+// How much two places may be past a limit and still be within it. Keeping their coordinates to
+// seven places can part them by 0.00051 arcseconds, and their offsets on a plate by 0.0001 more.
+pub const rounding_allowance: Arcseconds = 0.001
+
 pub fn round_the_circle(degrees: Tenths) -> Angle { Tenths.units(degrees.units.floor_mod(3600)) }
 
 pub fn Pose.turned(self, degrees: Tenths) -> Pose {
@@ -63,7 +67,7 @@ pub fn Direction.distance_to(self, other: Direction) -> F64 {
 }
 
 pub fn is_same_place(a: Position, b: Position) -> Bool {
-  Direction.toward(a).distance_to(Direction.toward(b)) <= max_correction
+  Direction.toward(a).distance_to(Direction.toward(b)) <= max_correction + F64(rounding_allowance)
 }
 
 // Returns the index of the direction that's nearest to their average, or none if there are none.

@@ -7,7 +7,7 @@ import ./instrument { Instrument }
 import ./layout { Layout, is_cut }
 import ./optics { Slit, is_sound }
 import ./picker { are_apart, stars_in }
-import ./projection { Angle, Pose, is_same_place }
+import ./projection { Angle, Pose, is_same_place, rounding_allowance }
 import ./sky { Position }
 
 // A plate that's ready to cut. It keeps its own copy of the instrument and its sources, so that
@@ -257,11 +257,12 @@ pub fn Survey.observed(self, sources: Catalog) -> Map<Text, Size> {
   numbers
 }
 
-// Whether the light from this place on the sky falls between the slit's edges, or on one.
+// Whether the light from this place on the sky falls between the slit's edges, or on one, to
+// within a thousandth of an arcsecond, which is 10 units.
 spec fn lets_through(plate: Plate, slit: Slit, position: Position) -> Bool {
   (x, y) = (2 * slit.at.x.units, 2 * slit.at.y.units)
-  width = optics.slit_width(plate.device, slit.source).units
-  length = optics.whole_length(plate.device, slit)
+  width = optics.slit_width(plate.device, slit.source).units + 2 * 10
+  length = optics.whole_length(plate.device, slit) + 2 * 10
   plate.pose.offset_of(position) is some(at)
     and x - width <= 2 * at.x.units <= x + width
     and y - length <= 2 * at.y.units <= y + length
@@ -280,6 +281,6 @@ fn Plate.observes(self, slit: Slit, sources: Catalog) -> Bool {
   cut.kind is :target
     and listed.kind is :target
     and is_same_place(listed.position, cut.position)
-    and (at.x - slit.at.x).abs() * 2 <= optics.slit_width(@device, cut)
-    and (at.y - slit.at.y).abs() * 2 <= slit.length(@device)
+    and ((at.x - slit.at.x).abs() - rounding_allowance) * 2 <= optics.slit_width(@device, cut)
+    and ((at.y - slit.at.y).abs() - rounding_allowance) * 2 <= slit.length(@device)
 }

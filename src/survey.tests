@@ -45,8 +45,8 @@ test "a target whose coordinates were wrong is still to be observed" {
 
 test "a slit counts for a target of its name within 1 arcsecond, and for nothing else" {
   (from, to, is_observed) = each(
-    ("best,150,0,", "best,150,0.000277,", true),
-    ("best,150,0,", "best,150,0.000278,", false),
+    ("best,150,0,", "best,150,0.000278,", true),
+    ("best,150,0,", "best,150,0.0002781,", false),
     ("best,150,0,", "best,149.9998,-0.0002,", false),
     ("best,150,0,9,,500,780", "best,150,0,1,,,", true),
     ("best,150,0,9,,", "best,150,0,9,star,", false),
@@ -56,7 +56,8 @@ test "a slit counts for a target of its name within 1 arcsecond, and for nothing
   expect observed.keys().sorted().join(" ") == if is_observed { "best north" } else { "north" }
 }
 
-// The slit reaches 0.0001 degrees to each side, and 0.0002 to each end.
+// The slit reaches 0.0001 degrees to each side, and 0.0002 to each end. The allowance for rounding
+// is just under 0.0000003 more.
 test "a slit's edge is inside it, and its size is the one that was cut" {
   heading = "name,ra,dec,priority,slit_arcsec\n"
   device = Instrument { slit_width_arcsec: 0.72, required_stars: 0 }
@@ -65,10 +66,12 @@ test "a slit's edge is inside it, and its size is the one that was cut" {
   (place, is_observed) = each(
     ("150.0101,0.0102", true),
     ("150.0099,0.0098", true),
-    ("150.0101001,0.01", false),
-    ("150.0098999,0.01", false),
-    ("150.01,0.0102001", false),
-    ("150.01,0.0097999", false),
+    ("150.0101002,0.0102002", true),
+    ("150.0098998,0.0097998", true),
+    ("150.0101003,0.01", false),
+    ("150.0098997,0.01", false),
+    ("150.01,0.0102003", false),
+    ("150.01,0.0097997", false),
   )
   sources = Catalog.parse(heading + "a,{place},1,{each("1.44", "0.1", "")}")
   expect work.observed(sources).has("a") == is_observed
@@ -80,7 +83,7 @@ test "a slit's extra sky is inside it" {
   device = Instrument { extra_sky_arcsec: 0.3, required_stars: 0 }
   var work = Survey.new(middle)
   work.mark_ready(design_for(work, heading + "a,150,0,1,0.84", device))
-  (dec, is_observed) = each(("0.0002", true), ("-0.0002", true), ("0.0002001", false))
+  (dec, is_observed) = each(("0.0002", true), ("-0.0002", true), ("0.0002003", false))
   expect work.observed(Catalog.parse(heading + "a,150,{dec},1,0.84")).has("a") == is_observed
 }
 
@@ -112,8 +115,8 @@ test "a pin has moved if its source is more than 1 arcsecond away, on the plate 
   var work = Survey.new(middle)
   toggle_pin(edit work, "north")
   (place, has_moved) = each(
-    ("150,0.0202777", false),
-    ("150,0.0202778", true),
+    ("150,0.0202780", false),
+    ("150,0.0202781", true),
     ("149.9998,0.0198", true),
     ("330,-0.02", true),
   )
