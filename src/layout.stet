@@ -3,11 +3,11 @@
 import ./catalog { Catalog, Source }
 import ./instrument { Instrument, StarCount }
 import ./optics { Obstacle, Slit, can_be_cut, is_bare, stands_in_way }
-import ./picker { are_apart, beats, share_a_row, stars_in }
+import ./picker { Stripe, are_apart, beats, share_a_row, stars_in, value_of }
 import ./projection { Offset, Plane, Pose }
 
 // A source that's behind the plate, and where.
-pub data Sighting { source: Source, at: Offset }
+pub data Sighting { source: read Source, at: Offset }
 
 pub type Trouble = moved | blocked(Obstacle) | clashes_with(Text)
 pub data BrokenPin { name: Text, trouble: Trouble }
@@ -89,7 +89,7 @@ pub fn Layout.arrange(
 
   (held, broken_pins) = hold_pins(device, sightings, pins, moved)
   wanted: StarCount = max(device.required_stars - count_stars(held), 0)
-  picked = picker.pick(open_slits(device, sightings, moved, observed, held), wanted)
+  picked = best_open_slits(device, sightings, moved, observed, held, wanted)
   prove every slit in picked { not pins.has(slit.source.name) }
   prove pinned_among(held + picked, pins) == held
   Layout { device, pins, slits: held + picked, broken_pins }
@@ -178,30 +178,80 @@ fn pinned_slit(device: Instrument, sightings: [Sighting], name: Str) -> Slit {
   optics.cut(device, sighting.source, sighting.at)
 }
 
-// Returns the slits that could be added to those that are held.
-fn open_slits(
+// Returns the best slits to add to those that are held.
+fn best_open_slits(
   device: Instrument,
   sightings: [Sighting],
   moved: Set<Text>,
   observed: Map<Text, Size>,
   held: [Slit],
+  wanted: StarCount,
 ) -> List<Slit> {
-  claim every slit: Slit {
-    result.has(slit) == is_open(device, sightings, moved, observed, held, slit)
+  claim are_apart(result)
+  claim every slit in result { is_open(device, sightings, moved, observed, held, slit) }
+  claim every rival: List<Slit> {
+    if are_apart(rival)
+        and every slit in rival { is_open(device, sightings, moved, observed, held, slit) } {
+      not beats(rival, result, wanted)
+    }
   }
 
-  var open = List<Slit>()
-  for done, sighting in sightings {
+  chosen = picker.pick(open_stripes(device, sightings, moved, observed, held), wanted)
+  var slits = List<Slit>()
+  for done, stripe in chosen {
+    invariant slits.size == done
+      and every i in 0..done { slits[i] == slit_of(sightings, chosen[i]) }
+    invariant stars_in(slits) == chosen[..done].count(each => each.kind is :star)
+    invariant value_of(slits) == chosen[..done].sum(each => each.priority)
+
+    slits.push(slit_of(sightings, stripe))
+  }
+
+  slits
+}
+
+// Returns the stripes of the slits that could be added to those that are held.
+fn open_stripes(
+  device: Instrument,
+  sightings: [Sighting],
+  moved: Set<Text>,
+  observed: Map<Text, Size>,
+  held: [Slit],
+) -> List<Stripe> {
+  claim every stripe in result {
+    stripe.index < sightings.size
+      and stripe.is_of(slit_of(sightings, stripe))
+      and is_open(device, sightings, moved, observed, held, slit_of(sightings, stripe))
+  }
+
+  claim every slit: Slit {
+    if is_open(device, sightings, moved, observed, held, slit) {
+      result.any(stripe => stripe.is_of(slit))
+    }
+  }
+
+  var open = List<Stripe>()
+  for index, sighting in sightings {
     invariant every slit: Slit {
-      open.has(slit) == is_open(device, sightings[..done], moved, observed, held, slit)
+      if is_open(device, sightings[..index], moved, observed, held, slit) {
+        open.any(stripe => stripe.is_of(slit))
+      }
     }
 
-    if moved.has(sighting.source.name) or observed.has(sighting.source.name) { continue }
-    slit = optics.cut(device, sighting.source, sighting.at) catch _ { continue }
-    if not held.any(other => share_a_row(slit, other)) { open.push(slit) }
+    source = sighting.source
+    if moved.has(source.name) or observed.has(source.name) { continue }
+    (first_row, end_row) = optics.rows_for(device, source, sighting.at) catch _ { continue }
+    if not held.any(other => first_row < other.end_row and other.first_row < end_row) {
+      open.push(Stripe { index, first_row, end_row, kind: source.kind, priority: source.priority })
+    }
   }
 
   open
+}
+
+fn slit_of(sightings: [Sighting], stripe: Stripe) -> Slit {
+  Sighting { source, at } = sightings[stripe.index]
+  Slit { source, at, first_row: stripe.first_row, end_row: stripe.end_row }
 }
 
 spec fn is_sighted(sightings: [Sighting], slit: Slit) -> Bool {

@@ -3,18 +3,23 @@ import ./samples
 import ./sky { Position }
 import ./units { Band }
 
-fn target(name: Str, priority: catalog.Priority, y: Coordinate, x: Coordinate = 0) -> Sighting {
+// A sighting only borrows its source.
+data Placed { source: Source, at: Offset }
+
+fn target(name: Str, priority: catalog.Priority, y: Coordinate, x: Coordinate = 0) -> Placed {
   colors = Band { blue: 500, red: 780 }
   source = Source { name, position: Position { ra: 0, dec: 0 }, priority, colors }
-  Sighting { source, at: Offset { x, y } }
+  Placed { source, at: Offset { x, y } }
 }
 
-fn star(name: Str, y: Coordinate) -> Sighting {
+fn star(name: Str, y: Coordinate) -> Placed {
   source = Source { name, position: Position { ra: 0, dec: 0 }, kind: :star }
-  Sighting { source, at: Offset { x: 0, y } }
+  Placed { source, at: Offset { x: 0, y } }
 }
 
-fn arranged(sightings: [Sighting], pins: [Text] = [], observed: [Text] = []) -> Layout {
+fn arranged(placed: [Placed], pins: [Text] = [], observed: [Text] = []) -> Layout {
+  var sightings = List<Sighting>()
+  for one in placed { sightings.push(Sighting { source: one.source, at: one.at }) }
   plates = Map.of(observed, name => (name, Size(1)))
   Layout.arrange(Instrument { required_stars: 1 }, sightings, pins, Set(), plates)
 }
@@ -53,7 +58,7 @@ test "an observed target gives way, unless it's pinned" {
 
 // These slits are 10 arcseconds long, and their light spills 0.4 past each end.
 test "a pin is held just when it's clear of the earlier ones that are" (heights: List<i8>) {
-  var sightings = List<Sighting>(), pins = List<Text>(), held = List<Int>(), broken = List<Text>()
+  var sightings = List<Placed>(), pins = List<Text>(), held = List<Int>(), broken = List<Text>()
   for i, height in heights {
     sightings.push(target("{i}", 1, Coordinate.units(Int(height) * 10_000)))
     pins.push("{i}")

@@ -73,6 +73,12 @@ pub fn cut(device: Instrument, source: Source, at: Offset) -> Slit {
     }
   }
 
+  (first_row, end_row) = rows_for(device, source, at)
+  Slit { source, at, first_row, end_row }
+}
+
+// Returns just that slit's first and end rows, without copying its source.
+pub fn rows_for(device: Instrument, source: Source, at: Offset) -> (Size, Size) {
   // Distances are doubled here, so that half a slit is a whole number.
   (x, width) = (2 * at.x.units, slit_width(device, source).units)
   if x.abs() + width > device.plate_width_arcsec.units { fail Obstacle.off_plate }
@@ -86,7 +92,7 @@ pub fn cut(device: Instrument, source: Source, at: Offset) -> Slit {
   edge = device.columns * device.arcsec_per_pixel.units * device.nm_per_pixel.units
   if displacement(device, x - width, colors.blue) < -edge { fail Obstacle.loses_blue }
   if displacement(device, x + width, colors.red) > edge { fail Obstacle.loses_red }
-  Slit { source, at, first_row, end_row }
+  (first_row, end_row)
 }
 
 // Returns the slit with a tenth of an arcsecond more sky at each end, or none if it can't have that
@@ -110,7 +116,7 @@ pub fn lengthen(device: Instrument, slit: Slit) -> Slit? {
 
 // Returns the first and end rows for a slit of this length, or fails if its ends don't fit.
 fn stripe_rows(device: Instrument, at: Offset, length: Arcseconds) -> (Size, Size) {
-  y = 2 * at.y.units  // doubled, as in `cut`
+  y = 2 * at.y.units  // doubled, as in `rows_for`
   if y.abs() + length.units > device.plate_height_arcsec.units { fail Obstacle.off_plate }
 
   scale = device.arcsec_per_pixel.units

@@ -1,25 +1,9 @@
-import ./catalog { Source }
-import ./projection { Offset }
-import ./sky { Position }
-
-fn stripe(
-  first_row: Size,
-  end_row: Size,
-  priority: catalog.Priority,
-  kind: catalog.Kind = :target,
-) -> Slit {
-  source = Source {
-    name: "{first_row}-{end_row}",
-    position: Position { ra: 0, dec: 0 },
-    kind,
-    priority,
-  }
-
-  Slit { source, at: Offset { x: 0, y: 0 }, first_row, end_row }
+fn stripe(first_row: Size, end_row: Size, priority: Priority, kind: Kind = :target) -> Stripe {
+  Stripe { index: 0, first_row, end_row, kind, priority }
 }
 
-fn picked(offered: [Slit], wanted: StarCount = 0) -> Text {
-  pick(offered, wanted).map(slit => slit.source.name).join(" ")
+fn picked(offered: [Stripe], wanted: StarCount = 0) -> Text {
+  pick(offered, wanted).map(chosen => "{chosen.first_row}-{chosen.end_row}").join(" ")
 }
 
 test "two lesser targets beat the best one, and stripes may touch" {
@@ -45,7 +29,7 @@ type Small = Int where 0 <= it <= 12
 type Few = List<(Small, Small, Small, Bool)> where it.size <= 9
 
 // Returns none if two of the slits light one row.
-fn marks(slits: [Slit], wanted: Int) -> (Int, Int)? {
+fn marks(slits: [Stripe], wanted: Int) -> (Int, Int)? {
   var lit = Set<Int>()
   for slit in slits {
     for row in slit.first_row..slit.end_row {
@@ -54,8 +38,8 @@ fn marks(slits: [Slit], wanted: Int) -> (Int, Int)? {
     }
   }
 
-  stars = slits.count(slit => slit.source.kind is :star)
-  (min(stars, wanted), slits.sum(slit => Int(slit.source.priority)))
+  stars = slits.count(slit => slit.kind is :star)
+  (min(stars, wanted), slits.sum(slit => Int(slit.priority)))
 }
 
 test "it scores as well as trying every subset" (drawn: Few, wanted: Small) {
@@ -65,7 +49,7 @@ test "it scores as well as trying every subset" (drawn: Few, wanted: Small) {
 
   var highest = (0, 0)
   for bits in 0..(1 << offered.size) {
-    var subset = List<Slit>()
+    var subset = List<Stripe>()
     for i, slit in offered {
       if ((bits >> i) & 1) == 1 { subset.push(slit) }
     }
