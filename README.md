@@ -36,8 +36,18 @@ A file that's gone or unreadable doesn't stop you, and nor does one that came th
 `f` tries the 169 centers up to 6 steps east or west and 6 north or south, and at each, every angle up
 to 36 steps either way. It uses the present step, so search coarsely and then finely. A place is ruled
 out if it's outside the angle limit, or would cost a pin that's held. Of the rest, the best holds the
-most pins, then has the most of the required stars, and then is worth most. Esc stops a search. With
-100,000 sources over a square degree it takes about 2 seconds, and with a million, half a minute.
+most pins, then has the most of the required stars, and then is worth most. Esc stops a search.
+
+A search's time goes by how many sources are behind the plate, so crowded plates take longer. Many
+pins or required stars add to it too. These times are for `stet build`'s program on one core of an
+AMD EPYC server under Linux, at 80 by 24, with sources spread evenly, no pins and the coarse step:
+
+| Catalog | Instrument | Behind the plate | Time |
+|-|-|-|-|
+| 100,000 over a square degree | the usual one | 740 | under 1 s |
+| a million over a square degree | the usual one | 7,400 | 6 s |
+| 100,000 over a square degree | a plate 1600" square, and 8192 by 8192 pixels | 20,000 | 16 s |
+| 100,000 in a field 8.4' square | the usual one | 38,000 | 26 s |
 
 The angle limit keeps the slits near one direction, such as the parallactic angle. `40 15` allows 25°
 to 55°, and also 205° to 235°, since a half turn leaves the slits lying the same way. You can turn the
@@ -153,8 +163,8 @@ that's marked ready. The proofs don't say that the program never panics, and the
   every pin that's held now. Accepting moves the plate there.
 - Of a search's 12,337 places, the best that isn't ruled out wins. It says that there's nothing better
   only if none beats the present plate, and that there's no place only if all are ruled out. Two things
-  here are only tested: where on the sky those places are, and that the far sources, which it skips for
-  speed, could have no slit at any of them.
+  here are only tested: where on the sky those places are, and that it judges each the same by the
+  nearby sources alone, as it does for speed, as by the whole catalog.
 
 **Files**
 - A cutting list has one line for each of its plate's slits, whose cells read back as that slit's
@@ -191,4 +201,4 @@ compared with their plates, and the screen says if any differs.
 - The built program's plates for 100,000 sources, on four instruments, against separate geometry and
   a separate search.
 - That the built program searches 100,000 sources over a square degree in under half a minute, on the
-  usual instrument. It shows its progress, and heeds Esc and `q` meanwhile.
+  usual instrument and with a plate 1600" square. It shows its progress, and heeds Esc and `q` meanwhile.

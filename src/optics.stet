@@ -79,6 +79,18 @@ pub fn cut(device: Instrument, source: Source, at: Offset) -> Slit {
 
 // Returns just that slit's first and end rows, without copying its source.
 pub fn rows_for(device: Instrument, source: Source, at: Offset) -> (Size, Size) {
+  claim succeeds == can_be_cut(device, source, at)
+  claim if succeeds {
+    result.0 < result.1
+      and is_bare(device, Slit { source, at, first_row: result.0, end_row: result.1 })
+  }
+
+  claim every slit: Slit {
+    if is_bare(device, slit) and slit.source == source and slit.at == at {
+      succeeds and result == (slit.first_row, slit.end_row)
+    }
+  }
+
   // Distances are doubled here, so that half a slit is a whole number.
   (x, width) = (2 * at.x.units, slit_width(device, source).units)
   if x.abs() + width > device.plate_width_arcsec.units { fail Obstacle.off_plate }

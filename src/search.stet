@@ -115,6 +115,21 @@ fn within_reach(start: Bench, step: Step) -> Catalog {
 
 // Returns none if the place is ruled out, or is no better than the best so far.
 fn Search.improvement(self, move: Move, sources: Catalog) -> Candidate? {
+  spec place = destination(@start.survey, @step, move)
+  spec design = @start.design_at(place, sources)
+  claim if result is some(found) {
+    found.move == move and found.offer.pose == place and found.offer.design == design
+  }
+
+  claim (result is not none)
+    == (keeps_to(place.angle, @start.survey.limit)
+      and keeps_pins(@start.design, design)
+      and if @best is some(best) {
+        (merit(design), ease(move)) > (merit(best.offer.design), ease(best.move))
+      } else {
+        true
+      })
+
   pose = destination(@start.survey, @step, move)
   if not @start.survey.allows(pose.angle) { return none }
   (here, there) = (@start.design, @start.design_at(pose, sources))
@@ -148,18 +163,25 @@ spec fn index_of(move: Move) -> Int {
 spec fn is_fair(offer: Offer, start: Bench) -> Bool {
   offer.design == start.design_at(offer.pose, start.catalog)
     and keeps_to(offer.pose.angle, start.survey.limit)
-    and every pin in start.design.pins {
-      if is_cut(start.design.slits, pin) { is_cut(offer.design.slits, pin) }
-    }
+    and keeps_pins(start.design, offer.design)
 }
 
-// The place that a move leads to, with its plate. It's none if the nearby sources would have other
-// slits there than the whole catalog. That never happens, but it rests on floats, so it's only
-// tested.
+spec fn keeps_pins(here: Layout, there: Layout) -> Bool {
+  every pin in here.pins {
+    if is_cut(here.slits, pin) { is_cut(there.slits, pin) }
+  }
+}
+
+// The place that a move leads to, with its plate. It's none if the nearby sources would hold other
+// pins there than the whole catalog, or make a plate of another merit. That never happens, but it
+// rests on floats, so it's only tested.
 fn reached(start: Bench, nearby: Catalog, step: Step, move: Move) -> Offer? {
   pose = destination(start.survey, step, move)
-  design = start.design_at(pose, start.catalog)
-  if start.design_at(pose, nearby).slits == design.slits { Offer { pose, design } } else { none }
+  whole = Offer { pose, design: start.design_at(pose, start.catalog) }
+  quick = Offer { pose, design: start.design_at(pose, nearby) }
+  is_as_good = Candidate { move, offer: quick }.rank() == Candidate { move, offer: whole }.rank()
+    and start.design.pins.all(pin => quick.design.holds(pin) == whole.design.holds(pin))
+  if is_as_good { whole } else { none }
 }
 
 // The pins that are held, then the required stars, and then the value.

@@ -147,8 +147,8 @@ test "no source that a place could reach is left out, on any plate anywhere" (
   work.move_to(pose)
   nearby = within_reach(work, step)
   for there in poses {
-    expect layout.sight(work.device, nearby, there)
-      == layout.sight(work.device, work.catalog, there)
+    expect layout.sight(work.device, nearby, there).sorted_by(seen => seen.source.name[..])
+      == layout.sight(work.device, work.catalog, there).sorted_by(seen => seen.source.name[..])
   }
 }
 
