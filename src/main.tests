@@ -998,3 +998,18 @@ test "a target is observed on its slit's very edge, and not a hundredth beyond" 
     visit("", ["Plate 2 ", "a has rows"])
   })
 }
+
+test "a line of only spaces or tabs is passed over, and still counted" with scenarios {
+  with_lone_target(() => {
+    spaced = " \nname,ra,dec,priority\n\t\na,150,0,5\n  "
+    write_file("field.csv", spaced.replace(",5", ",x"))
+    expect run_command("field.csv out").stderr.starts_with("slitmask: field.csv: line 4: priority")
+
+    write_file("field.csv", spaced)
+    visit("", ["1 to observe"])
+
+    write_file("field.csv", spaced.replace("\na,", "\n\"a\n \nb\","))
+    run_with("\ry")
+    expect contents_of("plate-01.csv").contains("\n\"a\n \nb\",target,")
+  })
+}
