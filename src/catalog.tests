@@ -76,22 +76,35 @@ test "a value is never skipped, unless its heading starts with #" (drawn: Text) 
   expect (with_value.sources == Catalog.parse(without).sources) == heading.trim().starts_with("#")
 }
 
-// A comment can look like a source, or open a quote, and a name's later line like a comment.
+// A comment can look like a source, or open a quote, and a name's later line like a comment or a
+// blank line.
 table Piece       | text: Str {
   hash            | "#"
   quote           | "\""
   line_break      | "\n"
   carriage_return | "\r"
   cells           | "c,1,2,3"
+  space           | " "
+  blank_line      | "\n \t\n"
 }
 
-type Line = source(List<Piece>) | comment(List<Piece>) | blank
+// A blank line has a tab for each true, and a space for each false.
+type Blank = List<Bool>
+
+fn blank_text(tabs: Blank) -> Text {
+  tabs.map(is_tab => if is_tab { "\t" } else { " " }).join("")
+}
+
+type Line = source(List<Piece>) | comment(List<Piece>) | blank(Blank)
 
 test "a catalog has just the sources that aren't commented out, and its lines keep their numbers" (
+  above: List<Blank>,
   lines: List<Line>,
 ) {
   ending = each("\n", "\r\n")
-  var text = "name,ra,dec,priority{ending}first,1,2,3", names: List<Text> = ["first"]
+  var text: Text = each("", byte_order_mark), names: List<Text> = ["first"]
+  for blank in above { text.add(blank_text(blank) + ending) }
+  text.add("name,ra,dec,priority{ending}first,1,2,3")
   for index, line in lines {
     text.add(ending)
     match line {
@@ -101,7 +114,7 @@ test "a catalog has just the sources that aren't commented out, and its lines ke
         names.push(name)
       }
       :comment(pieces) => text.add("#" + pieces.map(piece => piece.text).join("").replace("\n", ""))
-      :blank => {}
+      :blank(blank) => text.add(blank_text(blank))
     }
   }
 
