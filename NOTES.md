@@ -59,8 +59,7 @@
   can't be marked ready. If it refuses a `y`, the question closes.
 - Whether a target lies inside a slit goes by its present coordinates, and by the slit as it was cut,
   at that plate's place, angle and sizes, with its extra sky.
-- Blank lines before the catalog's heading are passed over. A comment needn't be UTF-8, and line
-  numbers in errors count comments.
+- A comment needn't be UTF-8. Line numbers in errors count comments and blank lines.
 - A new survey starts at angle 0, on the source nearest the middle of the field. Each later plate
   starts where the last one was, with no pins and the same angle limit.
 - Reopening a plate deletes its list, brings back its place and pins, keeps any newer pins on other

@@ -75,8 +75,9 @@ Coordinates are degrees, or sexagesimal with `ra` in hours. A priority is a whol
 better. `blue_nm` and `red_nm` are the range of color that has to land on the detector, and
 `slit_arcsec` replaces the usual slit length. Any other column has to have a name that starts with `#`.
 
-The first line is always the heading. After it, a line whose first character is `#` is skipped, unless
-it continues a quoted cell. So a first cell that really starts with `#` needs quotes, as in `"#12"`.
+A line of only spaces and tabs is passed over anywhere, and the first other line is always the heading.
+After that, a line whose first character is `#` is skipped too. Neither is if it continues a quoted
+cell. So a first cell that really starts with `#` needs quotes, as in `"#12"`.
 
 A pin belongs to a name and to the coordinates that it was made at. While the catalog puts that name
 more than 1 arcsecond from there, the pin isn't held, and the screen says that it has moved. To accept

@@ -42,7 +42,7 @@ const column_names = ["name", "ra", "dec", "priority", "kind", "blue_nm", "red_n
 const byte_order_mark = "\u{feff}"
 
 pub fn Catalog.parse(contents: [u8]) -> Catalog {
-  text = without_comments(contents).into_text()
+  text = without_skipped_lines(contents).into_text()
     else fail CatalogError { message: "it isn't UTF-8 text" }
   var sources = List<Source>(), index_by_name = Map<Text, Size>()
   {
@@ -138,27 +138,28 @@ pub fn Catalog.most_central(self) -> read Source {
   @sources[projection.find_most_central(@directions) else panic("it has a source")]
 }
 
-// Leaves each comment's line blank, so that the others keep their numbers. csv's own option for
-// comments would also skip a heading that starts with #.
-fn without_comments(contents: [u8]) -> List<u8> {
+// Leaves each comment or blank line empty, so that the others keep their numbers. csv's own option
+// for comments would also skip a heading that starts with #.
+fn without_skipped_lines(contents: [u8]) -> List<u8> {
   var kept = List<u8>(), has_heading = false, is_in_quotes = false
-  for line in contents.split('\n') {
-    is_comment = has_heading and not is_in_quotes and line.starts_with("#")
-    if not is_comment {
+  for line in (contents.strip_prefix(byte_order_mark) else contents).split('\n') {
+    is_comment = has_heading and line.starts_with("#")
+    is_blank = is_spaces_and_tabs(line)
+    if is_in_quotes or not (is_comment or is_blank) {
       kept.extend(line)
+      has_heading = true
       if line.count(byte => byte == '"') % 2 == 1 { is_in_quotes = not is_in_quotes }
     }
 
     kept.push('\n')
-    has_heading = has_heading or not is_blank(line)
   }
 
   _ = kept.pop()  // The last line had no line break.
   kept
 }
 
-fn is_blank(line: [u8]) -> Bool {
-  (line.strip_prefix(byte_order_mark) else line).trim().is_empty()
+fn is_spaces_and_tabs(line: [u8]) -> Bool {
+  (line.strip_suffix("\r") else line).all(byte => byte is ' ' | '\t')
 }
 
 // An unknown column is refused, since a misspelled blue_nm would otherwise lift a requirement
