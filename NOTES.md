@@ -1,14 +1,5 @@
 # Notes
 
-## Open questions
-- How should two slits share the free rows between them, if both can't have all their extra sky? The
-  ticket doesn't say. For now all slits grow together, a tenth of an arcsecond at a time, and each stops
-  when it can't take another. If two want the same row at the same tenth, the higher priority gets it,
-  and then the upper slit. Pins make no difference.
-- Does a target count as observed if a correction to the catalog leaves it in its slit's extra sky? For
-  now it does, since that's the slit that was cut. With 0 it would have carried over. This can only
-  happen to a slit that's under 2 arcseconds long before it grows.
-
 ## Rules that must always hold
 1. No two stripes share a detector row.
 2. Each chosen target's required range of color lands on the detector.
@@ -53,6 +44,9 @@
 - A slit's extra sky stops at the plate's edge, the detector's edge or another stripe, spill included.
   A source that has no slit never stops it, and is said to lose its rows only to slits that would have
   them with no extra sky.
+- All slits grow together, a tenth of an arcsecond at a time, and each stops when it can't take another.
+  If two want the same row at the same tenth, the higher priority gets it, and then the upper slit. Pins
+  make no difference.
 - The chart of the sky draws a slit at the length that it will be cut.
 - The catalog is read afresh at each start, and its names must differ.
 - An edit to the catalog or `instrument.json` during a run is given before any other reason why a plate
@@ -77,7 +71,6 @@
   not from the one a half turn away. It offers its best even if that's worth less.
 - A search shows its progress from the start. Until it ends, keys other than Esc and `q` are dropped,
   so a `y` that's typed ahead accepts nothing. Ctrl-C and Ctrl-Z work as ever.
-- A missing `instrument.json` is written again as it was for the last ready plate, if there is one.
 - At each start, a list that's missing from the folder is written again. One that differs from its
   plate in any way, or can't be read, is left alone, and the screen names the first such and counts
   the rest. The program won't start if the folder has a list for a plate that it doesn't know, or is

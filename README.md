@@ -103,9 +103,15 @@ seven places of a degree, so both limits allow a thousandth of an arcsecond more
 - A plate's value is the sum of its priorities, so two targets of 5 beat one of 9.
 - The program never hears how the night went. A target counts as observed once a ready plate has a
   slit of its name, within 1 arcsecond, that it lies inside. Pin it to observe it again. A target
-  that's renamed is a new one.
+  that's renamed is a new one, and one that a correction leaves in its slit's extra sky is observed.
+- An observed target stays observed when its colors change.
+- Two names at one place are two targets.
+- Extra sky may cover a source that has no slit.
 - Only the number of alignment stars counts, so three neighbors in a line will do. Pin better ones.
+- A comment's `#` can't be indented, and a lone carriage return doesn't end a comment.
 - A setting that's left out of `instrument.json` takes its usual value.
+- Lost settings come back as the last ready plate had them. If `instrument.json` is missing, it's written
+  again without a word, so any edits since that plate are undone.
 - Nothing else may change the record or the lists during a run. They're read only at the start, so one
   that's put there later may be written over.
 - `survey.json` isn't for editing by hand. Once this version has saved it, earlier ones may not

@@ -122,3 +122,7 @@ Each of these follows the program's rules as they're written, but could hurt. I 
    it took the rows of a target that was wanted.
 4. **Should a lone carriage return in a comment be refused, as it is in a row?** In a file with mixed line
    endings, `"# c\rb,150,0.01,1\r"` is all one comment, so `b` is left out without a word.
+
+## 2027-01-09, after the ticket "Stale numbers, a lost pin and three smaller faults"
+The five bugs above are fixed, and Enter now notices an edited catalog or instrument. The owner settled the
+other questions as built.
