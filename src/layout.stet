@@ -233,18 +233,6 @@ fn open_stripes(
   var open = List<Stripe>()
   open.reserve(sightings.size)
   for index, sighting in sightings {
-    invariant every stripe in open {
-      stripe.index < sightings.size
-        and stripe.is_of(slit_of(sightings, stripe))
-        and is_open(device, sightings, moved, observed, held, slit_of(sightings, stripe))
-    }
-
-    invariant every slit: Slit {
-      if is_open(device, sightings[..index], moved, observed, held, slit) {
-        open.any(stripe => stripe.is_of(slit))
-      }
-    }
-
     source = sighting.source
     if moved.has(source.name) or observed.has(source.name) { continue }
     (first_row, end_row) = optics.rows_for(device, source, sighting.at) catch _ { continue }

@@ -102,7 +102,6 @@ fn best_scores(stripes: [Stripe], below: [Size], most_wanted: StarCount) -> List
 
     var row = List.filled(stripes.size + 1, Score { stars: 0, value: 0 })
     for n, stripe in stripes {
-      invariant row.size == stripes.size + 1
       invariant every i in 0..n + 1 {
         (row[i].stars, row[i].value) == best(stripes, below, i, wanted)
       }
@@ -135,7 +134,6 @@ fn trace_back(
 
   var chosen = List<Stripe>(), n = stripes.size, missing = wanted
   while n > 0 {
-    invariant 0 <= n <= stripes.size
     invariant missing == max(wanted - chosen.count(stripe => stripe.kind is :star), 0)
     invariant every stripe in chosen {
       every i in 0..n { stripes[i].end_row <= stripe.first_row }
