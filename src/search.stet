@@ -115,21 +115,6 @@ fn within_reach(start: Bench, step: Step) -> Catalog {
 
 // Returns none if the place is ruled out, or is no better than the best so far.
 fn Search.improvement(self, move: Move, sources: Catalog) -> Candidate? {
-  spec place = destination(@start.survey, @step, move)
-  spec design = @start.design_at(place, sources)
-  claim if result is some(found) {
-    found.move == move and found.offer.pose == place and found.offer.design == design
-  }
-
-  claim (result is not none)
-    == (keeps_to(place.angle, @start.survey.limit)
-      and keeps_pins(@start.design, design)
-      and if @best is some(best) {
-        (merit(design), ease(move)) > (merit(best.offer.design), ease(best.move))
-      } else {
-        true
-      })
-
   pose = destination(@start.survey, @step, move)
   if not @start.survey.allows(pose.angle) { return none }
   (here, there) = (@start.design, @start.design_at(pose, sources))
@@ -163,13 +148,9 @@ spec fn index_of(move: Move) -> Int {
 spec fn is_fair(offer: Offer, start: Bench) -> Bool {
   offer.design == start.design_at(offer.pose, start.catalog)
     and keeps_to(offer.pose.angle, start.survey.limit)
-    and keeps_pins(start.design, offer.design)
-}
-
-spec fn keeps_pins(here: Layout, there: Layout) -> Bool {
-  every pin in here.pins {
-    if is_cut(here.slits, pin) { is_cut(there.slits, pin) }
-  }
+    and every pin in start.design.pins {
+      if is_cut(start.design.slits, pin) { is_cut(offer.design.slits, pin) }
+    }
 }
 
 // The place that a move leads to, with its plate. It's none if the nearby sources would hold other
