@@ -152,8 +152,8 @@ test "no source that a place could reach is left out, on any plate anywhere" (
   }
 }
 
-// A plain model of the search, written from the ticket. It moves a real plate to each place, in the
-// order of the ties, and keeps the first of the best.
+// A plain model of the search, which shares no code with it. It moves a real plate to each place,
+// in the order that wins ties, and keeps the first of the best.
 
 fn pinned_slits(work: Bench) -> List<Text> {
   work.design.slits.map(slit => slit.source.name).filter(name => work.survey.is_pinned(name))

@@ -12,7 +12,7 @@ def make_folder(folder, **settings):
 
 
 def write_square_degree(name, count):
-    """Writes the field that REVIEWS.md draws."""
+    """Writes a catalog of sources spread evenly over the square degree around 150, 0. One in 50 is a star."""
     draw = random.Random(2)
     with open(name, "w") as file:
         print("name,ra,dec,priority,kind", file=file)
