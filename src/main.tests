@@ -1,4 +1,5 @@
 // These tests run the real main on a simulated machine.
+import csv
 import json
 import tasks
 import extra/tui
@@ -1011,5 +1012,128 @@ test "a line of only spaces or tabs is passed over, and still counted" with scen
     write_file("field.csv", spaced.replace("\na,", "\n\"a\n \nb\","))
     run_with("\ry")
     expect contents_of("plate-01.csv").contains("\n\"a\n \nb\",target,")
+  })
+}
+
+test "a slit that loses its rows to two names both, and a pin wins them back" with scenarios {
+  with_field(() => {
+    process = start_with_sky("long,150,0,5,,30\nup,150,0.003,3,,\ndown,150,-0.003,3,,", none)
+    expect screen(process).contains("2 targets worth 6,")
+    expect_sentences(process, ["long loses its rows to up and down."])
+    press(process, " ", "\nlong is pinned on rows 947-1100.\n")
+    expect screen(process).contains("1 target worth 5,")
+  })
+}
+
+test "PgDn and PgUp go ten lines, and stop at the ends of the list" with scenarios {
+  with_lone_target(() => {
+    var text = "name,ra,dec,priority\n"
+    for n in 0..25 {
+      text.add("t{n.zero_pad(2)},150,{(0.048 - 0.004 * F64(n)).to_fixed(3)},1\n")
+    }
+
+    write_file("field.csv", text)
+    process = start()
+    (page_down, page_up, home) = ("\x1b[6~", "\x1b[5~", "\x1b[H")
+    for (key, selected) in [
+      ("", "t00"),
+      (page_down, "t10"),
+      (page_down, "t20"),
+      (page_down, "t24"),
+      (page_up, "t14"),
+      (home, "t00"),
+      (page_up, "t00"),
+    ] {
+      expect screen_after(process, key).contains("\n{selected} ")
+    }
+  })
+}
+
+// Gives the keys time to show, so it suits those that should change nothing too.
+fn screen_after(process: HostProcess, keys: Str) -> Text {
+  process.type_text(keys)
+  _ = tasks.sleep(10ms)
+  screen(process)
+}
+
+// Returns the name and rows of each slit in a cutting list.
+fn slits_in(list: Str) -> List<Text> {
+  csv.rows(contents_of(list), ',')[1..].map(cells => "{cells[0]} {cells[6]}-{cells[7]}")
+}
+
+test "two names at one place are two targets, which take a plate each" with scenarios {
+  with_lone_target(() => {
+    write_file("field.csv", lone_target + "a-again,150,0,4")
+    process = start()
+    expect_sentences(process, ["a-again loses its rows to a."])
+    press(process, "\ry\ry", "Plate 2 is ready")
+    expect slits_in("plate-01.csv") == ["a 997-1050"]
+    expect slits_in("plate-02.csv") == ["a-again 997-1050"]
+  })
+}
+
+test "Enter gives an edit first, then a pin, then the angle limit, and then the stars"
+    with scenarios {
+  with_field(() => {
+    write_file("field.csv", lone_target)
+    process = start()
+    press(process, " a90 5\rg151 0\r", "10:04:00.00")
+    write_file("field.csv", lone_target.replace(",0,5", ",0,6"))
+    press(process, "\r", catalog_has_changed)
+    write_file("field.csv", lone_target)
+    press(process, "\r", "can't be marked ready: move it to hold every pin, or unpin.")
+    press(process, "u\r", "can't be marked ready: it's outside the angle limit.")
+    press(process, "a\r\r", "can't be marked ready: it needs more alignment stars.")
+  })
+}
+
+test "lost settings come back as the last ready plate had them, without the edits since"
+    with scenarios {
+  with_lone_target(() => {
+    write_file("field.csv", lone_target + "b,150,0,4")
+    write_file("out/instrument.json", `{"required_stars": 0, "slit_width_arcsec": 0.7}`)
+    visit("\ry", ["Plate 1 is ready"])
+    write_file(
+      "out/instrument.json",
+      `{"required_stars": 0, "slit_width_arcsec": 1.5, "extra_sky_arcsec": 5}`,
+    )
+    visit("j", [`b has rows 972-1075, and is 20" long.`])
+    remove_file("out/instrument.json")
+    visit("j", ["b has rows 997-1050."])
+    expect json.decode_strict<Instrument>(contents_of("instrument.json"))
+      == Instrument { slit_width_arcsec: 0.7, extra_sky_arcsec: 0, required_stars: 0 }
+  })
+}
+
+test "a lone carriage return doesn't end a comment" with scenarios {
+  with_lone_target(() => {
+    write_file("field.csv", lone_target + "# c\rb,150,0.01,1\n")
+    visit("", [" 1 to observe"])
+  })
+}
+
+test "the plate starts on the middle source, and the keys , . and = stand in for [ ] and +"
+    with scenarios {
+  with_lone_target(() => {
+    write_file("field.csv", "name,ra,dec,priority\nn,150,0.03,1\nm,150,0.01,1\ns,150,-0.03,9")
+    write_file("twin/instrument.json", no_stars)
+    (process, twin) = (start(), start("field.csv twin"))
+    expect screen(process).contains("10:00:00.00 +00:00:36.0  PA 0.0°")
+    turned = screen_after(process, ",,.")
+    expect turned.contains("PA 5.0°") and screen_after(twin, "[[]") == turned
+    zoomed = screen_after(process, "=")
+    expect zoomed != turned and screen_after(twin, "+") == zoomed
+  })
+}
+
+test "a pin whose target leaves the catalog is held again when it comes back" with scenarios {
+  with_lone_target(() => {
+    both = lone_target + "b,150,0,9"
+    write_file("field.csv", both)
+    visit("j ", ["a is pinned on rows"])
+    write_file("field.csv", both.replace("a,150,0,5\n", ""))
+    visit("", ["a is no longer in the catalog.", "b has rows 997-1050."])
+    write_file("field.csv", both)
+    visit("", ["b loses its rows to a.", "1 target worth 5,"])
   })
 }
