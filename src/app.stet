@@ -21,12 +21,15 @@ pub type Notice =
   | nothing_better
   | all_ruled_out
 
+// A slide is so many steps to the west and north. A turn is so many toward the east, which is
+// counterclockwise.
+pub type Move = slide(F64, F64) | turn(Int) | center_on_selected
+
 pub type App {
   pub readonly bench: Bench,
   pub readonly list: Frozen<List<Size>>,  // each source's index in the catalog, in the order shown
   pub readonly line: Size = 0,            // the one in the list that's selected
   pub readonly camera: Camera,
-  destination: Pose? = none,  // where she has sent the plate, if it has yet to follow
   pub readonly step: Step = :coarse,
   pub readonly dialog: Dialog? = none,
   pub readonly notice: Notice? = none,
@@ -57,38 +60,37 @@ pub fn App.selected_source(self) -> read Source { @bench.catalog.sources[@select
 // Moves the selection down the list, or up if `lines` is negative, and stops at its ends.
 pub fn App.select_by(edit self, lines: Int) {
   @line = (@line + lines).clamp(0, @list.size - 1)
-  @follow()
+  @follow(@bench.survey.pose)
 }
+
+pub fn App.select_first(edit self) { @select_by(-@list.size) }
+pub fn App.select_last(edit self) { @select_by(@list.size) }
 
 pub fn App.next_step(edit self) { @step = Step.all[(Int(@step) + 1) % Step.all.size] }
 
 pub fn App.zoom_by(edit self, steps: Int) {
   @camera.zoom_by(steps)
-  @camera.center_on(@subject())
+  @camera.center_on(@subject(@bench.survey.pose))
 }
 
-// Slides the plate by so many steps to the west and north.
-pub fn App.slide(edit self, right: F64, up: F64) {
-  @aim_at(@aim().slid(right * @step.arcseconds, up * @step.arcseconds))
+pub fn App.pose_after(self, move: Move, from: Pose) -> Pose {
+  match move {
+    :slide(west, north) => from.slid(west * @step.arcseconds, north * @step.arcseconds)
+    :turn(steps) => from.turned(@step.degrees * steps)
+    :center_on_selected => Pose { center: @selected_source().position, angle: from.angle }
+  }
 }
 
-// Turns the plate by so many steps toward the east, which is counterclockwise.
-pub fn App.turn(edit self, steps: Int) { @aim_at(@aim().turned(@step.degrees * steps)) }
+// It leaves the camera, which has followed the plate on its way.
+pub fn App.move_to(edit self, pose: Pose) {
+  claim @bench.survey.pose == pose
 
-pub fn App.center_on_selected(edit self) {
-  @aim_at(Pose { center: @selected_source().position, angle: @aim().angle })
-}
-
-// Picking slits can take longer than a held key takes to repeat, so the three moves above only note
-// where the plate is to go. Call this before anything else uses the bench or the list.
-pub fn App.finish_moving(edit self) {
-  claim @destination is none and @bench.survey.pose == (old self).aim()
-
-  @bench.move_to(@destination.take() else return)
+  @bench.move_to(pose)
   @relist()
 }
 
-pub fn App.is_moving(self) -> Bool { @destination is not none }
+// Keeps a plate with this pose in the camera's view.
+pub fn App.follow(edit self, pose: Pose) { @camera.follow(@subject(pose), @bench.device) }
 
 pub fn App.toggle_pin(edit self) { @bench.toggle_pin(@bench.catalog.sources[@selected()].name) }
 
@@ -158,7 +160,7 @@ pub fn App.confirm(edit self) {
 
   @dialog = none
   @relist()
-  @follow()
+  @follow(@bench.survey.pose)
 }
 
 // Closes the dialog, and clears the notice.
@@ -181,18 +183,8 @@ fn App.mark_ready(edit self) {
   @bench.mark_ready() catch reason { @notice = :unready(reason) }
 }
 
-fn App.aim(self) -> Pose { @destination else @bench.survey.pose }
-
-fn App.aim_at(edit self, pose: Pose) {
-  @destination = pose
-  @follow()
-}
-
-fn App.follow(edit self) { @camera.follow(@subject(), @bench.device) }
-
 // The chart follows the plate, but from close up it follows the selected source across the plate.
-fn App.subject(self) -> Position {
-  pose = @aim()
+fn App.subject(self, pose: Pose) -> Position {
   at = Plane.at(pose).offset(@bench.catalog.directions[@selected()])
   is_behind_plate = at is some(offset) and @bench.device.covers(offset)
   if @camera.is_close() and is_behind_plate { @selected_source().position } else { pose.center }

@@ -13,8 +13,9 @@ import ./archive { Archive }
 import ./catalog { Catalog }
 import ./instrument { Instrument }
 import ./originals { Original, Originals }
+import ./pacing { Autosave, PacedApp }
 import ./survey { Survey }
-import ./view { KeptChart }
+import ./view
 
 // Once the folder is open, only `Archive.save` changes it, so its order of writes always holds.
 claim never uses files except [load_catalog, open_folder, Archive.save, Originals.first_changed]
@@ -29,16 +30,10 @@ Options is cli.Cli { targets as "TARGETS", folder as "FOLDER" }
 
 type Failure { message: Text }
 
-type State {
-  app: App,
-  archive: Archive,
-  chart: KeptChart = KeptChart.new(),
-  save_failure: Text? = none,
-}
+type State { app: PacedApp, autosave: Autosave }
 
 // How long the program has to finish after a signal such as SIGTERM.
 const time_to_stop = 5s
-const save_interval = 500ms
 
 fn load_catalog(path: Path) -> (Catalog, Original) {
   file = Original.read(path) catch e { fail Failure { message: "{e.unquoted()}" } }
@@ -77,37 +72,15 @@ fn explain(refusal: archive.Refusal) -> Text {
   }
 }
 
-// A plate is saved as soon as it's marked ready or reopened, a pin once the keys that are waiting
-// have been read, and a move a little later. After a failure the observer can carry on, and the
-// save is tried again.
-fn autosave(edit state: State) {
-  has_plate_changed = ui.has_changed("plates", "{state.app.bench.survey.plates.size}")
-  if not state.app.is_moving() and state.archive.holds(state.app.bench.survey) { return }
-  interval = if state.archive.has_other_pins(state.app.bench.survey) { 1ms } else { save_interval }
-  if ui.every("save", interval) or has_plate_changed { try_to_save(edit state) }
-
-  // Ctrl-Z goes on to suspend the program, and the timer with it.
-  ui.intercept_keys(event => {
-    if event is :key(:char('z'), :ctrl) { try_to_save(edit state) }
-    false
-  })
-}
-
-fn try_to_save(edit state: State) {
-  state.app.finish_moving()
-  state.save_failure = none
-  state.archive.save(state.app.bench.survey) catch e { state.save_failure = "{e.unquoted()}" }
-}
-
 // Takes over the terminal, runs the view until it ends, and then puts the terminal back.
 fn run_on_screen(edit state: State) -> ui.Ending {
   options = ui.Options { uses_mouse: false, uses_alt: false }
   (ending, received) = terminal.full_screen(time_to_stop, screen => with ScreenIo = screen.io() {
     ui.run(edit state, options, (edit draft, edit provider) => with ui.View = edit provider {
-      view.show(edit draft.app, edit draft.chart)
-      autosave(edit draft)
-      view.warn_mismatched(draft.archive.mismatched)
-      if draft.save_failure is some(why) { view.warn_unsaved(why) }
+      view.show(edit draft.app)
+      draft.autosave.save_when_due(edit draft.app)
+      view.warn_mismatched(draft.autosave.archive.mismatched)
+      if draft.autosave.failure is some(why) { view.warn_unsaved(why) }
     })
   })
 
@@ -116,12 +89,9 @@ fn run_on_screen(edit state: State) -> ui.Ending {
   ending
 }
 
-fn save_at_end(edit state: State) {
-  state.app.finish_moving()
-  work = state.app.bench.survey
-  if state.archive.holds(work) { return }
-  state.archive.save(work) catch e {
-    Console.print(archive.record_text(work))
+fn save_or_print(edit state: State) {
+  state.autosave.save_at_end(edit state.app) catch e {
+    Console.print(archive.record_text(state.app.caught_up().bench.survey))
     fail Failure { message: "can't save, so survey.json is printed above: {e.unquoted()}" }
   }
 }
@@ -130,13 +100,17 @@ fn run(options: Options) -> ui.Ending {
   (sources, catalog_file) = load_catalog(options.targets.path())
   (_lock, opened, device, instrument_file, saved) = open_folder(options.folder.path())
   files = Originals { catalog: catalog_file, instrument: instrument_file }
-  var state = State { app: App.new(sources, device, saved, files), archive: opened }
+  var state = State {
+    app: PacedApp.new(App.new(sources, device, saved, files)),
+    autosave: Autosave.new(opened),
+  }
+
   ending = run_on_screen(edit state) catch e {
-    save_at_end(edit state)
+    save_or_print(edit state)
     fail Failure { message: "can't use the terminal: {e}" }
   }
 
-  save_at_end(edit state)
+  save_or_print(edit state)
   ending
 }
 

@@ -1,53 +1,44 @@
 // What the screen shows, and what each key does.
 import extra/term_ui as ui
-import extra/tui { Color, Frame, Key, Style }
+import extra/tui { Color, Key, Style }
 import ./app { App }
 import ./detector_view
 import ./dialogs
 import ./list_view
-import ./sky_view
+import ./pacing { PacedApp }
 import ./wording
 
 const key_hints = "←↑↓→ slide  [ ] turn  j k select  Space pin  Enter ready  ? help  q quit"
 const alarm = Style { color: :red, bold: true }
 
-// The sky's picture, which only keys change. With many sources, drawing it takes longer than a held
-// key takes to repeat, so it's kept from one frame to the next.
-pub type KeptChart { picture: Frame? = none, is_behind: Bool = false }
-
-pub fn KeptChart.new() -> KeptChart { KeptChart {} }
-
 // This runs again after every key or timer, so it changes the app only inside a handler.
-pub fn show(edit state: App, edit chart: KeptChart) {
-  catch_up(edit state, edit chart)
-  header(state)
-  angle_limit(state)
+pub fn show(edit app: PacedApp) {
+  app.catch_up_after_keys()
+  header(app.shown)
+  angle_limit(app.shown)
   ui.row(() => {
     ui.panel("Sky: north up, east left", width: :weighted(2), () => {
-      ui.canvas((edit frame) => chart.draw(edit frame, state))
+      ui.canvas((edit frame) => app.draw_sky(edit frame))
     })
 
     ui.panel("Detector", width: :weighted(1), () => {
-      ui.canvas((edit frame) => detector_view.draw(edit frame, state))
+      ui.canvas((edit frame) => detector_view.draw(edit frame, app.shown))
     })
 
     ui.panel("Targets", width: :fixed(26), () => {
-      ui.canvas((edit frame) => list_view.draw(edit frame, state))
+      ui.canvas((edit frame) => list_view.draw(edit frame, app.shown))
     })
   })
 
-  if state.notice is some(notice) {
-    ui.label(wording.notice(state.bench, notice), style: Style { bold: true })
-  } else {
-    ui.text(wording.describe(state.bench, state.selected()))
-  }
-
-  verdict(state)
+  notice_or_selection(app.shown)
+  verdict(app.shown)
   ui.label(key_hints, style: Style { dim: true })
-  dialogs.show(edit state)
+
+  // An open dialog takes all the keys, so no move is waiting behind one.
+  if app.shown.dialog is not none { dialogs.show(edit app.caught_up()) }
   ui.on_event(event => {
     :key(key, :plain) = event else return false
-    handle_key(edit state, key)
+    handle_key(edit app, key)
     true
   })
 }
@@ -61,65 +52,33 @@ pub fn warn_mismatched(lists: [Int]) {
 // It wraps, since the reason comes after a path of any length.
 pub fn warn_unsaved(why: Str) { ui.text("NOT SAVED, and still trying: {why}", style: alarm) }
 
-// The slow work is done once for all the keys that were waiting, since a timer falls due only after
-// they've been handled. One with no delay would fall due after each.
-fn catch_up(edit state: App, edit chart: KeptChart) {
-  ui.intercept_keys(_ => {
-    chart.is_behind = true
-    false
-  })
-
-  if chart.is_behind and ui.after("catch up", 1ms) {
-    state.finish_moving()
-    chart = KeptChart.new()
-  }
-}
-
-fn KeptChart.draw(edit self, edit frame: Frame, state: App) {
-  if @picture is some(kept) and kept.columns == frame.columns and kept.rows == frame.rows {
-    return frame.put_frame(0, 0, kept)
-  }
-
-  sky_view.draw(edit frame, state)
-  @picture = frame
-}
-
-fn handle_key(edit state: App, key: Key) {
-  state.dismiss()
+fn handle_key(edit app: PacedApp, key: Key) {
+  app.clear_notice()
   match key {
-    :left => state.slide(-1.0, 0.0)
-    :right => state.slide(1.0, 0.0)
-    :up => state.slide(0.0, 1.0)
-    :down => state.slide(0.0, -1.0)
-    :char('[' | ',') => state.turn(1)
-    :char(']' | '.') => state.turn(-1)
-    :char('c') => state.center_on_selected()
-    else => {
-      state.finish_moving()
-      handle_other_key(edit state, key)
-    }
-  }
-}
-
-fn handle_other_key(edit state: App, key: Key) {
-  match key {
-    :char('s') => state.next_step()
-    :char('+' | '=') => state.zoom_by(1)
-    :char('-') => state.zoom_by(-1)
-    :char('f') => state.start_search()
-    :char('g') => state.ask_for_place()
-    :char('a') => state.ask_for_limit()
-    :char('j') => state.select_by(1)
-    :char('k') => state.select_by(-1)
-    :page_down => state.select_by(10)
-    :page_up => state.select_by(-10)
-    :home => state.select_by(-state.list.size)
-    :end => state.select_by(state.list.size)
-    :char(' ' | 'p') => state.toggle_pin()
-    :char('u') => state.unpin_broken()
-    :enter => state.ask_to_mark_ready()
-    :char('b') => state.ask_to_reopen()
-    :char('?') => state.open_help()
+    :left => app.queue(:slide(-1.0, 0.0))
+    :right => app.queue(:slide(1.0, 0.0))
+    :up => app.queue(:slide(0.0, 1.0))
+    :down => app.queue(:slide(0.0, -1.0))
+    :char('[' | ',') => app.queue(:turn(1))
+    :char(']' | '.') => app.queue(:turn(-1))
+    :char('c') => app.queue(:center_on_selected)
+    :char('s') => app.caught_up().next_step()
+    :char('+' | '=') => app.caught_up().zoom_by(1)
+    :char('-') => app.caught_up().zoom_by(-1)
+    :char('f') => app.caught_up().start_search()
+    :char('g') => app.caught_up().ask_for_place()
+    :char('a') => app.caught_up().ask_for_limit()
+    :char('j') => app.caught_up().select_by(1)
+    :char('k') => app.caught_up().select_by(-1)
+    :page_down => app.caught_up().select_by(10)
+    :page_up => app.caught_up().select_by(-10)
+    :home => app.caught_up().select_first()
+    :end => app.caught_up().select_last()
+    :char(' ' | 'p') => app.caught_up().toggle_pin()
+    :char('u') => app.caught_up().unpin_broken()
+    :enter => app.caught_up().ask_to_mark_ready()
+    :char('b') => app.caught_up().ask_to_reopen()
+    :char('?') => app.caught_up().open_help()
     :char('q') => ui.quit()
     else => {}
   }
@@ -148,6 +107,14 @@ fn angle_limit(state: App) {
     ui.label("{shown}. The plate is outside the angle limit.", style: alarm)
   } else {
     ui.label(shown)
+  }
+}
+
+fn notice_or_selection(state: App) {
+  if state.notice is some(notice) {
+    ui.label(wording.notice(state.bench, notice), style: Style { bold: true })
+  } else {
+    ui.text(wording.describe(state.bench, state.selected()))
   }
 }
 

@@ -3,6 +3,7 @@ import extra/tui { Frame }
 import ./catalog { Catalog }
 import ./instrument { Instrument }
 import ./samples { field, middle, names_in, toggle_pin }
+import ./sky_view
 import ./survey { Survey }
 import ./units { Band }
 
@@ -19,17 +20,19 @@ fn fresh() -> App {
 }
 
 fn type_into(edit state: App, keys: Str, size: (Int, Int) = (80, 24)) -> Frame {
-  var session = ui.Session.new(size), chart = KeptChart.new()
+  var session = ui.Session.new(size), app = PacedApp.new(state)
   session.send_keys(keys, uses_alt: false)
-  _ = render(edit session, edit state, edit chart)
+  _ = render(edit session, edit app)
 
   // The screen catches up with the keys a moment later. That would run a whole search too.
-  if state.dialog is not some(:searching(_)) { session.advance(1ms) }
-  render(edit session, edit state, edit chart)
+  if app.shown.dialog is not some(:searching(_)) { session.advance(1ms) }
+  frame = render(edit session, edit app)
+  state = app.shown
+  frame
 }
 
-fn render(edit session: ui.Session, edit state: App, edit chart: KeptChart) -> Frame {
-  session.render((edit provider) => with ui.View = edit provider { show(edit state, edit chart) })
+fn render(edit session: ui.Session, edit app: PacedApp) -> Frame {
+  session.render((edit provider) => with ui.View = edit provider { show(edit app) })
 }
 
 // Presses f, and lets the search run to its end.
