@@ -3,7 +3,7 @@ import sim
 import system { FakeDisk }
 import ./angle_limit { AngleLimit }
 import ./projection { Pose }
-import ./samples { design_for, field, middle, toggle_pin, with_plates }
+import ./samples { field, mark_ready, middle, toggle_pin, with_plates }
 
 // Counts the saves that have ended, and outlives a crash.
 port Progress {
@@ -41,7 +41,7 @@ fn lists_match_record() -> Bool {
 // Two plates are made, and then both are reopened and another takes the first one's number.
 fn history() -> List<Survey> {
   var other = Survey.new(middle.turned(-60))
-  other.mark_ready(design_for(other))
+  mark_ready(edit other)
   [with_plates(1), with_plates(2), other]
 }
 
@@ -63,7 +63,7 @@ test "the record reads back as it was, whatever the names hold" (
   var work = Survey.new(middle), text = "{field}\n"
   csv.add_exact_row(edit text, ["<{name}>", "150", "0.03", "1", "", "", ""], ',')
   toggle_pin(edit work, "<{name}>", text)
-  work.mark_ready(design_for(work, text, Instrument { slit_width_arcsec: 0.7001, rows: 2001 }))
+  mark_ready(edit work, text, Instrument { slit_width_arcsec: 0.7001, rows: 2001 })
   toggle_pin(edit work, name)
   work.move_to(pose)
   work.set_limit(limit)
@@ -132,7 +132,7 @@ test "a list that's missing is written again, and one that's there is left alone
 test "a plate that's made again in the same place, with other slits, gets a new list" {
   var folder = opened(), again = Survey.new(middle)
   toggle_pin(edit again, "rival")
-  again.mark_ready(design_for(again))
+  mark_ready(edit again)
   folder.save(with_plates(1))
   folder.save(again)
   expect lists_match_record() and io.read_text("out/plate-01.csv").contains("rival")

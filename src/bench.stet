@@ -71,8 +71,7 @@ pub fn Bench.new(take sources: Catalog, device: Instrument, take work: Survey) -
   var placed = work
   placed.place_pins(sources)
   observed = placed.observed(sources)
-  design = design_for(sources, device, placed.pose, placed.pins, observed)
-  to_cut = grow(device, design.slits)
+  (design, to_cut) = slits_for(sources, device, placed, observed)
   Bench { catalog: Frozen.of(sources), device, survey: placed, observed, design, to_cut }
 }
 
@@ -82,8 +81,7 @@ pub fn Bench.move_to(edit self, pose: Pose) {
   claim @design == (old self).design_at(pose, old @catalog)
 
   @survey.move_to(pose)
-  @design = design_for(@catalog, @device, @survey.pose, @survey.pins, @observed)
-  @to_cut = grow(@device, @design.slits)
+  (@design, @to_cut) = slits_for(@catalog, @device, @survey, @observed)
 }
 
 // The bare slits that the plate would have if it were moved to this pose, and had these sources to
@@ -110,8 +108,7 @@ pub fn Bench.toggle_pin(edit self, name: Str) {
   claim @survey.plates == old @survey.plates and @survey.limit == old @survey.limit
 
   @survey.toggle_pin(name, @catalog)
-  @design = design_for(@catalog, @device, @survey.pose, @survey.pins, @observed)
-  @to_cut = grow(@device, @design.slits)
+  (@design, @to_cut) = slits_for(@catalog, @device, @survey, @observed)
 }
 
 pub fn Bench.why_unready(self) -> Unready? { @survey.why_unready(@design) }
@@ -129,10 +126,9 @@ pub fn Bench.mark_ready(edit self) {
       and plate.device == @device
   }
 
-  @survey.mark_ready(@design)
+  @survey.mark_ready(@design, @to_cut)
   @observed = @survey.observed(@catalog)
-  @design = design_for(@catalog, @device, @survey.pose, @survey.pins, @observed)
-  @to_cut = grow(@device, @design.slits)
+  (@design, @to_cut) = slits_for(@catalog, @device, @survey, @observed)
 }
 
 pub fn Bench.reopen(edit self) {
@@ -144,8 +140,7 @@ pub fn Bench.reopen(edit self) {
 
   @survey.reopen()
   @observed = @survey.observed(@catalog)
-  @design = design_for(@catalog, @device, @survey.pose, @survey.pins, @observed)
-  @to_cut = grow(@device, @design.slits)
+  (@design, @to_cut) = slits_for(@catalog, @device, @survey, @observed)
 }
 
 // How many of the catalog's targets no ready plate has taken.
@@ -164,6 +159,19 @@ pub fn Bench.status(self, index: Size) -> Status {
   if @observed.get(source.name) is some(plate) { return :observed(plate) }
   at = Plane.at(@survey.pose).offset(@catalog.directions[index]) else return :blocked(:off_plate)
   :passed_over(optics.cut(@device, source, at) catch obstacle { return :blocked(obstacle) })
+}
+
+// Returns the next plate's slits, as they're picked and as they'll be cut. What's shown and what's
+// saved both come from here.
+fn slits_for(
+  sources: Catalog,
+  device: Instrument,
+  work: Survey,
+  observed: Map<Text, Size>,
+) -> (Layout, List<Slit>) {
+  design = design_for(sources, device, work.pose, work.pins, observed)
+  to_cut = grow(device, design.slits)
+  (design, to_cut)
 }
 
 fn design_for(

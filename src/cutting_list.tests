@@ -1,12 +1,12 @@
 import ./instrument { Instrument }
-import ./samples { design_for, field, middle, toggle_pin }
+import ./samples { field, mark_ready, middle, toggle_pin }
 import ./survey { Survey }
 
 test "the list has each slit's place and size, from the top down" {
   var work = Survey.new(middle)
   sources = field.replace("rival", "\"rival, too\"")
   toggle_pin(edit work, "rival, too", sources)
-  work.mark_ready(design_for(work, sources))
+  mark_ready(edit work, sources)
   pose = "150.0000000,0.0000000,0.0"
   expect text(work.plates[0]).lines() == [
     "name,kind,x_arcsec,y_arcsec,width_arcsec,length_arcsec,first_row,last_row,priority,pinned,ra,dec,plate_ra,plate_dec,plate_angle",
@@ -33,7 +33,7 @@ test "a slit's size is the instrument's, unless its target has a length of its o
     guide,150,-0.01,,star,30
     """
   var work = Survey.new(middle)
-  work.mark_ready(design_for(work, sources, device))
+  mark_ready(edit work, sources, device)
   expect csv.rows(text(work.plates[0]), ',').map(row => "{row[0]} {row[4]} {row[5]}") == [
     "name width_arcsec length_arcsec",
     "usual 0.7000 8.5000",

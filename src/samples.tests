@@ -1,5 +1,6 @@
 // A small field for the tests to share. On the equator, 0.01 degrees is 36 arcseconds.
 import ./catalog { Catalog }
+import ./growth
 import ./instrument { Instrument }
 import ./layout { Layout }
 import ./projection { Pose }
@@ -35,6 +36,11 @@ pub fn design_for(work: Survey, text: Str = field, device: Instrument = Instrume
   Layout.arrange(device, sightings, work.pin_names(), moved, work.observed(sources))
 }
 
+pub fn mark_ready(edit work: Survey, text: Str = field, device: Instrument = Instrument {}) {
+  design = design_for(work, text, device)
+  work.mark_ready(design, growth.grow(device, design.slits))
+}
+
 pub fn toggle_pin(edit work: Survey, name: Str, text: Str = field) {
   work.toggle_pin(name, Catalog.parse(text))
 }
@@ -45,6 +51,6 @@ pub fn names_in(design: Layout) -> Text {
 
 pub fn with_plates(count: Int) -> Survey {
   var work = Survey.new(middle)
-  for _ in 0..count { work.mark_ready(design_for(work)) }
+  for _ in 0..count { mark_ready(edit work) }
   work
 }

@@ -162,8 +162,10 @@ pub fn Survey.why_unready(self, design: Layout) -> Unready? {
   none
 }
 
-// Adds the plate, with its slits' extra sky, and starts the next in the same place with no pins.
-pub fn Survey.mark_ready(edit self, design: Layout) {
+// Adds the plate, and starts the next in the same place with no pins. `to_cut` is the design's
+// slits with their extra sky.
+pub fn Survey.mark_ready(edit self, design: Layout, to_cut: [Slit]) {
+  proved require to_cut == growth.grow(design.device, design.slits)
   proved require design.pins == @pin_names()
   proved require every slit in design.slits { not has_left_pin(slit.source, @pins) }
   claim succeeds == ((old self).why_unready(design) is none)
@@ -175,12 +177,7 @@ pub fn Survey.mark_ready(edit self, design: Layout) {
   claim if succeeds {
     @plates
       == old @plates + [
-        Plate {
-          pose: @pose,
-          device: design.device,
-          pins: (old self).pin_names(),
-          slits: growth.grow(design.device, design.slits),
-        },
+        Plate { pose: @pose, device: design.device, pins: (old self).pin_names(), slits: to_cut },
       ]
   }
 
@@ -197,8 +194,7 @@ pub fn Survey.mark_ready(edit self, design: Layout) {
   }
 
   if @why_unready(design) is some(reason) { fail reason }
-  slits = growth.grow(design.device, design.slits)
-  @plates.push(Plate { pose: @pose, device: design.device, pins: design.pins, slits })
+  @plates.push(Plate { pose: @pose, device: design.device, pins: design.pins, slits: to_cut })
   @pins = []
 }
 

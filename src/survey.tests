@@ -1,5 +1,5 @@
 import random
-import ./samples { design_for, field, middle, names_in, toggle_pin, with_plates }
+import ./samples { design_for, field, mark_ready, middle, names_in, toggle_pin, with_plates }
 
 test "the targets that were left out carry over, and the stars are used again" {
   expect names_in(design_for(with_plates(0))) == "best north s1 s2 s3"
@@ -15,22 +15,20 @@ test "turning the plate reaches another target, and parts two that clashed" {
 
 test "a plate isn't ready with a star too few, or a pin that isn't held" {
   var work = Survey.new(middle)
-  expect work.mark_ready(design_for(work, device: Instrument {
-    required_stars: 4,
-  })) fails :too_few_stars
+  expect mark_ready(edit work, device: Instrument { required_stars: 4 }) fails :too_few_stars
 
   toggle_pin(edit work, "far")
-  expect work.mark_ready(design_for(work)) fails :broken_pin
+  expect mark_ready(edit work) fails :broken_pin
   expect work.plates.is_empty() and work.pin_names() == ["far"]
 }
 
 test "a plate isn't ready outside the angle limit, and is at its very end" {
   var work = Survey.new(middle)
   work.set_limit(AngleLimit { angle: 10, leeway: 9.9 })
-  expect work.mark_ready(design_for(work)) fails :outside_limit
+  expect mark_ready(edit work) fails :outside_limit
 
   work.set_limit(AngleLimit { angle: 10, leeway: 10 })
-  work.mark_ready(design_for(work))
+  mark_ready(edit work)
   expect work.plates == with_plates(1).plates
 }
 
@@ -62,7 +60,7 @@ test "a slit's edge is inside it, and its size is the one that was cut" {
   heading = "name,ra,dec,priority,slit_arcsec\n"
   device = Instrument { slit_width_arcsec: 0.72, required_stars: 0 }
   var work = Survey.new(middle)
-  work.mark_ready(design_for(work, heading + "a,150.01,0.01,1,1.44", device))
+  mark_ready(edit work, heading + "a,150.01,0.01,1,1.44", device)
   (place, is_observed) = each(
     ("150.0101,0.0102", true),
     ("150.0099,0.0098", true),
@@ -82,7 +80,7 @@ test "a slit's extra sky is inside it" {
   heading = "name,ra,dec,priority,slit_arcsec\n"
   device = Instrument { extra_sky_arcsec: 0.3, required_stars: 0 }
   var work = Survey.new(middle)
-  work.mark_ready(design_for(work, heading + "a,150,0,1,0.84", device))
+  mark_ready(edit work, heading + "a,150,0,1,0.84", device)
   (dec, is_observed) = each(("0.0002", true), ("-0.0002", true), ("0.0002003", false))
   expect work.observed(Catalog.parse(heading + "a,150,{dec},1,0.84")).has("a") == is_observed
 }
@@ -95,7 +93,7 @@ test "a star's box doesn't count as observing it, if it later becomes a target" 
 test "reopening a plate brings back its place, its targets and its pins, and keeps newer pins" {
   var work = Survey.new(middle)
   toggle_pin(edit work, "rival")
-  work.mark_ready(design_for(work))
+  mark_ready(edit work)
   expect work.pins.is_empty()
 
   work.move_to(middle.turned(90))
@@ -140,7 +138,7 @@ test "a survey reads back, unless one of its plates has been made to break a rul
 
 test "a plate's extra sky reads back, unless its rows or its instrument don't bear it out" {
   var work = Survey.new(middle)
-  work.mark_ready(design_for(work, device: Instrument { extra_sky_arcsec: 5 }))
+  mark_ready(edit work, device: Instrument { extra_sky_arcsec: 5 })
   saved = json.encode(work)
   expect json.decode_saved<Survey>(saved) == work
 
@@ -181,10 +179,7 @@ test "anywhere on the sky and in any direction, 1 arcsecond is within it and 1.0
     var pinned = Survey.new(Pose { center: Catalog.parse(first).sources[0].position })
     toggle_pin(edit pinned, "a", first)
     var ready = copy pinned
-    ready.mark_ready(design_for(ready, first, Instrument {
-      slit_width_arcsec: 3,
-      required_stars: 0,
-    }))
+    mark_ready(edit ready, first, Instrument { slit_width_arcsec: 3, required_stars: 0 })
 
     for (step, is_within) in [(0.99, true), (1.0, true), (1.01, false)] {
       corrected = catalog_with_target(ra, dec, bearing, 0.0, step)
@@ -210,7 +205,7 @@ test "on any plate anywhere, a slit's sides, ends and corners are inside it, and
   for (across, along) in [(-1, -1), (-1, 0), (-1, 1), (0, -1), (0, 1), (1, -1), (1, 0), (1, 1)] {
     (x, y) = (200.0 * rng.float() - 100.0, 380.0 * rng.float() - 190.0)
     var work = Survey.new(pose)
-    work.mark_ready(design_for(work, catalog_with_target(ra, dec, angle, x, y), device))
+    mark_ready(edit work, catalog_with_target(ra, dec, angle, x, y), device)
     for (beyond, is_inside) in [(-0.01, true), (0.0, true), (0.01, false)] {
       (to_x, to_y) = (x + F64(across) * (0.35 + beyond), y + F64(along) * (0.6 + beyond))
       corrected = Catalog.parse(catalog_with_target(ra, dec, angle, to_x, to_y))
