@@ -7,12 +7,59 @@ import server/scenarios {
   CommandResult, HostProcess, becomes_true, main_host, read_file, read_file_bytes, remove_file,
   run_command, start_command, write_file,
 }
-import ./samples { demo, field, pair, spread }
+import ./samples { demo, field, heading, lone_target, lone_target_at, pair, spread, trio }
 import ./units { Band }
 
-fn with_field(scene: fn()) {
-  scenarios.run(main, autostart: false, files: [("field.csv", field)], scene)
+// Runs the scene on a machine that has this catalog as field.csv, and any settings in the folder
+// out.
+fn with_catalog(sources: [u8], settings: Str? = none, scene: fn()) {
+  scenarios.run(main, autostart: false, files: [("field.csv", sources)], () => {
+    if settings is some(text) { write_file("out/instrument.json", text) }
+    scene()
+  })
 }
+
+const no_stars = `{"required_stars": 0}`
+
+fn contents_of(name: Str) -> Text { read_file("out/{name}") else panic("{name} is there") }
+
+// Starting and stopping.
+
+fn start(arguments: Str = "field.csv out") -> HostProcess {
+  process = start_command(arguments, has_terminal: true)
+  press(process, "", "Targets")
+  process
+}
+
+// Starts, and goes to 150, 0 at an angle of 0.
+fn start_upright() -> HostProcess {
+  process = start()
+  press(process, "g150 0 0\r", upright)
+  process
+}
+
+const upright = "10:00:00.00 +00:00:00.0  PA 0.0°"
+const far_north = "10:00:00.00 +00:01:40.0  PA 0.0°"
+
+fn quit(process: HostProcess) {
+  process.type_text("q")
+  expect process.wait_for_exit(2s) == 0
+}
+
+fn kill(process: HostProcess) {
+  process.signal(:kill)
+  _ = process.wait_for_exit(2s)
+}
+
+// A whole run, which starts, types the keys, and quits once the screen has shown all of `expected`.
+fn visit(keys: Str, expected: [Str] = []) {
+  process = start()
+  process.type_text(keys)
+  for text in expected { press(process, "", text) }
+  quit(process)
+}
+
+// The keys and the screen.
 
 fn screen(process: HostProcess) -> Text {
   var pane = tui.Pane.new(80, 24, 0)
@@ -26,19 +73,47 @@ fn press(process: HostProcess, keys: Str, expected: Str) {
   expect becomes_true(2s, () => screen(process).contains(expected))
 }
 
-fn start(arguments: Str = "field.csv out") -> HostProcess {
-  process = start_command(arguments, has_terminal: true)
-  press(process, "", "Targets")
-  process
+// Gives the keys time to show, so it suits those that should change nothing too.
+fn screen_after(process: HostProcess, keys: Str) -> Text {
+  process.type_text(keys)
+  _ = tasks.sleep(10ms)
+  screen(process)
+}
+
+// Goes down the list until the line below the panels is about this source.
+fn select(process: HostProcess, name: Str) {
+  for line in 0..200 {
+    if screen_after(process, if line == 0 { "\x1b[H" } else { "j" }).contains("\n{name} ") {
+      return
+    }
+  }
+
+  panic("{name} isn't in the list")
+}
+
+fn pin(process: HostProcess, name: Str) {
+  select(process, name)
+  press(process, " ", "{name} is pinned")
+}
+
+// Each sentence starts with the name of the source that it's about.
+fn expect_sentences(process: HostProcess, sentences: [Str]) {
+  for sentence in sentences {
+    select(process, sentence.cut(' ').0)
+    expect screen(process).contains("\n{sentence}\n")
+  }
+}
+
+fn has_left_screen(process: HostProcess) -> Bool {
+  process.terminal_output().contains("\x1b[?1049l")
 }
 
 test "a plate is on the disk once the screen calls it ready, and the next run carries on"
     with scenarios {
-  with_field(() => {
+  with_catalog(field, () => {
     first = start()
     press(first, "\ry", "Plate 1 is ready")
-    first.signal(:kill)
-    _ = first.wait_for_exit(2s)
+    kill(first)
     expect read_file("out/plate-01.csv") is some(list) and list.contains("\nbest,target,")
 
     second = start()
@@ -49,27 +124,23 @@ test "a plate is on the disk once the screen calls it ready, and the next run ca
 }
 
 test "a later plate, or a reopening, is on the disk as soon as the screen shows it" with scenarios {
-  with_field(() => {
+  with_catalog(field, () => {
     process = start()
     press(process, "\ry", "Plate 1 is ready")
     (keys, shown, lists) = each(("\ry", "Plate 2 is ready", 2), ("by", "2 targets worth 11", 0))
     press(process, keys, shown)
-    process.signal(:kill)
-    _ = process.wait_for_exit(2s)
+    kill(process)
     expect [1, 2].count(number => read_file("out/plate-0{number}.csv") is not none) == lists
     expect screen(start()).starts_with("Plate {lists + 1} ")
   })
 }
 
 test "the place and the pins are kept, however it's stopped" with scenarios {
-  with_field(() => {
+  with_catalog(field, () => {
     first = start()
     press(first, "[ ", "pinned")
     match each(0..3) {
-      0 => {
-        first.type_text("q")
-        expect first.wait_for_exit(2s) == 0
-      }
+      0 => quit(first)
       1 => {
         first.type_text("\x03")
         expect first.wait_for_exit(2s) == 130
@@ -86,13 +157,12 @@ test "the place and the pins are kept, however it's stopped" with scenarios {
 }
 
 test "a move and a pin survive a kill that comes half a second later" with scenarios {
-  with_field(() => {
+  with_catalog(field, () => {
     first = start()
     _ = tasks.sleep(each(0s, 700ms, 3s))
     first.type_text("[ ")
     _ = tasks.sleep(510ms)
-    first.signal(:kill)
-    _ = first.wait_for_exit(2s)
+    kill(first)
 
     shown = screen(start())
     expect shown.contains("PA 5.0°") and shown.contains("pinned")
@@ -101,33 +171,27 @@ test "a move and a pin survive a kill that comes half a second later" with scena
 
 test "an angle limit survives a kill that comes half a second later, and so does its removal"
     with scenarios {
-  with_field(() => {
+  with_catalog(field, () => {
     for (keys, is_limited) in [("a40 15\r", true), ("a\r", false)] {
       process = start()
       process.type_text(keys)
       _ = tasks.sleep(510ms)
-      process.signal(:kill)
-      _ = process.wait_for_exit(2s)
+      kill(process)
       expect contents_of("survey.json").contains("leeway") == is_limited
     }
   })
 }
 
-fn has_left_screen(process: HostProcess) -> Bool {
-  process.terminal_output().contains("\x1b[?1049l")
-}
-
 // A suspended program's timers stop. A simulated one goes straight on, so it's killed before
 // they're due.
 test "a move and a pin are on the disk when Ctrl-Z suspends the program" with scenarios {
-  with_field(() => {
+  with_catalog(field, () => {
     first = start()
     _ = tasks.sleep(1s)
     first.type_text("[ \x1a")
     _ = tasks.sleep(50ms)
     expect has_left_screen(first)
-    first.signal(:kill)
-    _ = first.wait_for_exit(2s)
+    kill(first)
 
     shown = screen(start())
     expect shown.contains("PA 5.0°") and shown.contains("pinned")
@@ -135,15 +199,14 @@ test "a move and a pin are on the disk when Ctrl-Z suspends the program" with sc
 }
 
 test "no press of a burst is lost, whatever comes straight after it" with scenarios {
-  with_field(() => {
+  with_catalog(field, () => {
     first = start()
     _ = tasks.sleep(1s)
     ending = each("", "q", "\x03", "\x1a")
     first.type_text("[[\x1b[A[{ending}")
     _ = tasks.sleep(if ending == "" { 510ms } else { 50ms })
     expect has_left_screen(first) == (ending != "")
-    first.signal(:kill)
-    _ = first.wait_for_exit(2s)
+    kill(first)
     expect screen(start()).contains("+00:00:20.0  PA 15.0°")
   })
 }
@@ -151,7 +214,7 @@ test "no press of a burst is lost, whatever comes straight after it" with scenar
 test "whichever key follows a pin, it's saved in half a second, or as the screen is left"
     with scenarios {
   set_time_limit(120s)
-  with_field(() => {
+  with_catalog(field, () => {
     process = start()
     _ = tasks.sleep(1s)
     key = each(0..128)
@@ -167,19 +230,18 @@ test "whichever key follows a pin, it's saved in half a second, or as the screen
 
 test "a plate that's reopened and marked ready in one burst of keys gets a new list"
     with scenarios {
-  with_field(() => {
+  with_catalog(field, () => {
     process = start()
     press(process, "\ry", "Plate 1 is ready")
     press(process, "by[\ry", "PA 5.0°")
-    process.signal(:kill)
-    _ = process.wait_for_exit(2s)
+    kill(process)
     expect read_file("out/plate-01.csv") is some(list) and list.ends_with(",5.0\n")
     expect read_file("out/plate-02.csv") is none
   })
 }
 
 test "a second copy keeps out of a folder that's open" with scenarios {
-  with_field(() => {
+  with_catalog(field, () => {
     first = start()
     expect run_command("field.csv out")
       == CommandResult { exit_code: 1, stderr: "slitmask: out is open in another slitmask\n" }
@@ -188,7 +250,7 @@ test "a second copy keeps out of a folder that's open" with scenarios {
 }
 
 test "a full disk is announced, and the work is saved once there's room" with scenarios {
-  with_field(() => {
+  with_catalog(field, () => {
     process = start()
     main_host().edit_disk(disk => disk.free_bytes = 0)
     press(process, "\ry", "NOT SAVED")
@@ -199,7 +261,7 @@ test "a full disk is announced, and the work is saved once there's room" with sc
 }
 
 test "the reason why it can't save shows, however long the folder's path is" with scenarios {
-  with_field(() => {
+  with_catalog(field, () => {
     process =
       start("field.csv proposals/2027A/abell-2744/masks/{"night-1/".repeat(each(1, 20))}out")
     main_host().edit_disk(disk => disk.free_bytes = 0)
@@ -209,7 +271,7 @@ test "the reason why it can't save shows, however long the folder's path is" wit
 }
 
 test "work that can't be saved at the end is printed" with scenarios {
-  with_field(() => {
+  with_catalog(field, () => {
     process = start()
     main_host().edit_disk(disk => disk.free_bytes = 0)
     process.type_text("\ryq")
@@ -218,20 +280,11 @@ test "work that can't be saved at the end is printed" with scenarios {
   })
 }
 
-// Runs the program with these keys, and then quits it.
-fn run_with(keys: Str) {
-  process = start()
-  process.type_text("{keys}q")
-  expect process.wait_for_exit(2s) == 0
-}
-
-fn contents_of(name: Str) -> Text { read_file("out/{name}") else panic("{name} is there") }
-
 test "a list of other slits than the record's plate has is named on the screen" with scenarios {
-  with_field(() => {
-    run_with("\ry")
+  with_catalog(field, () => {
+    visit("\ry")
     with_best = contents_of("plate-01.csv")
-    run_with("byjj \ry")
+    visit("byjj \ry")
     expect contents_of("plate-01.csv").contains("rival")
 
     // It's like this if a printed record is put back, after the disk failed during that run.
@@ -246,39 +299,38 @@ test "whatever a list holds, it's left alone, and is named unless it's just its 
   is_first: Bool,
 ) with scenarios {
   set_time_limit(120s)
-  with_field(() => {
-    run_with("\ry\ry")
+  with_catalog(field, () => {
+    visit("\ry\ry")
     name = if is_first { "plate-01.csv" } else { "plate-02.csv" }
     written = contents_of(name).into_bytes()
     for found in [written, concat([written, added]), concat([written.first_items(kept), added])] {
       write_file("out/{name}", found)
       process = start()
       expect screen(process).contains("{name} doesn't match") == (found != written)
-      process.type_text("q")
-      expect process.wait_for_exit(2s) == 0 and read_file_bytes("out/{name}") == found
+      quit(process)
+      expect read_file_bytes("out/{name}") == found
     }
   })
 }
 
 test "a list stops being named once it's written afresh, or its plate is reopened" with scenarios {
-  with_field(() => {
-    run_with("\ry\ry")
+  with_catalog(field, () => {
+    visit("\ry\ry")
     for name in ["plate-01.csv", "plate-02.csv"] { write_file("out/{name}", "") }
     process = start()
     expect screen(process).contains("2 lists differ. plate-01.csv doesn't match")
     press(process, "by\ry", "\nplate-01.csv doesn't match")
-    process.type_text("q")
-    expect process.wait_for_exit(2s) == 0
+    quit(process)
 
     remove_file("out/plate-01.csv")
-    run_with("")
+    visit("")
     expect contents_of("plate-01.csv").contains("best")
     expect not screen(start()).contains("doesn't match")
   })
 }
 
 test "it says why it can't start, and leaves the files alone" with scenarios {
-  with_field(() => {
+  with_catalog(field, () => {
     write_file("bad.csv", "name,ra,dec,priority\na,1,2,x")
     expect run_command("bad.csv out") == CommandResult {
       exit_code: 1,
@@ -300,28 +352,23 @@ test "it says why it can't start, and leaves the files alone" with scenarios {
 
 test "an edit to the instrument changes the next plate, and not those that are ready"
     with scenarios {
-  with_field(() => {
-    first = start()
-    first.type_text("\ryq")
-    expect first.wait_for_exit(2s) == 0
+  with_catalog(field, () => {
+    visit("\ry")
     list = read_file("out/plate-01.csv")
     usual = read_file("out/instrument.json") else panic("it's written at the first start")
 
     write_file("out/instrument.json", usual.replace(`"required_stars": 3`, `"required_stars": 4`))
-    second = start()
-    press(second, "\r", "it needs more alignment stars")
-    second.type_text("q")
-    expect second.wait_for_exit(2s) == 0 and read_file("out/plate-01.csv") == list
+    visit("\r", ["it needs more alignment stars"])
+    expect read_file("out/plate-01.csv") == list
   })
 }
 
 test "a survey that has lost its instrument.json doesn't go on with the usual instrument"
     with scenarios {
-  with_field(() => {
-    write_file("out/instrument.json", `{"slit_width_arcsec": 0.7}`)
-    run_with("\ry")
+  with_catalog(field, `{"slit_width_arcsec": 0.7}`, () => {
+    visit("\ry")
     remove_file("out/instrument.json")
-    run_with("\ry")
+    visit("\ry")
     expect contents_of("plate-02.csv").contains("\nrival,target,-36.0000,3.6000,0.7000,")
   })
 }
@@ -345,17 +392,17 @@ const other_instrument = Instrument {
 }
 
 test "whichever files are lost, they come back as they were, or it won't start" with scenarios {
-  with_field(() => {
-    run_with("\ry")
+  with_catalog(field, () => {
+    visit("\ry")
     write_file("out/instrument.json", json.pretty(json.encode(other_instrument)) + "\n")
-    run_with("\ry")
+    visit("\ry")
     names: List<Text> = ["instrument.json", "survey.json", "plate-01.csv", "plate-02.csv"]
     whole = names.map(name => contents_of(name))
     lost = names.filter(_ => each(false, true))
     for name in lost { remove_file("out/{name}") }
 
     if not lost.has("survey.json") {
-      run_with("")
+      visit("")
       expect names.map(name => contents_of(name)) == whole
     } else if not (lost.has("plate-01.csv") and lost.has("plate-02.csv")) {
       expect run_command("field.csv out").stderr.contains("but no record of that plate")
@@ -364,7 +411,7 @@ test "whichever files are lost, they come back as they were, or it won't start" 
 }
 
 test "an instrument with a misspelled or impossible setting is refused" with scenarios {
-  with_field(() => {
+  with_catalog(field, () => {
     _ = run_command("field.csv out")
     (name, value) = each(("stars", "4"), ("rows", "0"), ("filter_nm", `{"blue":700,"red":500}`))
     write_file("out/instrument.json", "\{\"{name}\": {value}}")
@@ -374,8 +421,8 @@ test "an instrument with a misspelled or impossible setting is refused" with sce
 
 test "extra sky is 0 to 60 in tenths, and any other is refused with the folder left alone"
     with scenarios {
-  with_field(() => {
-    run_with("\ry")
+  with_catalog(field, () => {
+    visit("\ry")
     expect contents_of("instrument.json").contains(`"extra_sky_arcsec": 0.0,`)
     names: List<Text> = ["survey.json", "plate-01.csv"]
     earlier = names.map(name => contents_of(name))
@@ -392,44 +439,20 @@ test "extra sky is 0 to 60 in tenths, and any other is refused with the folder l
 
     for good in ["0", "60", "0.1", "2.50"] {
       write_file("out/instrument.json", "\{\"extra_sky_arcsec\": {good}}")
-      run_with("")
+      visit("")
       expect names.map(name => contents_of(name)) == earlier
     }
   })
-}
-
-// The plate starts on b, with slits for a and c. The list starts as s3, s1, c, b, a, s2.
-const trio = """
-  name,ra,dec,priority,kind,blue_nm,red_nm
-  a,150,0,5,target,,
-  b,150,0.01,1,target,,
-  c,150,0.011,9,target,,
-  s1,150,0.02,,star,,
-  s2,150,-0.02,,star,,
-  s3,150,0.03,,star,,
-  """
-
-fn with_trio(scene: fn()) {
-  scenarios.run(main, autostart: false, files: [("field.csv", trio)], scene)
 }
 
 fn set_dec_of_b(dec: Str) {
   write_file("field.csv", trio.replace("b,150,0.01,", "b,150,{dec},"))
 }
 
-// Runs the program, types the keys, and quits once the screen has shown all of these.
-fn visit(keys: Str, expected: [Str]) {
-  process = start()
-  process.type_text(keys)
-  for text in expected { press(process, "", text) }
-  process.type_text("q")
-  expect process.wait_for_exit(2s) == 0
-}
-
 const b_has_moved = "Pin not held (u unpins): b has moved in the catalog."
 
 test "a pin isn't held while the catalog gives its name to another galaxy" with scenarios {
-  with_trio(() => {
+  with_catalog(trio, () => {
     visit("jjj ", ["2 targets worth 6"])
     set_dec_of_b("-0.01")
     visit("jj", [b_has_moved, "c has rows"])
@@ -445,8 +468,8 @@ test "a pin isn't held while the catalog gives its name to another galaxy" with 
 }
 
 test "unpinning and pinning again accepts a source's new place" with scenarios {
-  with_trio(() => {
-    run_with("jjj ")
+  with_catalog(trio, () => {
+    visit("jjj ")
     set_dec_of_b("-0.01")
     visit("u", ["3 targets worth 15"])
     visit("jjjj ", ["b is pinned on rows 637-690."])
@@ -455,8 +478,8 @@ test "unpinning and pinning again accepts a source's new place" with scenarios {
 }
 
 test "a pin's slit follows a small correction, but the pin stays where it was made" with scenarios {
-  with_trio(() => {
-    run_with("jjj ")
+  with_catalog(trio, () => {
+    visit("jjj ")
     set_dec_of_b("0.0102")
     visit("jjj", ["b is pinned on rows 1000-1054."])
     set_dec_of_b("0.0104")
@@ -466,8 +489,8 @@ test "a pin's slit follows a small correction, but the pin stays where it was ma
 
 test "a reopened plate's pin is where its slit was cut, even if its name was pinned since"
     with scenarios {
-  with_trio(() => {
-    run_with("jjj \ry")
+  with_catalog(trio, () => {
+    visit("jjj \ry")
     set_dec_of_b("-0.01")
     if each(false, true) { visit("jjjj ", ["b is pinned on rows 637-690."]) }
     visit("by", [b_has_moved])
@@ -478,7 +501,7 @@ const record_with_bare_pin =
   `{"plates": [], "pose": {"center": {"ra": 150, "dec": 0.01}, "angle": 0}, "pins": ["b"]}`
 
 test "an older record's pin keeps the coordinates that the catalog first gives it" with scenarios {
-  with_trio(() => {
+  with_catalog(trio, () => {
     write_file("out/survey.json", record_with_bare_pin)
     if each(false, true) {
       write_file("field.csv", trio.replace("\nb,", "\nrenamed,"))
@@ -494,7 +517,7 @@ test "an older record's pin keeps the coordinates that the catalog first gives i
 
 test "a target that its slit missed carries over, and one that's still inside is observed"
     with scenarios {
-  with_trio(() => {
+  with_catalog(trio, () => {
     visit("\ry", ["Plate 1 is ready", "1 to observe"])
     (place, left, fate) = each(
       ("150.00025,0", "2 to observe", "a has rows"),
@@ -507,9 +530,7 @@ test "a target that its slit missed carries over, and one that's still inside is
 }
 
 test "a slit on a turned plate misses what's across it, and not what's along it" with scenarios {
-  with_trio(() => {
-    write_file("field.csv", "name,ra,dec,priority\na,150,0,5")
-    write_file("out/instrument.json", `{"required_stars": 0}`)
+  with_catalog(lone_target, no_stars, () => {
     visit("[".repeat(18) + "\ry", ["PA 90.0°", "Plate 1 is ready"])
     (place, left) = each(("150.00025,0", "0 to observe"), ("150,0.00025", "1 to observe"))
     write_file("field.csv", "name,ra,dec,priority\na,{place},5")
@@ -518,9 +539,8 @@ test "a slit on a turned plate misses what's across it, and not what's along it"
 }
 
 test "a filter that blocks the central color rules out targets, and no star" with scenarios {
-  with_trio(() => {
-    write_file("field.csv", trio.replace("5,target,,", "5,target,700,750"))
-    write_file("out/instrument.json", `{"filter_nm": {"blue": 690, "red": 800}}`)
+  sources = trio.replace("5,target,,", "5,target,700,750")
+  with_catalog(sources, `{"filter_nm": {"blue": 690, "red": 800}}`, () => {
     visit("jj", ["1 target worth 5, and 3 of 3 stars", "c needs colors that the filter blocks."])
     visit("jjj", ["b needs colors that the filter blocks."])
     visit("\ry", ["Plate 1 is ready"])
@@ -529,9 +549,8 @@ test "a filter that blocks the central color rules out targets, and no star" wit
 }
 
 test "a line that's commented out is skipped, but still counted" with scenarios {
-  with_trio(() => {
-    commented = trio.replace("\nc,", "\n#c,").replace("\na,", "\n# faint ones, \"later\na,")
-    write_file("field.csv", commented)
+  commented = trio.replace("\nc,", "\n#c,").replace("\na,", "\n# faint ones, \"later\na,")
+  with_catalog(commented, () => {
     visit("", ["2 to observe", "2 targets worth 6"])
 
     write_file("field.csv", commented.replace("a,150,0,5", "a,150,0,x"))
@@ -543,9 +562,8 @@ test "a line that's commented out is skipped, but still counted" with scenarios 
 }
 
 test "a comment needn't be UTF-8, but the rest of the catalog must" with scenarios {
-  with_trio(() => {
-    latin_degree_sign: List<u8> = [0xb0]
-    write_file("field.csv", concat([trio, "\n# 5", latin_degree_sign]))
+  latin_degree_sign: List<u8> = [0xb0]
+  with_catalog(concat([trio, "\n# 5", latin_degree_sign]), () => {
     visit("", ["2 targets worth 14"])
 
     write_file("field.csv", concat([trio, "\nd", latin_degree_sign, ",150,0,1,,,"]))
@@ -553,12 +571,8 @@ test "a comment needn't be UTF-8, but the rest of the catalog must" with scenari
   })
 }
 
-fn with_demo(scene: fn()) {
-  scenarios.run(main, autostart: false, files: [("field.csv", demo.utf8_lossy())], scene)
-}
-
 test "g goes to the place that's typed, which is kept" with scenarios {
-  with_demo(() => {
+  with_catalog(demo, () => {
     there = "10:00:24.00 +02:12:00.0  PA 35.5°"
     visit(each("g150.1 2.2 35.5\r", "g10:00:24 +02:12:00 -324.5\r"), [there, "worth 142"])
     visit("\x1b[A", ["+02:12:20.0  PA 35.5°"])
@@ -567,7 +581,7 @@ test "g goes to the place that's typed, which is kept" with scenarios {
 }
 
 test "a bad place stays open, and nothing moves or quits" with scenarios {
-  with_demo(() => {
+  with_catalog(demo, () => {
     (line, why) = each(
       ("150.1", "A place takes"),
       ("150.1 91", "The declination must be"),
@@ -594,14 +608,9 @@ fn answer(process: HostProcess, key: Str, place: Str) {
   expect screen(process).lines()[0].contains(place)
 }
 
-fn quit(process: HostProcess) {
-  process.type_text("q")
-  expect process.wait_for_exit(2s) == 0
-}
-
 test "a coarse search and then a medium one find the demo's best plate, which is kept"
     with scenarios {
-  with_demo(() => {
+  with_catalog(demo, () => {
     process = start()
     earlier = screen(process)
     expect_offer(process, "", ["PA 40.0°", "worth 170, and 3 of 3", "worth 93, and 3 of 3"])
@@ -614,26 +623,13 @@ test "a coarse search and then a medium one find the demo's best plate, which is
     expect_offer(process, "s", [])
     answer(process, "y", "10:00:22.44 +02:11:42.6  PA 53.0°")
     _ = tasks.sleep(510ms)
-    process.signal(:kill)
-    _ = process.wait_for_exit(2s)
+    kill(process)
     visit("", ["10:00:22.44 +02:11:42.6  PA 53.0°", "worth 171"])
   })
 }
 
-// Goes down the list until the line below the panels is about this source.
-fn select(process: HostProcess, name: Str) {
-  process.type_text("\x1b[H")
-  for _ in 0..200 {
-    _ = tasks.sleep(10ms)
-    if screen(process).contains("\n{name} ") { return }
-    process.type_text("j")
-  }
-
-  panic("{name} isn't in the list")
-}
-
 test "a search keeps a pin, though a plate without it is worth more" with scenarios {
-  with_demo(() => {
+  with_catalog(demo, () => {
     process = start()
     select(process, "gal-013")
     expect_offer(process, " ", ["PA 40.0°  1 pin held"])
@@ -644,7 +640,7 @@ test "a search keeps a pin, though a plate without it is worth more" with scenar
 
 test "an angle limit steers the search, outlasts its plate, and leaves a ready one alone"
     with scenarios {
-  with_demo(() => {
+  with_catalog(demo, () => {
     first = start()
     press(first, "a120 15\r", "outside the angle limit")
     press(first, "\r", "can't be marked ready")
@@ -667,17 +663,6 @@ test "an angle limit steers the search, outlasts its plate, and leaves a ready o
   })
 }
 
-// Starts on these sources, and goes to 150, 0.
-fn start_on(sources: Str, required_stars: Int = 0) -> HostProcess {
-  write_file("field.csv", "name,ra,dec,priority,kind\n{sources}")
-  write_file("out/instrument.json", "\{\"required_stars\": {required_stars}}")
-  process = start()
-  press(process, "g150 0 0\r", upright)
-  process
-}
-
-const upright = "10:00:00.00 +00:00:00.0  PA 0.0°"
-
 // Expects an offer of this place, worth so much, and turns it down.
 fn decline_offer(process: HostProcess, keys: Str, place: Str, value: Int) {
   expect_offer(process, keys, ["There: {place}", "worth {value},"])
@@ -686,8 +671,8 @@ fn decline_offer(process: HostProcess, keys: Str, place: Str, value: Int) {
 
 test "a search turns the plate to part two targets, by the step and within the limit"
     with scenarios {
-  with_field(() => {
-    process = start_on(pair)
+  with_catalog(heading + pair, no_stars, () => {
+    process = start_upright()
     center = "10:00:00.00 +00:00:00.0"
     expect_offer(process, "", ["There: {center}  PA 10.0°", "worth 8,"])
     press(process, "yf", "Nothing better nearby.")
@@ -703,16 +688,9 @@ test "a search turns the plate to part two targets, by the step and within the l
   })
 }
 
-fn pin(process: HostProcess, name: Str) {
-  select(process, name)
-  press(process, " ", "{name} is pinned")
-}
-
-const far_north = "10:00:00.00 +00:01:40.0  PA 0.0°"
-
 test "a search slides to a better target, unless that would cost a held pin" with scenarios {
-  with_field(() => {
-    process = start_on(spread)
+  with_catalog(heading + spread, no_stars, () => {
+    process = start_upright()
     expect screen(process).contains("worth 6,")
     decline_offer(process, "", far_north, 14)
     if each(false, true) { pin(process, "far") }
@@ -722,8 +700,8 @@ test "a search slides to a better target, unless that would cost a held pin" wit
 }
 
 test "a search says so if no place keeps the pins within the angle limit" with scenarios {
-  with_field(() => {
-    process = start_on(spread)
+  with_catalog(heading + spread, no_stars, () => {
+    process = start_upright()
     pin(process, "low")
     press(process, "a90 0\rsf", "No place nearby keeps your pins within the angle limit.")
     expect screen(process).contains(upright)
@@ -732,46 +710,39 @@ test "a search says so if no place keeps the pins within the angle limit" with s
 }
 
 test "a search counts only the targets that are still to be observed" with scenarios {
-  with_field(() => decline_offer(start_on(spread), "\ry", far_north, 9))
+  with_catalog(
+    heading + spread,
+    no_stars,
+    () => decline_offer(start_upright(), "\ry", far_north, 9),
+  )
 }
 
 test "a search gives up value for a required star" with scenarios {
-  with_field(() => {
-    process = start_on(spread.replace("0.08,9,", "0.08,,star"), 1)
+  with_catalog(heading + spread.replace("0.08,9,", "0.08,,star"), `{"required_stars": 1}`, () => {
+    process = start_upright()
     expect_offer(process, "", ["There: {far_north}", "worth 5, and 1 of 1", "worth 6, and 0 of 1"])
   })
 }
 
 test "q quits during a search, and the move before it is saved" with scenarios {
-  with_demo(() => {
-    run_with("[f")
+  with_catalog(demo, () => {
+    visit("[f")
     visit("", ["PA 5.0°"])
   })
 }
 
-// Starts on these sources with this setting, or with it left out, and goes to 150, 0.
-fn start_with_sky(sources: Str, extra_sky: Str?, required_stars: Int = 0) -> HostProcess {
-  write_file("field.csv", "name,ra,dec,priority,kind,slit_arcsec\n{sources}")
-  setting = if extra_sky is some(value) { ", \"extra_sky_arcsec\": {value}" } else { "" }
-  write_file("out/instrument.json", "\{\"required_stars\": {required_stars}{setting}}")
-  process = start()
-  press(process, "g150 0 0\r", upright)
-  process
+// Returns the text of instrument.json.
+fn sky_settings(extra_sky: Str, required_stars: Int = 0) -> Text {
+  "\{\"required_stars\": {required_stars}, \"extra_sky_arcsec\": {extra_sky}}"
 }
 
-// Each sentence starts with the name of the source that it's about.
-fn expect_sentences(process: HostProcess, sentences: [Str]) {
-  for sentence in sentences {
-    select(process, sentence.cut(' ').0)
-    expect screen(process).contains("\n{sentence}\n")
-  }
-}
-
-const guided_pair = "a,150,0,5,,\nb,150,0.025,3,,14\nguide,150,-0.025,,star,"
+const guided_pair =
+  "name,ra,dec,priority,kind,slit_arcsec\na,150,0,5,,\nb,150,0.025,3,,14\nguide,150,-0.025,,star,"
 
 test "with the setting left out, or 0, no slit grows" with scenarios {
-  with_field(() => {
-    process = start_with_sky(guided_pair, each(none, "0"), 1)
+  settings = if each(false, true) { sky_settings("0", 1) } else { `{"required_stars": 1}` }
+  with_catalog(guided_pair, settings, () => {
+    process = start_upright()
     expect_sentences(process, [
       "a has rows 997-1050.",
       "b has rows 1437-1510.",
@@ -782,8 +753,8 @@ test "with the setting left out, or 0, no slit grows" with scenarios {
 }
 
 test "slits get their extra sky, and a ready plate keeps it until it's reopened" with scenarios {
-  with_field(() => {
-    first = start_with_sky(guided_pair, "5", 1)
+  with_catalog(guided_pair, sky_settings("5", 1), () => {
+    first = start_upright()
     (b, guide) = (`b has rows 1412-1535, and is 24" long.`, "guide has rows 562-585.")
     expect_sentences(first, [`a has rows 972-1075, and is 20" long.`, b, guide])
     expect screen(first).contains("worth 8,")
@@ -803,7 +774,8 @@ test "slits get their extra sky, and a ready plate keeps it until it's reopened"
     ]
 
     if each(false, true) { remove_file("out/plate-01.csv") }
-    second = start_with_sky(guided_pair, "2.5", 1)
+    write_file("out/instrument.json", sky_settings("2.5", 1))
+    second = start_upright()
     expect becomes_true(2s, () => read_file("out/plate-01.csv") == list)
     expect screen(second).contains("0 to observe") and not screen(second).contains("doesn't match")
     press(second, "by", "worth 8,")
@@ -815,8 +787,8 @@ test "slits get their extra sky, and a ready plate keeps it until it's reopened"
 }
 
 test "a slit near the plate's edge takes as much extra sky as fits" with scenarios {
-  with_field(() => {
-    process = start_with_sky("edge,150,0.0534,4,,\nout,150,-0.0545,9,,", "5")
+  with_catalog(heading + "edge,150,0.0534,4,\nout,150,-0.0545,9,", sky_settings("5"), () => {
+    process = start_upright()
     expect_sentences(process, [
       `edge has rows 1944-2025, and is 15.4" long.`,
       "out is off the plate.",
@@ -828,26 +800,15 @@ test "a slit near the plate's edge takes as much extra sky as fits" with scenari
 }
 
 test "a search offers the same place with extra sky as without" with scenarios {
-  with_field(() => {
-    (setting, a, far) = each(
-      ("10", `a has rows 446-600, and is 30" long.`, `far has rows 1905-2025, and is 23.2" long.`),
-      ("0", "a has rows 496-550.", "far has rows 1938-1992."),
-    )
-    process = start_with_sky("a,150,0,5,,\nfar,150,0.0801,9,,", setting)
+  (setting, a, far) = each(
+    ("10", `a has rows 446-600, and is 30" long.`, `far has rows 1905-2025, and is 23.2" long.`),
+    ("0", "a has rows 496-550.", "far has rows 1938-1992."),
+  )
+  with_catalog(heading + "a,150,0,5,\nfar,150,0.0801,9,", sky_settings(setting), () => {
+    process = start_upright()
     expect_offer(process, "", ["There: {far_north}", "worth 14,"])
     answer(process, "y", far_north)
     expect_sentences(process, [a, far])
-  })
-}
-
-const lone_target = "name,ra,dec,priority\na,150,0,5\n"
-const no_stars = `{"required_stars": 0}`
-
-fn with_lone_target(scene: fn()) {
-  with_field(() => {
-    write_file("field.csv", lone_target)
-    write_file("out/instrument.json", no_stars)
-    scene()
   })
 }
 
@@ -855,7 +816,7 @@ const catalog_has_changed = "The catalog has changed. Quit and start again."
 const instrument_has_changed = "The instrument has changed. Quit and start again."
 
 test "a plate isn't marked ready with a slit width that she has since corrected" with scenarios {
-  with_lone_target(() => {
+  with_catalog(lone_target, no_stars, () => {
     process = start()
     write_file("out/instrument.json", `{"required_stars": 0, "slit_width_arcsec": 0.7}`)
     press(process, "\r", instrument_has_changed)
@@ -863,7 +824,7 @@ test "a plate isn't marked ready with a slit width that she has since corrected"
     quit(process)
     expect read_file("out/plate-01.csv") is none
 
-    run_with("\ry")
+    visit("\ry")
     expect contents_of("plate-01.csv")
       .contains("\na,target,0.0000,0.0000,0.7000,10.0000,997,1050,5,yes,")
   })
@@ -871,7 +832,7 @@ test "a plate isn't marked ready with a slit width that she has since corrected"
 
 test "y is refused if the catalog was edited meanwhile, until that's undone or the file is gone"
     with scenarios {
-  with_lone_target(() => {
+  with_catalog(lone_target, no_stars, () => {
     process = start()
     press(process, "\r", "Mark plate 1 ready?")
     write_file("field.csv", lone_target.replace("a,150,", "a,150.001,"))
@@ -932,9 +893,8 @@ test "however the files are edited, a plate is marked ready just when neither di
   attempts: Attempts,
 ) with scenarios {
   set_time_limit(120s)
-  with_lone_target(() => {
-    originals: List<Text> = [lone_target + "b,150,0,4\nc,150,0,3\nd,150,0,2\n", no_stars]
-    write_file("field.csv", originals[0])
+  originals: List<Text> = [lone_target + "b,150,0,4\nc,150,0,3\nd,150,0,2\n", no_stars]
+  with_catalog(originals[0], originals[1], () => {
     process = start()
     var differing = Set<Edited>(), ready = 0
     for index, attempt in attempts {
@@ -957,67 +917,58 @@ test "however the files are edited, a plate is marked ready just when neither di
   })
 }
 
-// Writes a catalog with `a` so many hundredths of an arcsecond north of 10:00:00 +02:12:00.
-fn put_a_at(hundredths: Int) {
-  seconds = "{(hundredths / 100).zero_pad(2)}.{(hundredths % 100).zero_pad(2)}"
-  write_file("field.csv", "name,ra,dec,priority\na,10:00:00,+02:12:{seconds},5\n")
-}
-
 test "a pin is held after a correction of exactly 1 arcsecond, and not of 1.01" with scenarios {
-  with_lone_target(() => {
-    from = 100 * each(0..10)
-    put_a_at(from)
-    run_with(" ")
-    put_a_at(from + 100)
+  from = 100 * each(0..10)
+  with_catalog(lone_target_at(from), no_stars, () => {
+    visit(" ")
+    write_file("field.csv", lone_target_at(from + 100))
     visit("", ["a is pinned on rows"])
-    put_a_at(from + 101)
+    write_file("field.csv", lone_target_at(from + 101))
     visit("", ["Pin not held (u unpins): a has moved in the catalog."])
   })
 }
 
 test "a target is observed after a correction of exactly 1 arcsecond, and not of 1.01"
     with scenarios {
-  with_lone_target(() => {
-    from = 100 * each(0..10)
-    put_a_at(from)
-    run_with("\ry")
-    put_a_at(from + 100)
+  from = 100 * each(0..10)
+  with_catalog(lone_target_at(from), no_stars, () => {
+    visit("\ry")
+    write_file("field.csv", lone_target_at(from + 100))
     visit("", ["a is on plate 1."])
-    put_a_at(from + 101)
+    write_file("field.csv", lone_target_at(from + 101))
     visit("", ["Plate 2 ", "a has rows"])
   })
 }
 
 test "a target is observed on its slit's very edge, and not a hundredth beyond" with scenarios {
-  with_lone_target(() => {
-    from = 100 * each(0..10)
-    put_a_at(from)
-    run_with("g10:00:00 +02:12:00 90\r\ry")
-    put_a_at(from + 50)
+  from = 100 * each(0..10)
+  with_catalog(lone_target_at(from), no_stars, () => {
+    visit("g10:00:00 +02:12:00 90\r\ry")
+    write_file("field.csv", lone_target_at(from + 50))
     visit("", ["a is on plate 1."])
-    put_a_at(from + 51)
+    write_file("field.csv", lone_target_at(from + 51))
     visit("", ["Plate 2 ", "a has rows"])
   })
 }
 
 test "a line of only spaces or tabs is passed over, and still counted" with scenarios {
-  with_lone_target(() => {
-    spaced = " \nname,ra,dec,priority\n\t\na,150,0,5\n  "
-    write_file("field.csv", spaced.replace(",5", ",x"))
+  spaced = " \nname,ra,dec,priority\n\t\na,150,0,5\n  "
+  with_catalog(spaced.replace(",5", ",x"), no_stars, () => {
     expect run_command("field.csv out").stderr.starts_with("slitmask: field.csv: line 4: priority")
 
     write_file("field.csv", spaced)
     visit("", ["1 to observe"])
 
     write_file("field.csv", spaced.replace("\na,", "\n\"a\n \nb\","))
-    run_with("\ry")
+    visit("\ry")
     expect contents_of("plate-01.csv").contains("\n\"a\n \nb\",target,")
   })
 }
 
 test "a slit that loses its rows to two names both, and a pin wins them back" with scenarios {
-  with_field(() => {
-    process = start_with_sky("long,150,0,5,,30\nup,150,0.003,3,,\ndown,150,-0.003,3,,", none)
+  sources = "name,ra,dec,priority,slit_arcsec\nlong,150,0,5,30\nup,150,0.003,3,\ndown,150,-0.003,3,"
+  with_catalog(sources, no_stars, () => {
+    process = start()
     expect screen(process).contains("2 targets worth 6,")
     expect_sentences(process, ["long loses its rows to up and down."])
     press(process, " ", "\nlong is pinned on rows 947-1100.\n")
@@ -1026,13 +977,12 @@ test "a slit that loses its rows to two names both, and a pin wins them back" wi
 }
 
 test "PgDn and PgUp go ten lines, and stop at the ends of the list" with scenarios {
-  with_lone_target(() => {
-    var text = "name,ra,dec,priority\n"
-    for n in 0..25 {
-      text.add("t{n.zero_pad(2)},150,{(0.048 - 0.004 * F64(n)).to_fixed(3)},1\n")
-    }
+  var text = "name,ra,dec,priority\n"
+  for n in 0..25 {
+    text.add("t{n.zero_pad(2)},150,{(0.048 - 0.004 * F64(n)).to_fixed(3)},1\n")
+  }
 
-    write_file("field.csv", text)
+  with_catalog(text, no_stars, () => {
     process = start()
     (page_down, page_up, home) = ("\x1b[6~", "\x1b[5~", "\x1b[H")
     for (key, selected) in [
@@ -1049,21 +999,13 @@ test "PgDn and PgUp go ten lines, and stop at the ends of the list" with scenari
   })
 }
 
-// Gives the keys time to show, so it suits those that should change nothing too.
-fn screen_after(process: HostProcess, keys: Str) -> Text {
-  process.type_text(keys)
-  _ = tasks.sleep(10ms)
-  screen(process)
-}
-
 // Returns the name and rows of each slit in a cutting list.
 fn slits_in(list: Str) -> List<Text> {
   csv.rows(contents_of(list), ',')[1..].map(cells => "{cells[0]} {cells[6]}-{cells[7]}")
 }
 
 test "two names at one place are two targets, which take a plate each" with scenarios {
-  with_lone_target(() => {
-    write_file("field.csv", lone_target + "a-again,150,0,4")
+  with_catalog(lone_target + "a-again,150,0,4", no_stars, () => {
     process = start()
     expect_sentences(process, ["a-again loses its rows to a."])
     press(process, "\ry\ry", "Plate 2 is ready")
@@ -1074,8 +1016,7 @@ test "two names at one place are two targets, which take a plate each" with scen
 
 test "Enter gives an edit first, then a pin, then the angle limit, and then the stars"
     with scenarios {
-  with_field(() => {
-    write_file("field.csv", lone_target)
+  with_catalog(lone_target, () => {
     process = start()
     press(process, " a90 5\rg151 0\r", "10:04:00.00")
     write_file("field.csv", lone_target.replace(",0,5", ",0,6"))
@@ -1089,9 +1030,7 @@ test "Enter gives an edit first, then a pin, then the angle limit, and then the 
 
 test "lost settings come back as the last ready plate had them, without the edits since"
     with scenarios {
-  with_lone_target(() => {
-    write_file("field.csv", lone_target + "b,150,0,4")
-    write_file("out/instrument.json", `{"required_stars": 0, "slit_width_arcsec": 0.7}`)
+  with_catalog(lone_target + "b,150,0,4", `{"required_stars": 0, "slit_width_arcsec": 0.7}`, () => {
     visit("\ry", ["Plate 1 is ready"])
     write_file(
       "out/instrument.json",
@@ -1106,16 +1045,15 @@ test "lost settings come back as the last ready plate had them, without the edit
 }
 
 test "a lone carriage return doesn't end a comment" with scenarios {
-  with_lone_target(() => {
-    write_file("field.csv", lone_target + "# c\rb,150,0.01,1\n")
+  with_catalog(lone_target + "# c\rb,150,0.01,1\n", no_stars, () => {
     visit("", [" 1 to observe"])
   })
 }
 
 test "the plate starts on the middle source, and the keys , . and = stand in for [ ] and +"
     with scenarios {
-  with_lone_target(() => {
-    write_file("field.csv", "name,ra,dec,priority\nn,150,0.03,1\nm,150,0.01,1\ns,150,-0.03,9")
+  sources = "name,ra,dec,priority\nn,150,0.03,1\nm,150,0.01,1\ns,150,-0.03,9"
+  with_catalog(sources, no_stars, () => {
     write_file("twin/instrument.json", no_stars)
     (process, twin) = (start(), start("field.csv twin"))
     expect screen(process).contains("10:00:00.00 +00:00:36.0  PA 0.0°")
@@ -1127,9 +1065,8 @@ test "the plate starts on the middle source, and the keys , . and = stand in for
 }
 
 test "a pin whose target leaves the catalog is held again when it comes back" with scenarios {
-  with_lone_target(() => {
-    both = lone_target + "b,150,0,9"
-    write_file("field.csv", both)
+  both = lone_target + "b,150,0,9"
+  with_catalog(both, no_stars, () => {
     visit("j ", ["a is pinned on rows"])
     write_file("field.csv", both.replace("a,150,0,5\n", ""))
     visit("", ["a is no longer in the catalog.", "b has rows 997-1050."])

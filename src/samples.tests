@@ -1,4 +1,4 @@
-// A small field for the tests to share. On the equator, 0.01 degrees is 36 arcseconds.
+// Small fields for the tests to share. On the equator, 0.01 degrees is 36 arcseconds.
 import ./catalog { Catalog }
 import ./growth
 import ./instrument { Instrument }
@@ -19,7 +19,29 @@ pub const field = """
   s3,150.005,-0.02,,star,,
   """
 
-// These two have no heading. `a` and `b` want the same rows.
+// The plate starts on b, with slits for a and c. The list starts as s3, s1, c, b, a, s2.
+pub const trio = """
+  name,ra,dec,priority,kind,blue_nm,red_nm
+  a,150,0,5,target,,
+  b,150,0.01,1,target,,
+  c,150,0.011,9,target,,
+  s1,150,0.02,,star,,
+  s2,150,-0.02,,star,,
+  s3,150,0.03,,star,,
+  """
+
+pub const lone_target = "name,ra,dec,priority\na,150,0,5\n"
+
+// Returns a catalog with `a` so many hundredths of an arcsecond north of 10:00:00 +02:12:00.
+pub fn lone_target_at(hundredths: Int) -> Text {
+  seconds = "{(hundredths / 100).zero_pad(2)}.{(hundredths % 100).zero_pad(2)}"
+  "name,ra,dec,priority\na,10:00:00,+02:12:{seconds},5\n"
+}
+
+// This goes above `pair` or `spread`.
+pub const heading = "name,ra,dec,priority,kind\n"
+
+// `a` and `b` want the same rows.
 pub const pair = "a,150,0,5,\nb,150.02,0,3,"
 
 // No plate has both `far` and `low`.

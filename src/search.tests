@@ -2,14 +2,14 @@ import ./angle_limit { AngleLimit }
 import ./instrument { Instrument }
 import ./layout
 import ./projection { Plane, Tenths }
-import ./samples { middle, pair, spread }
+import ./samples { heading, middle, pair, spread }
 import ./sky { Degrees, Position }
 import ./units { Arcseconds, Length }
 
 const starless = Instrument { required_stars: 0 }
 
 fn bench_with(sources: Str, pins: [Str] = [], device: Instrument = starless) -> Bench {
-  parsed = Catalog.parse("name,ra,dec,priority,kind\n{sources}")
+  parsed = Catalog.parse(heading + sources)
   var work = Bench.new(parsed, device, Survey.new(middle))
   for pin in pins { work.toggle_pin(pin) }
   work
