@@ -1,4 +1,4 @@
-// These tests run the real main on a simulated machine.
+// Helpers that run the real main on a simulated machine, for the tests in scenarios/.
 import csv
 import json
 import tasks
@@ -12,47 +12,51 @@ import ./units { Band }
 
 // Runs the scene on a machine that has this catalog as field.csv, and any settings in the folder
 // out.
-fn with_catalog(sources: [u8], settings: Str? = none, scene: fn()) {
+pub fn with_catalog(sources: [u8], settings: Str? = none, scene: fn()) {
   scenarios.run(main, autostart: false, files: [("field.csv", sources)], () => {
     if settings is some(text) { write_file("out/instrument.json", text) }
     scene()
   })
 }
 
-const no_stars = `{"required_stars": 0}`
+pub const no_stars = `{"required_stars": 0}`
 
-fn contents_of(name: Str) -> Text { read_file("out/{name}") else panic("{name} is there") }
+pub fn sky_settings(extra_sky: Str, required_stars: Int = 0) -> Text {
+  "\{\"required_stars\": {required_stars}, \"extra_sky_arcsec\": {extra_sky}}"
+}
+
+pub fn contents_of(name: Str) -> Text { read_file("out/{name}") else panic("{name} is there") }
 
 // Starting and stopping.
 
-fn start(arguments: Str = "field.csv out") -> HostProcess {
+pub fn start(arguments: Str = "field.csv out") -> HostProcess {
   process = start_command(arguments, has_terminal: true)
   press(process, "", "Targets")
   process
 }
 
 // Starts, and goes to 150, 0 at an angle of 0.
-fn start_upright() -> HostProcess {
+pub fn start_upright() -> HostProcess {
   process = start()
   press(process, "g150 0 0\r", upright)
   process
 }
 
-const upright = "10:00:00.00 +00:00:00.0  PA 0.0°"
-const far_north = "10:00:00.00 +00:01:40.0  PA 0.0°"
+pub const upright = "10:00:00.00 +00:00:00.0  PA 0.0°"
+pub const far_north = "10:00:00.00 +00:01:40.0  PA 0.0°"
 
-fn quit(process: HostProcess) {
+pub fn quit(process: HostProcess) {
   process.type_text("q")
   expect process.wait_for_exit(2s) == 0
 }
 
-fn kill(process: HostProcess) {
+pub fn kill(process: HostProcess) {
   process.signal(:kill)
   _ = process.wait_for_exit(2s)
 }
 
 // A whole run, which starts, types the keys, and quits once the screen has shown all of `expected`.
-fn visit(keys: Str, expected: [Str] = []) {
+pub fn visit(keys: Str, expected: [Str] = []) {
   process = start()
   process.type_text(keys)
   for text in expected { press(process, "", text) }
@@ -61,27 +65,27 @@ fn visit(keys: Str, expected: [Str] = []) {
 
 // The keys and the screen.
 
-fn screen(process: HostProcess) -> Text {
+pub fn screen(process: HostProcess) -> Text {
   var pane = tui.Pane.new(80, 24, 0)
   _ = pane.push(process.terminal_output().bytes)
   pane.frame(0).text()
 }
 
 // Types the keys, and waits for the screen to show the text.
-fn press(process: HostProcess, keys: Str, expected: Str) {
+pub fn press(process: HostProcess, keys: Str, expected: Str) {
   process.type_text(keys)
   expect becomes_true(2s, () => screen(process).contains(expected))
 }
 
 // Gives the keys time to show, so it suits those that should change nothing too.
-fn screen_after(process: HostProcess, keys: Str) -> Text {
+pub fn screen_after(process: HostProcess, keys: Str) -> Text {
   process.type_text(keys)
   _ = tasks.sleep(10ms)
   screen(process)
 }
 
 // Goes down the list until the line below the panels is about this source.
-fn select(process: HostProcess, name: Str) {
+pub fn select(process: HostProcess, name: Str) {
   for line in 0..200 {
     if screen_after(process, if line == 0 { "\x1b[H" } else { "j" }).contains("\n{name} ") {
       return
@@ -91,153 +95,17 @@ fn select(process: HostProcess, name: Str) {
   panic("{name} isn't in the list")
 }
 
-fn pin(process: HostProcess, name: Str) {
+pub fn pin(process: HostProcess, name: Str) {
   select(process, name)
   press(process, " ", "{name} is pinned")
 }
 
 // Each sentence starts with the name of the source that it's about.
-fn expect_sentences(process: HostProcess, sentences: [Str]) {
+pub fn expect_sentences(process: HostProcess, sentences: [Str]) {
   for sentence in sentences {
     select(process, sentence.cut(' ').0)
     expect screen(process).contains("\n{sentence}\n")
   }
-}
-
-fn has_left_screen(process: HostProcess) -> Bool {
-  process.terminal_output().contains("\x1b[?1049l")
-}
-
-test "a plate is on the disk once the screen calls it ready, and the next run carries on"
-    with scenarios {
-  with_catalog(field, () => {
-    first = start()
-    press(first, "\ry", "Plate 1 is ready")
-    kill(first)
-    expect read_file("out/plate-01.csv") is some(list) and list.contains("\nbest,target,")
-
-    second = start()
-    press(second, "", "1 target worth 4")
-    press(second, "by", "2 targets worth 11")
-    expect read_file("out/plate-01.csv") is none
-  })
-}
-
-test "a later plate, or a reopening, is on the disk as soon as the screen shows it" with scenarios {
-  with_catalog(field, () => {
-    process = start()
-    press(process, "\ry", "Plate 1 is ready")
-    (keys, shown, lists) = each(("\ry", "Plate 2 is ready", 2), ("by", "2 targets worth 11", 0))
-    press(process, keys, shown)
-    kill(process)
-    expect [1, 2].count(number => read_file("out/plate-0{number}.csv") is not none) == lists
-    expect screen(start()).starts_with("Plate {lists + 1} ")
-  })
-}
-
-test "the place and the pins are kept, however it's stopped" with scenarios {
-  with_catalog(field, () => {
-    first = start()
-    press(first, "[ ", "pinned")
-    match each(0..3) {
-      0 => quit(first)
-      1 => {
-        first.type_text("\x03")
-        expect first.wait_for_exit(2s) == 130
-      }
-      else => {
-        first.signal(:term)
-        expect first.wait_for_exit(6s) is not none
-      }
-    }
-
-    shown = screen(start())
-    expect shown.contains("PA 5.0°") and shown.contains("pinned")
-  })
-}
-
-test "a move and a pin survive a kill that comes half a second later" with scenarios {
-  with_catalog(field, () => {
-    first = start()
-    _ = tasks.sleep(each(0s, 700ms, 3s))
-    first.type_text("[ ")
-    _ = tasks.sleep(510ms)
-    kill(first)
-
-    shown = screen(start())
-    expect shown.contains("PA 5.0°") and shown.contains("pinned")
-  })
-}
-
-test "an angle limit survives a kill that comes half a second later, and so does its removal"
-    with scenarios {
-  with_catalog(field, () => {
-    for (keys, is_limited) in [("a40 15\r", true), ("a\r", false)] {
-      process = start()
-      process.type_text(keys)
-      _ = tasks.sleep(510ms)
-      kill(process)
-      expect contents_of("survey.json").contains("leeway") == is_limited
-    }
-  })
-}
-
-// A suspended program's timers stop. A simulated one goes straight on, so it's killed before
-// they're due.
-test "a move and a pin are on the disk when Ctrl-Z suspends the program" with scenarios {
-  with_catalog(field, () => {
-    first = start()
-    _ = tasks.sleep(1s)
-    first.type_text("[ \x1a")
-    _ = tasks.sleep(50ms)
-    expect has_left_screen(first)
-    kill(first)
-
-    shown = screen(start())
-    expect shown.contains("PA 5.0°") and shown.contains("pinned")
-  })
-}
-
-test "no press of a burst is lost, whatever comes straight after it" with scenarios {
-  with_catalog(field, () => {
-    first = start()
-    _ = tasks.sleep(1s)
-    ending = each("", "q", "\x03", "\x1a")
-    first.type_text("[[\x1b[A[{ending}")
-    _ = tasks.sleep(if ending == "" { 510ms } else { 50ms })
-    expect has_left_screen(first) == (ending != "")
-    kill(first)
-    expect screen(start()).contains("+00:00:20.0  PA 15.0°")
-  })
-}
-
-test "whichever key follows a pin, it's saved in half a second, or as the screen is left"
-    with scenarios {
-  set_time_limit(120s)
-  with_catalog(field, () => {
-    process = start()
-    _ = tasks.sleep(1s)
-    key = each(0..128)
-    process.type_bytes([' ', u8(key)])
-    _ = tasks.sleep(50ms)
-    if not has_left_screen(process) { _ = tasks.sleep(460ms) }
-
-    // Space and p take the pin off again.
-    saved = json.decode_saved<Survey>(contents_of("survey.json"))
-    expect saved.is_pinned("north") == (key is not ' ' | 'p')
-  })
-}
-
-test "a plate that's reopened and marked ready in one burst of keys gets a new list"
-    with scenarios {
-  with_catalog(field, () => {
-    process = start()
-    press(process, "\ry", "Plate 1 is ready")
-    press(process, "by[\ry", "PA 5.0°")
-    kill(process)
-    expect read_file("out/plate-01.csv") is some(list) and list.ends_with(",5.0\n")
-    expect read_file("out/plate-02.csv") is none
-  })
 }
 
 test "a second copy keeps out of a folder that's open" with scenarios {
@@ -246,37 +114,6 @@ test "a second copy keeps out of a folder that's open" with scenarios {
     expect run_command("field.csv out")
       == CommandResult { exit_code: 1, stderr: "slitmask: out is open in another slitmask\n" }
     press(first, "\ry", "Plate 1 is ready")
-  })
-}
-
-test "a full disk is announced, and the work is saved once there's room" with scenarios {
-  with_catalog(field, () => {
-    process = start()
-    main_host().edit_disk(disk => disk.free_bytes = 0)
-    press(process, "\ry", "NOT SAVED")
-    main_host().edit_disk(disk => disk.free_bytes = 1_000_000)
-    expect becomes_true(2s, () => not screen(process).contains("NOT SAVED"))
-    expect read_file("out/plate-01.csv") is not none
-  })
-}
-
-test "the reason why it can't save shows, however long the folder's path is" with scenarios {
-  with_catalog(field, () => {
-    process =
-      start("field.csv proposals/2027A/abell-2744/masks/{"night-1/".repeat(each(1, 20))}out")
-    main_host().edit_disk(disk => disk.free_bytes = 0)
-    press(process, "\ry", "NOT SAVED")
-    expect screen(process).words().list().join(" ").ends_with(": the disk is full")
-  })
-}
-
-test "work that can't be saved at the end is printed" with scenarios {
-  with_catalog(field, () => {
-    process = start()
-    main_host().edit_disk(disk => disk.free_bytes = 0)
-    process.type_text("\ryq")
-    expect process.wait_for_exit(2s) == 1
-    expect process.terminal_output().contains(`"name": "best"`)
   })
 }
 
@@ -729,11 +566,6 @@ test "q quits during a search, and the move before it is saved" with scenarios {
     visit("[f")
     visit("", ["PA 5.0°"])
   })
-}
-
-// Returns the text of instrument.json.
-fn sky_settings(extra_sky: Str, required_stars: Int = 0) -> Text {
-  "\{\"required_stars\": {required_stars}, \"extra_sky_arcsec\": {extra_sky}}"
 }
 
 const guided_pair =
