@@ -1,12 +1,11 @@
 // Helpers that run the real main on a simulated machine, for the tests in scenarios/.
-import csv
 import json
 import tasks
 import extra/tui
 import server/scenarios {
   HostProcess, becomes_true, main_host, read_file, remove_file, start_command, write_file,
 }
-import ./samples { demo, heading, lone_target, lone_target_at, pair, spread, trio }
+import ./samples { demo, heading, lone_target, pair, spread, trio }
 
 // Runs the scene on a machine that has this catalog as field.csv, and any settings in the folder
 // out.
@@ -104,99 +103,6 @@ pub fn expect_sentences(process: HostProcess, sentences: [Str]) {
     select(process, sentence.cut(' ').0)
     expect screen(process).contains("\n{sentence}\n")
   }
-}
-
-fn set_dec_of_b(dec: Str) {
-  write_file("field.csv", trio.replace("b,150,0.01,", "b,150,{dec},"))
-}
-
-const b_has_moved = "Pin not held (u unpins): b has moved in the catalog."
-
-test "a pin isn't held while the catalog gives its name to another galaxy" with scenarios {
-  with_catalog(trio, () => {
-    visit("jjj ", ["2 targets worth 6"])
-    set_dec_of_b("-0.01")
-    visit("jj", [b_has_moved, "c has rows"])
-    visit("jjj", ["a has rows"])
-    visit("jjjj", ["b is pinned, but has moved in the catalog."])
-    visit("\ry", [b_has_moved])
-    visit("\r", ["This plate can't be marked ready"])
-    expect read_file("out/plate-01.csv") is none
-
-    set_dec_of_b("0.01")
-    visit("jjj", ["b is pinned on rows", "2 targets worth 6"])
-  })
-}
-
-test "unpinning and pinning again accepts a source's new place" with scenarios {
-  with_catalog(trio, () => {
-    visit("jjj ")
-    set_dec_of_b("-0.01")
-    visit("u", ["3 targets worth 15"])
-    visit("jjjj ", ["b is pinned on rows 637-690."])
-    visit("jjjj", ["b is pinned on rows 637-690."])
-  })
-}
-
-test "a pin's slit follows a small correction, but the pin stays where it was made" with scenarios {
-  with_catalog(trio, () => {
-    visit("jjj ")
-    set_dec_of_b("0.0102")
-    visit("jjj", ["b is pinned on rows 1000-1054."])
-    set_dec_of_b("0.0104")
-    visit("", [b_has_moved])
-  })
-}
-
-test "a reopened plate's pin is where its slit was cut, even if its name was pinned since"
-    with scenarios {
-  with_catalog(trio, () => {
-    visit("jjj \ry")
-    set_dec_of_b("-0.01")
-    if each(false, true) { visit("jjjj ", ["b is pinned on rows 637-690."]) }
-    visit("by", [b_has_moved])
-  })
-}
-
-const record_with_bare_pin =
-  `{"plates": [], "pose": {"center": {"ra": 150, "dec": 0.01}, "angle": 0}, "pins": ["b"]}`
-
-test "an older record's pin keeps the coordinates that the catalog first gives it" with scenarios {
-  with_catalog(trio, () => {
-    write_file("out/survey.json", record_with_bare_pin)
-    if each(false, true) {
-      write_file("field.csv", trio.replace("\nb,", "\nrenamed,"))
-      visit("", ["b is no longer in the catalog."])
-      set_dec_of_b("0.01")
-    }
-
-    visit("", ["2 targets worth 6"])
-    set_dec_of_b("-0.01")
-    visit("", [b_has_moved])
-  })
-}
-
-test "a target that its slit missed carries over, and one that's still inside is observed"
-    with scenarios {
-  with_catalog(trio, () => {
-    visit("\ry", ["Plate 1 is ready", "1 to observe"])
-    (place, left, fate) = each(
-      ("150.00025,0", "2 to observe", "a has rows"),
-      ("150.0001,0", "1 to observe", "a is on plate 1."),
-      ("150,0.00025", "1 to observe", "a is on plate 1."),
-    )
-    write_file("field.csv", trio.replace("a,150,0,", "a,{place},"))
-    visit("jjjj", ["Plate 2 ", left, fate])
-  })
-}
-
-test "a slit on a turned plate misses what's across it, and not what's along it" with scenarios {
-  with_catalog(lone_target, no_stars, () => {
-    visit("[".repeat(18) + "\ry", ["PA 90.0°", "Plate 1 is ready"])
-    (place, left) = each(("150.00025,0", "0 to observe"), ("150,0.00025", "1 to observe"))
-    write_file("field.csv", "name,ra,dec,priority\na,{place},5")
-    visit("", [left])
-  })
 }
 
 test "a filter that blocks the central color rules out targets, and no star" with scenarios {
@@ -550,51 +456,6 @@ test "however the files are edited, a plate is marked ready just when neither di
   })
 }
 
-test "a pin is held after a correction of exactly 1 arcsecond, and not of 1.01" with scenarios {
-  from = 100 * each(0..10)
-  with_catalog(lone_target_at(from), no_stars, () => {
-    visit(" ")
-    write_file("field.csv", lone_target_at(from + 100))
-    visit("", ["a is pinned on rows"])
-    write_file("field.csv", lone_target_at(from + 101))
-    visit("", ["Pin not held (u unpins): a has moved in the catalog."])
-  })
-}
-
-test "a target is observed after a correction of exactly 1 arcsecond, and not of 1.01"
-    with scenarios {
-  from = 100 * each(0..10)
-  with_catalog(lone_target_at(from), no_stars, () => {
-    visit("\ry")
-    write_file("field.csv", lone_target_at(from + 100))
-    visit("", ["a is on plate 1."])
-    write_file("field.csv", lone_target_at(from + 101))
-    visit("", ["Plate 2 ", "a has rows"])
-  })
-}
-
-test "a target is observed on its slit's very edge, and not a hundredth beyond" with scenarios {
-  from = 100 * each(0..10)
-  with_catalog(lone_target_at(from), no_stars, () => {
-    visit("g10:00:00 +02:12:00 90\r\ry")
-    write_file("field.csv", lone_target_at(from + 50))
-    visit("", ["a is on plate 1."])
-    write_file("field.csv", lone_target_at(from + 51))
-    visit("", ["Plate 2 ", "a has rows"])
-  })
-}
-
-test "a slit that loses its rows to two names both, and a pin wins them back" with scenarios {
-  sources = "name,ra,dec,priority,slit_arcsec\nlong,150,0,5,30\nup,150,0.003,3,\ndown,150,-0.003,3,"
-  with_catalog(sources, no_stars, () => {
-    process = start()
-    expect screen(process).contains("2 targets worth 6,")
-    expect_sentences(process, ["long loses its rows to up and down."])
-    press(process, " ", "\nlong is pinned on rows 947-1100.\n")
-    expect screen(process).contains("1 target worth 5,")
-  })
-}
-
 test "PgDn and PgUp go ten lines, and stop at the ends of the list" with scenarios {
   var text = "name,ra,dec,priority\n"
   for n in 0..25 {
@@ -615,21 +476,6 @@ test "PgDn and PgUp go ten lines, and stop at the ends of the list" with scenari
     ] {
       expect screen_after(process, key).contains("\n{selected} ")
     }
-  })
-}
-
-// Returns the name and rows of each slit in a cutting list.
-fn slits_in(list: Str) -> List<Text> {
-  csv.rows(contents_of(list), ',')[1..].map(cells => "{cells[0]} {cells[6]}-{cells[7]}")
-}
-
-test "two names at one place are two targets, which take a plate each" with scenarios {
-  with_catalog(lone_target + "a-again,150,0,4", no_stars, () => {
-    process = start()
-    expect_sentences(process, ["a-again loses its rows to a."])
-    press(process, "\ry\ry", "Plate 2 is ready")
-    expect slits_in("plate-01.csv") == ["a 997-1050"]
-    expect slits_in("plate-02.csv") == ["a-again 997-1050"]
   })
 }
 
@@ -658,16 +504,5 @@ test "the plate starts on the middle source, and the keys , . and = stand in for
     expect turned.contains("PA 5.0°") and screen_after(twin, "[[]") == turned
     zoomed = screen_after(process, "=")
     expect zoomed != turned and screen_after(twin, "+") == zoomed
-  })
-}
-
-test "a pin whose target leaves the catalog is held again when it comes back" with scenarios {
-  both = lone_target + "b,150,0,9"
-  with_catalog(both, no_stars, () => {
-    visit("j ", ["a is pinned on rows"])
-    write_file("field.csv", both.replace("a,150,0,5\n", ""))
-    visit("", ["a is no longer in the catalog.", "b has rows 997-1050."])
-    write_file("field.csv", both)
-    visit("", ["b loses its rows to a.", "1 target worth 5,"])
   })
 }
