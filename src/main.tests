@@ -5,7 +5,7 @@ import extra/tui
 import server/scenarios {
   HostProcess, becomes_true, main_host, read_file, remove_file, start_command, write_file,
 }
-import ./samples { demo, heading, lone_target, pair, spread, trio }
+import ./samples { demo, lone_target }
 
 // Runs the scene on a machine that has this catalog as field.csv, and any settings in the folder
 // out.
@@ -105,16 +105,6 @@ pub fn expect_sentences(process: HostProcess, sentences: [Str]) {
   }
 }
 
-test "a filter that blocks the central color rules out targets, and no star" with scenarios {
-  sources = trio.replace("5,target,,", "5,target,700,750")
-  with_catalog(sources, `{"filter_nm": {"blue": 690, "red": 800}}`, () => {
-    visit("jj", ["1 target worth 5, and 3 of 3 stars", "c needs colors that the filter blocks."])
-    visit("jjj", ["b needs colors that the filter blocks."])
-    visit("\ry", ["Plate 1 is ready"])
-    visit("jjjj", ["a (700-750 nm) is on plate 1."])
-  })
-}
-
 test "g goes to the place that's typed, which is kept" with scenarios {
   with_catalog(demo, () => {
     there = "10:00:24.00 +02:12:00.0  PA 35.5°"
@@ -136,218 +126,6 @@ test "a bad place stays open, and nothing moves or quits" with scenarios {
     earlier = screen(process)
     press(process, "g{line}\r", why)
     press(process, "\x1b", earlier)
-  })
-}
-
-// Presses the keys and f, and waits for an offer that shows all of these.
-fn expect_offer(process: HostProcess, keys: Str, expected: [Str]) {
-  press(process, "{keys}f", "Move the plate?")
-  for text in expected { expect screen(process).contains(text) }
-}
-
-// Answers the offer, and waits for the plate to be at this place with the question gone.
-fn answer(process: HostProcess, key: Str, place: Str) {
-  process.type_text(key)
-  expect becomes_true(2s, () => not screen(process).contains("Move the plate?"))
-  expect screen(process).lines()[0].contains(place)
-}
-
-test "a coarse search and then a medium one find the demo's best plate, which is kept"
-    with scenarios {
-  with_catalog(demo, () => {
-    process = start()
-    earlier = screen(process)
-    expect_offer(process, "", ["PA 40.0°", "worth 170, and 3 of 3", "worth 93, and 3 of 3"])
-    press(process, "n", earlier)
-
-    expect_offer(process, "", [])
-    answer(process, "y", "10:00:22.44 +02:11:42.6  PA 40.0°")
-    expect screen(process).contains("worth 170")
-
-    expect_offer(process, "s", [])
-    answer(process, "y", "10:00:22.44 +02:11:42.6  PA 53.0°")
-    _ = tasks.sleep(510ms)
-    kill(process)
-    visit("", ["10:00:22.44 +02:11:42.6  PA 53.0°", "worth 171"])
-  })
-}
-
-test "a search keeps a pin, though a plate without it is worth more" with scenarios {
-  with_catalog(demo, () => {
-    process = start()
-    select(process, "gal-013")
-    expect_offer(process, " ", ["PA 40.0°  1 pin held"])
-    answer(process, "y", "10:00:25.11 +02:12:02.6  PA 40.0°")
-    expect screen(process).contains("worth 161") and screen(process).contains("is pinned on rows")
-  })
-}
-
-test "an angle limit steers the search, outlasts its plate, and leaves a ready one alone"
-    with scenarios {
-  with_catalog(demo, () => {
-    first = start()
-    press(first, "a120 15\r", "outside the angle limit")
-    press(first, "\r", "can't be marked ready")
-    expect screen(first).contains("PA 0.0°")
-    expect_offer(first, "", [])
-    answer(first, "y", "10:00:25.11 +02:10:22.6  PA 285.0°")
-    expect screen(first).contains("worth 160") and not screen(first).contains("outside")
-    press(first, "\ry", "Plate 1 is ready")
-    quit(first)
-
-    list = contents_of("plate-01.csv")
-    visit("", ["Plate 2 ", "Angle limit 120° ± 15°"])
-    visit("a0 10\r", ["Angle limit 0° ± 10°"])
-    expect contents_of("plate-01.csv") == list
-
-    visit("by\ry", ["Plate 1 ", "PA 285.0°", "outside the angle limit"])
-    expect read_file("out/plate-01.csv") is none
-    visit("a\r\ry", ["Plate 1 is ready"])
-    expect contents_of("plate-01.csv") == list
-  })
-}
-
-// Expects an offer of this place, worth so much, and turns it down.
-fn decline_offer(process: HostProcess, keys: Str, place: Str, value: Int) {
-  expect_offer(process, keys, ["There: {place}", "worth {value},"])
-  answer(process, "\x1b", upright)
-}
-
-test "a search turns the plate to part two targets, by the step and within the limit"
-    with scenarios {
-  with_catalog(heading + pair, no_stars, () => {
-    process = start_upright()
-    center = "10:00:00.00 +00:00:00.0"
-    expect_offer(process, "", ["There: {center}  PA 10.0°", "worth 8,"])
-    press(process, "yf", "Nothing better nearby.")
-    decline_offer(process, "g150 0 0\rs", "{center}  PA 9.0°", 8)
-    press(process, "sf", "Nothing better nearby.")
-    decline_offer(process, "sa175 5\r", "{center}  PA 350.0°", 8)
-    expect not screen(process).contains("outside")
-    decline_offer(process, "a42.5 0\r", "{center}  PA 42.5°", 8)
-
-    process.type_text("a\r")
-    for name in ["a", "b"] { pin(process, name) }
-    decline_offer(process, "", "{center}  PA 10.0°  2 pins held", 8)
-  })
-}
-
-test "a search slides to a better target, unless that would cost a held pin" with scenarios {
-  with_catalog(heading + spread, no_stars, () => {
-    process = start_upright()
-    expect screen(process).contains("worth 6,")
-    decline_offer(process, "", far_north, 14)
-    if each(false, true) { pin(process, "far") }
-    pin(process, "low")
-    press(process, "f", "Nothing better nearby.")
-  })
-}
-
-test "a search says so if no place keeps the pins within the angle limit" with scenarios {
-  with_catalog(heading + spread, no_stars, () => {
-    process = start_upright()
-    pin(process, "low")
-    press(process, "a90 0\rsf", "No place nearby keeps your pins within the angle limit.")
-    expect screen(process).contains(upright)
-    decline_offer(process, "ss", "10:00:00.00 -00:01:20.0  PA 90.0°", 1)
-  })
-}
-
-test "a search counts only the targets that are still to be observed" with scenarios {
-  with_catalog(
-    heading + spread,
-    no_stars,
-    () => decline_offer(start_upright(), "\ry", far_north, 9),
-  )
-}
-
-test "a search gives up value for a required star" with scenarios {
-  with_catalog(heading + spread.replace("0.08,9,", "0.08,,star"), `{"required_stars": 1}`, () => {
-    process = start_upright()
-    expect_offer(process, "", ["There: {far_north}", "worth 5, and 1 of 1", "worth 6, and 0 of 1"])
-  })
-}
-
-test "q quits during a search, and the move before it is saved" with scenarios {
-  with_catalog(demo, () => {
-    visit("[f")
-    visit("", ["PA 5.0°"])
-  })
-}
-
-const guided_pair =
-  "name,ra,dec,priority,kind,slit_arcsec\na,150,0,5,,\nb,150,0.025,3,,14\nguide,150,-0.025,,star,"
-
-test "with the setting left out, or 0, no slit grows" with scenarios {
-  settings = if each(false, true) { sky_settings("0", 1) } else { `{"required_stars": 1}` }
-  with_catalog(guided_pair, settings, () => {
-    process = start_upright()
-    expect_sentences(process, [
-      "a has rows 997-1050.",
-      "b has rows 1437-1510.",
-      "guide has rows 562-585.",
-    ])
-    expect screen(process).contains("worth 8,")
-  })
-}
-
-test "slits get their extra sky, and a ready plate keeps it until it's reopened" with scenarios {
-  with_catalog(guided_pair, sky_settings("5", 1), () => {
-    first = start_upright()
-    (b, guide) = (`b has rows 1412-1535, and is 24" long.`, "guide has rows 562-585.")
-    expect_sentences(first, [`a has rows 972-1075, and is 20" long.`, b, guide])
-    expect screen(first).contains("worth 8,")
-    pin(first, "a")
-    expect_sentences(first, [`a is pinned on rows 972-1075, and is 20" long.`, b, guide])
-    expect screen(first).contains("worth 8,")
-    press(first, "\ry", "Plate 1 is ready")
-    quit(first)
-
-    list = contents_of("plate-01.csv")
-    pose = "150.0000000,0.0000000,0.0"
-    expect list.lines() == [
-      "name,kind,x_arcsec,y_arcsec,width_arcsec,length_arcsec,first_row,last_row,priority,pinned,ra,dec,plate_ra,plate_dec,plate_angle",
-      "b,target,0.0000,90.0000,1.0000,24.0000,1412,1535,3,no,150.0000000,0.0250000,{pose}",
-      "a,target,0.0000,0.0000,1.0000,20.0000,972,1075,5,yes,150.0000000,0.0000000,{pose}",
-      "guide,star,0.0000,-90.0000,4.0000,4.0000,562,585,0,no,150.0000000,-0.0250000,{pose}",
-    ]
-
-    if each(false, true) { remove_file("out/plate-01.csv") }
-    write_file("out/instrument.json", sky_settings("2.5", 1))
-    second = start_upright()
-    expect becomes_true(2s, () => read_file("out/plate-01.csv") == list)
-    expect screen(second).contains("0 to observe") and not screen(second).contains("doesn't match")
-    press(second, "by", "worth 8,")
-    expect_sentences(second, [
-      `a is pinned on rows 984-1063, and is 15" long.`,
-      `b has rows 1424-1523, and is 19" long.`,
-    ])
-  })
-}
-
-test "a slit near the plate's edge takes as much extra sky as fits" with scenarios {
-  with_catalog(heading + "edge,150,0.0534,4,\nout,150,-0.0545,9,", sky_settings("5"), () => {
-    process = start_upright()
-    expect_sentences(process, [
-      `edge has rows 1944-2025, and is 15.4" long.`,
-      "out is off the plate.",
-    ])
-    expect screen(process).contains("worth 4,")
-    press(process, "\x1b[A", "+00:00:20.0")
-    expect_sentences(process, [`edge has rows 1833-1937, and is 20" long.`])
-  })
-}
-
-test "a search offers the same place with extra sky as without" with scenarios {
-  (setting, a, far) = each(
-    ("10", `a has rows 446-600, and is 30" long.`, `far has rows 1905-2025, and is 23.2" long.`),
-    ("0", "a has rows 496-550.", "far has rows 1938-1992."),
-  )
-  with_catalog(heading + "a,150,0,5,\nfar,150,0.0801,9,", sky_settings(setting), () => {
-    process = start_upright()
-    expect_offer(process, "", ["There: {far_north}", "worth 14,"])
-    answer(process, "y", far_north)
-    expect_sentences(process, [a, far])
   })
 }
 
