@@ -50,7 +50,7 @@ for stop in [signal.SIGHUP, signal.SIGTERM]:
         hold(run, "[" * 90, 30)
         expect_prompt_pin(run, stop.name, 90)
         run.child.send_signal(stop)
-        run.wait_until(lambda: run.child.poll() is not None, 5)
+        run.wait_for_end(5)
         assert saved(stop.name) == (90, 1)
 
 

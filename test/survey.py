@@ -6,11 +6,12 @@ this script's own, so that a mistake in the program's geometry can't hide behind
 done for the usual instrument, for one that differs from it in every setting, for a red filter, and
 for the most extra sky.
 """
-import csv, fcntl, json, math, os, pty, random, select, struct, subprocess, sys, termios, time
+import csv, math, os, random, sys, time
 from types import SimpleNamespace
+from terminal import Run, make_folder
 
 COUNT = int(sys.argv[1]) if len(sys.argv) > 1 else 100_000
-MOVES = [b"", b"[[[\x1b[A\x1b[D", b"s]]]]]]]\x1b[C\x1b[B", b"s[\x1b[B"]
+MOVES = ["", "[[[\x1b[A\x1b[D", "s]]]]]]]\x1b[C\x1b[B", "s[\x1b[B"]
 
 USUAL = SimpleNamespace(
     plate_width_arcsec=240, plate_height_arcsec=400, slit_width_arcsec=1, slit_length_arcsec=10,
@@ -56,29 +57,12 @@ def write_catalog():
 
 
 def design_plates(folder):
-    terminal, child_side = pty.openpty()
-    fcntl.ioctl(terminal, termios.TIOCSWINSZ, struct.pack("4H", 40, 120, 0, 0))
-    command = [os.environ["PROGRAM"], "field.csv", folder]
-    child = subprocess.Popen(command, stdin=child_side, stdout=child_side, stderr=child_side)
-    shown = bytearray()
-
-    def wait_until(condition):
-        deadline = time.monotonic() + 60
-        while not condition():
-            assert time.monotonic() < deadline, bytes(shown[-2000:])
-            if select.select([terminal], [], [], 0.01)[0]:
-                shown.extend(os.read(terminal, 65536))
-
-    try:
-        wait_until(lambda: b"Targets" in shown)
+    with Run("field.csv", folder, columns=120, rows=40) as run:
+        run.press("", "Targets", 60)
         for number, keys in enumerate(MOVES, 1):
-            os.write(terminal, keys + b"\ry")
-            wait_until(lambda: os.path.exists(f"{folder}/plate-{number:02}.csv"))
-        os.write(terminal, b"q")
-        wait_until(lambda: child.poll() is not None)
-        assert child.returncode == 0
-    finally:
-        child.kill()
+            run.press(keys + "\ry")
+            run.wait_until(lambda: os.path.exists(f"{folder}/plate-{number:02}.csv"), 60)
+        run.quit(60)
 
 
 def place_on_plate(source, plate):
@@ -164,9 +148,7 @@ def check_plate(device, folder, number, waiting):
 
 catalog = write_catalog()
 for device, folder in [(OTHER, "other"), (RED, "red"), (ROOMY, "roomy")]:
-    os.mkdir(folder)
-    with open(f"{folder}/instrument.json", "w") as file:
-        json.dump(vars(device), file)
+    make_folder(folder, **vars(device))
 
 for device, folder in [(USUAL, "usual"), (OTHER, "other"), (RED, "red"), (ROOMY, "roomy")]:
     started = time.monotonic()

@@ -47,6 +47,15 @@ class Run:
         os.write(self.terminal, keys.encode())
         self.wait_until(lambda: expected in self.screen(), limit)
 
+    def quit(self, limit=10):
+        """Presses q, and gives the program so many seconds to end cleanly."""
+        self.press("q")
+        self.wait_for_end(limit)
+        assert self.child.returncode == 0, f"it ended with {self.child.returncode}"
+
+    def wait_for_end(self, limit):
+        self.wait_until(lambda: self.child.poll() is not None, limit)
+
     def wait_until(self, condition, limit):
         deadline = time.monotonic() + limit
         while not condition():
