@@ -3,7 +3,7 @@
 import ./catalog { Catalog, Source }
 import ./instrument { Instrument, StarCount }
 import ./optics { Obstacle, Slit, can_be_cut, is_bare, stands_in_way }
-import ./picker { Stripe, are_apart, beats, share_a_row, stars_in, value_of }
+import ./picker { Stripe, are_apart, beats, share_a_row, stars_in, takes_any_row, value_of }
 import ./projection { Offset, Plane, Pose }
 
 // A source that's behind the plate, and where.
@@ -235,8 +235,8 @@ fn open_stripes(
   for index, sighting in sightings {
     source = sighting.source
     if moved.has(source.name) or observed.has(source.name) { continue }
-    (first_row, end_row) = optics.rows_for(device, source, sighting.at) catch _ { continue }
-    if not held.any(other => first_row < other.end_row and other.first_row < end_row) {
+    (first_row, end_row) = optics.rows_if_cuttable(device, source, sighting.at) catch _ { continue }
+    if not held.any(other => takes_any_row(other, first_row, end_row)) {
       open.push(Stripe { index, first_row, end_row, kind: source.kind, priority: source.priority })
     }
   }

@@ -73,12 +73,13 @@ pub fn cut(device: Instrument, source: Source, at: Offset) -> Slit {
     }
   }
 
-  (first_row, end_row) = rows_for(device, source, at)
+  (first_row, end_row) = rows_if_cuttable(device, source, at)
   Slit { source, at, first_row, end_row }
 }
 
-// Returns just that slit's first and end rows, without copying its source.
-pub fn rows_for(device: Instrument, source: Source, at: Offset) -> (Size, Size) {
+// Judges whether a source can have a slit here, by the plate, the detector and the filter. Returns
+// the slit's first and end rows, or fails with the obstacle. Unlike `cut`, it copies no source.
+pub fn rows_if_cuttable(device: Instrument, source: Source, at: Offset) -> (Size, Size) {
   claim succeeds == can_be_cut(device, source, at)
   claim if succeeds {
     result.0 < result.1
@@ -128,7 +129,7 @@ pub fn lengthen(device: Instrument, slit: Slit) -> Slit? {
 
 // Returns the first and end rows for a slit of this length, or fails if its ends don't fit.
 fn stripe_rows(device: Instrument, at: Offset, length: Arcseconds) -> (Size, Size) {
-  y = 2 * at.y.units  // doubled, as in `rows_for`
+  y = 2 * at.y.units  // doubled, as in `rows_if_cuttable`
   if y.abs() + length.units > device.plate_height_arcsec.units { fail Obstacle.off_plate }
 
   scale = device.arcsec_per_pixel.units

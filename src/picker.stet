@@ -19,7 +19,12 @@ data Score { stars: Int, value: Int }
 pub fn share_a_row(a: Slit, b: Slit) -> Bool {
   claim result == (max(a.first_row, b.first_row) < min(a.end_row, b.end_row))
 
-  a.first_row < b.end_row and b.first_row < a.end_row
+  takes_any_row(a, b.first_row, b.end_row)
+}
+
+// Whether the slit has any of the rows from `first_row` up to, but not including, `end_row`.
+pub fn takes_any_row(slit: Slit, first_row: Size, end_row: Size) -> Bool {
+  first_row < slit.end_row and slit.first_row < end_row
 }
 
 pub spec fn are_apart(slits: [Slit]) -> Bool {

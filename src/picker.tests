@@ -28,18 +28,18 @@ test "the stars that cost least are taken, and no more than are wanted" {
 type Small = Int where 0 <= it <= 12
 type Few = List<(Small, Small, Small, Bool)> where it.size <= 9
 
-// Returns none if two of the slits light one row.
-fn marks(slits: [Stripe], wanted: Int) -> (Int, Int)? {
+// Returns the wanted stars and the value, or none if two of the stripes light one row.
+fn score_if_apart(stripes: [Stripe], wanted: Int) -> (Int, Int)? {
   var lit = Set<Int>()
-  for slit in slits {
-    for row in slit.first_row..slit.end_row {
+  for each in stripes {
+    for row in each.first_row..each.end_row {
       if lit.has(row) { return none }
       lit.add(row)
     }
   }
 
-  stars = slits.count(slit => slit.kind is :star)
-  (min(stars, wanted), slits.sum(slit => Int(slit.priority)))
+  stars = stripes.count(each => each.kind is :star)
+  (min(stars, wanted), stripes.sum(each => Int(each.priority)))
 }
 
 test "it scores as well as trying every subset" (drawn: Few, wanted: Small) {
@@ -50,12 +50,12 @@ test "it scores as well as trying every subset" (drawn: Few, wanted: Small) {
   var highest = (0, 0)
   for bits in 0..(1 << offered.size) {
     var subset = List<Stripe>()
-    for i, slit in offered {
-      if ((bits >> i) & 1) == 1 { subset.push(slit) }
+    for i, each in offered {
+      if ((bits >> i) & 1) == 1 { subset.push(each) }
     }
 
-    if marks(subset, wanted) is some(score) and score > highest { highest = score }
+    if score_if_apart(subset, wanted) is some(score) and score > highest { highest = score }
   }
 
-  expect marks(pick(offered, wanted), wanted) == highest
+  expect score_if_apart(pick(offered, wanted), wanted) == highest
 }

@@ -8,12 +8,18 @@ import ./picker { stars_in, value_of }
 import ./projection { Pose, Step }
 import ./survey { Survey }
 
+// How many steps a search goes each way.
+const max_slide = 6
+const max_turn = 36
+
+const slide_count = 2 * max_slide + 1
+const turn_count = 2 * max_turn + 1
+pub const place_count = slide_count * slide_count * turn_count
+
 // A way to get to a place, in steps. The turn is counterclockwise.
 data Move { west: Slide, north: Slide, turn: Turn }
-type Slide = Int where -6 <= it <= 6
-type Turn = Int where -36 <= it <= 36
-
-pub const place_count = 13 * 13 * 73
+type Slide = Int where -max_slide <= it <= max_slide
+type Turn = Int where -max_turn <= it <= max_turn
 
 // A place, with the plate that she'd get there.
 pub data Offer { pose: Pose, design: Layout }
@@ -90,7 +96,12 @@ fn nth_move(index: Size) -> Move {
   require index < place_count
   claim every move: Move { (index_of(move) == index) == (move == result) }
 
-  Move { west: index / 73 / 13 - 6, north: index / 73 % 13 - 6, turn: index % 73 - 36 }
+  center = index / turn_count
+  Move {
+    west: center / slide_count - max_slide,
+    north: center % slide_count - max_slide,
+    turn: index % turn_count - max_turn,
+  }
 }
 
 fn destination(work: Survey, step: Step, move: Move) -> Pose {
@@ -109,7 +120,7 @@ fn destination(work: Survey, step: Step, move: Move) -> Pose {
 // longer than it looks on the plate or the chart, and the extra arcsecond covers any rounding.
 fn within_reach(start: Bench, step: Step) -> Catalog {
   to_corner = start.device.plate_diagonal() / 2.0
-  longest_slide = step.arcseconds * (6.0).hypot(6.0)
+  longest_slide = step.arcseconds * F64(max_slide).hypot(F64(max_slide))
   start.catalog.near(start.survey.pose.center, to_corner + longest_slide + 1.0)
 }
 
@@ -139,6 +150,7 @@ fn Candidate.rank(self) -> ((Int, Int, Int), (Int, Int, Int, Int, Int)) {
 
 // The rules, stated apart from the code above.
 
+// It has the grid's size in numbers of its own, so that a slip in the constants fails the proof.
 spec fn index_of(move: Move) -> Int {
   ((move.west + 6) * 13 + move.north + 6) * 73 + move.turn + 36
 }
