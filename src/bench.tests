@@ -1,11 +1,12 @@
 import json
+import ./catalog_csv
 import ./projection { Tenths }
 import ./samples { field, middle, names_in }
 import ./sky { Degrees, Position }
 import ./units { Band }
 
 test "an observed target isn't cut again, however many others are pinned" {
-  var work = Bench.new(Catalog.parse(field), Instrument {}, Survey.new(middle))
+  var work = Bench.new(catalog_csv.parse(field), Instrument {}, Survey.new(middle))
   work.mark_ready()
   for star in ["s1", "s2", "s3"] {
     work.toggle_pin(star)
@@ -222,7 +223,7 @@ fn Model.catalog(self) -> Catalog {
     text.add(if sort is :long { "14\n" } else { "\n" })
   }
 
-  Catalog.parse(text)
+  catalog_csv.parse(text)
 }
 
 fn Spot.position(self) -> Position {

@@ -1,4 +1,4 @@
-import ./catalog { Catalog }
+import ./catalog_csv
 import ./samples { field, middle }
 import ./survey { Survey }
 import ./projection
@@ -10,7 +10,7 @@ fn drawn(state: App) -> Frame {
 }
 
 test "each stripe is at its slit's height, beside its mark" {
-  var state = App.new(Catalog.parse(field), Instrument {}, Survey.new(middle))
+  var state = App.new(catalog_csv.parse(field), Instrument {}, Survey.new(middle))
   state.toggle_pin()
   expect drawn(state).text().lines()[5..11].map(line => line.trim_end()) == [
     "▸◆▀▀▀▀▀▀▀▀▀▀",
@@ -23,7 +23,7 @@ test "each stripe is at its slit's height, beside its mark" {
 }
 
 test "a stripe runs from blue to red, and is dim where it isn't needed" {
-  source = Catalog.parse(field).sources[0]
+  source = catalog_csv.parse(field).sources[0]
   slit = optics.cut(Instrument {}, source, projection.Offset { x: 0, y: 0 })
   expect color_at(Instrument {}, slit, 0, 100) is none
   expect color_at(Instrument {}, slit, 10, 100) is some(:rgb(_, _, blue)) and blue < 100

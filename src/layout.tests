@@ -1,3 +1,4 @@
+import ./catalog_csv
 import ./projection { Coordinate }
 import ./samples
 import ./sky { Position }
@@ -72,7 +73,7 @@ test "a pin is held just when it's clear of the earlier ones that are" (heights:
 
 // The plate reaches 120 arcseconds to each side, and 200 to each end.
 test "every source behind the plate is sighted, out to its edges, and no other" {
-  sources = Catalog.parse("""
+  sources = catalog_csv.parse("""
     name,ra,dec,priority
     east,150.0333333,0,1
     past east,150.0333334,0,1

@@ -11,6 +11,7 @@ import extra/term_ui as ui
 import ./app { App }
 import ./archive { Archive }
 import ./catalog { Catalog }
+import ./catalog_csv
 import ./instrument { Instrument }
 import ./originals { Original, Originals }
 import ./pacing { Autosave, PacedApp }
@@ -37,7 +38,7 @@ const time_to_stop = 5s
 
 fn load_catalog(path: Path) -> (Catalog, Original) {
   file = Original.read(path) catch e { fail Failure { message: "{e.unquoted()}" } }
-  sources = Catalog.parse(file.contents) catch e {
+  sources = catalog_csv.parse(file.contents) catch e {
     fail Failure { message: "{path.display()}: {e.message}" }
   }
 

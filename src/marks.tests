@@ -1,11 +1,12 @@
 import ./catalog { Priority }
+import ./catalog_csv
 
 // Returns the mark of each target, in a catalog with so many stars besides.
 fn marks_for(priorities: [Priority], stars: Int) -> List<Mark> {
   var text = "name,ra,dec,priority,kind\n"
   for i in 0..stars { text.add("s{i},150,0,,star\n") }
   for i, priority in priorities { text.add("g{i},150,0,{priority},\n") }
-  sources = Catalog.parse(text)
+  sources = catalog_csv.parse(text)
   sources.sources[stars..].map(source => Mark.without_slit(sources, source))
 }
 

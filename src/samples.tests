@@ -1,5 +1,5 @@
 // Small fields for the tests to share. On the equator, 0.01 degrees is 36 arcseconds.
-import ./catalog { Catalog }
+import ./catalog_csv
 import ./growth
 import ./instrument { Instrument }
 import ./layout { Layout }
@@ -52,7 +52,7 @@ pub const demo: [u8] = embed "../demo/cluster.csv"
 pub const middle = Pose { center: Position { ra: 150, dec: 0 } }
 
 pub fn design_for(work: Survey, text: Str = field, device: Instrument = Instrument {}) -> Layout {
-  sources = Catalog.parse(text)
+  sources = catalog_csv.parse(text)
   sightings = layout.sight(device, sources, work.pose)
   moved = survey.moved_names(work.pins, sources)
   Layout.arrange(device, sightings, work.pin_names(), moved, work.observed(sources))
@@ -64,7 +64,7 @@ pub fn mark_ready(edit work: Survey, text: Str = field, device: Instrument = Ins
 }
 
 pub fn toggle_pin(edit work: Survey, name: Str, text: Str = field) {
-  work.toggle_pin(name, Catalog.parse(text))
+  work.toggle_pin(name, catalog_csv.parse(text))
 }
 
 pub fn names_in(design: Layout) -> Text {

@@ -1,4 +1,5 @@
 import ./angle_limit { AngleLimit }
+import ./catalog_csv
 import ./instrument { Instrument }
 import ./layout
 import ./projection { Plane, Tenths }
@@ -9,7 +10,7 @@ import ./units { Arcseconds, Length }
 const starless = Instrument { required_stars: 0 }
 
 fn bench_with(sources: Str, pins: [Str] = [], device: Instrument = starless) -> Bench {
-  parsed = Catalog.parse(heading + sources)
+  parsed = catalog_csv.parse(heading + sources)
   var work = Bench.new(parsed, device, Survey.new(middle))
   for pin in pins { work.toggle_pin(pin) }
   work
@@ -93,7 +94,7 @@ test "an observed target adds nothing, and a required star comes before value" {
 test "extra sky changes neither where the demo's search leads nor what's picked there" {
   set_time_limit(120s)
   offers = [Instrument {}, Instrument { extra_sky_arcsec: 60 }].map(device => {
-    sources = Catalog.parse(samples.demo)
+    sources = catalog_csv.parse(samples.demo)
     start = Survey.new(Pose { center: sources.most_central().position })
     :offer(offer) =
       outcome_from(Bench.new(sources, device, start), :coarse) else panic("it has an offer")

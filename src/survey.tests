@@ -1,10 +1,11 @@
 import random
+import ./catalog_csv
 import ./samples { design_for, field, mark_ready, middle, names_in, toggle_pin, with_plates }
 
 test "the targets that were left out carry over, and the stars are used again" {
   expect names_in(design_for(with_plates(0))) == "best north s1 s2 s3"
   expect names_in(design_for(with_plates(1))) == "rival s1 s2 s3"
-  expect with_plates(2).observed(Catalog.parse(field))
+  expect with_plates(2).observed(catalog_csv.parse(field))
     == Map.of_pairs([("best", 1), ("north", 1), ("rival", 2)])
   expect with_plates(3) fails :no_targets
 }
@@ -50,7 +51,7 @@ test "a slit counts for a target of its name within 1 arcsecond, and for nothing
     ("best,150,0,9,,", "best,150,0,9,star,", false),
     ("best,", "renamed,", false),
   )
-  observed = with_plates(1).observed(Catalog.parse(field.replace(from, to)))
+  observed = with_plates(1).observed(catalog_csv.parse(field.replace(from, to)))
   expect observed.keys().sorted().join(" ") == if is_observed { "best north" } else { "north" }
 }
 
@@ -71,7 +72,7 @@ test "a slit's edge is inside it, and its size is the one that was cut" {
     ("150.01,0.0102003", false),
     ("150.01,0.0097997", false),
   )
-  sources = Catalog.parse(heading + "a,{place},1,{each("1.44", "0.1", "")}")
+  sources = catalog_csv.parse(heading + "a,{place},1,{each("1.44", "0.1", "")}")
   expect work.observed(sources).has("a") == is_observed
 }
 
@@ -82,11 +83,11 @@ test "a slit's extra sky is inside it" {
   var work = Survey.new(middle)
   mark_ready(edit work, heading + "a,150,0,1,0.84", device)
   (dec, is_observed) = each(("0.0002", true), ("-0.0002", true), ("0.0002003", false))
-  expect work.observed(Catalog.parse(heading + "a,150,{dec},1,0.84")).has("a") == is_observed
+  expect work.observed(catalog_csv.parse(heading + "a,150,{dec},1,0.84")).has("a") == is_observed
 }
 
 test "a star's box doesn't count as observing it, if it later becomes a target" {
-  sources = Catalog.parse(field.replace("s1,150,0.01,,star", "s1,150,0.01,5,target"))
+  sources = catalog_csv.parse(field.replace("s1,150,0.01,,star", "s1,150,0.01,5,target"))
   expect not with_plates(1).observed(sources).has("s1")
 }
 
@@ -176,7 +177,7 @@ test "anywhere on the sky and in any direction, 1 arcsecond is within it and 1.0
     (ra, dec) = (F64(near.ra) + rng.float() / 1000.0, F64(near.dec) * (1.0 - rng.float() / 1e6))
     bearing = 360.0 * rng.float()
     first = catalog_with_target(ra, dec, bearing, 0.0, 0.0)
-    var pinned = Survey.new(Pose { center: Catalog.parse(first).sources[0].position })
+    var pinned = Survey.new(Pose { center: catalog_csv.parse(first).sources[0].position })
     toggle_pin(edit pinned, "a", first)
     var ready = copy pinned
     mark_ready(edit ready, first, Instrument { slit_width_arcsec: 3, required_stars: 0 })
@@ -184,7 +185,7 @@ test "anywhere on the sky and in any direction, 1 arcsecond is within it and 1.0
     for (step, is_within) in [(0.99, true), (1.0, true), (1.01, false)] {
       corrected = catalog_with_target(ra, dec, bearing, 0.0, step)
       expect design_for(pinned, corrected).holds("a") == is_within
-      expect ready.observed(Catalog.parse(corrected)).has("a") == is_within
+      expect ready.observed(catalog_csv.parse(corrected)).has("a") == is_within
     }
   }
 }
@@ -208,7 +209,7 @@ test "on any plate anywhere, a slit's sides, ends and corners are inside it, and
     mark_ready(edit work, catalog_with_target(ra, dec, angle, x, y), device)
     for (beyond, is_inside) in [(-0.01, true), (0.0, true), (0.01, false)] {
       (to_x, to_y) = (x + F64(across) * (0.35 + beyond), y + F64(along) * (0.6 + beyond))
-      corrected = Catalog.parse(catalog_with_target(ra, dec, angle, to_x, to_y))
+      corrected = catalog_csv.parse(catalog_with_target(ra, dec, angle, to_x, to_y))
       expect work.observed(corrected).has("a") == is_inside
     }
   }
