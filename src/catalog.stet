@@ -34,43 +34,6 @@ pub type Catalog {
     identical(@directions[index], Direction.toward(source.position))
   }
 
-// Returns the sources within so many arcseconds of a place. The first is kept wherever it is, since
-// a catalog is never empty.
-//
-// They're put in strips across the sky, so that those behind a plate come in long runs. Finding
-// them is then three times as quick, because the processor seldom guesses wrong.
-pub fn Catalog.near(self, center: Position, arcseconds: F64) -> Catalog {
-  middle = Direction.toward(center)
-  var kept = List<Size>()
-  for index, direction in @directions {
-    invariant every each in kept { each < index and kept.count(other => other == each) == 1 }
-
-    if index == 0 or direction.distance_to(middle) <= arcseconds { kept.push(index) }
-  }
-
-  kept.sort_by(index => place_in_strips(@sources[index].position))
-  prove every each in kept {
-    each < @sources.size and kept.count(other => other == each) == 1
-  }
-
-  prove every i in 0..kept.size {
-    every j in 0..i { kept[i] != kept[j] }
-  }
-
-  var sources = List<Source>(), index_by_name = Map<Text, Size>()
-  for done, index in kept {
-    invariant every later in done..kept.size { not index_by_name.has(@sources[kept[later]].name) }
-
-    index_by_name[@sources[index].name] = sources.size
-    sources.push(@sources[index])
-  }
-
-  Catalog.of(sources, index_by_name)
-}
-
-// A strip is a hundredth of a degree high.
-fn place_in_strips(at: Position) -> (Int, Int) { (at.dec.units / 100_000, at.ra.units) }
-
 // The caller has the index by name already, from making sure that no name is listed twice.
 pub fn Catalog.of(take sources: List<Source>, take index_by_name: Map<Text, Size>) -> Catalog {
   proved require sources.size > 0
@@ -85,6 +48,24 @@ pub fn Catalog.of(take sources: List<Source>, take index_by_name: Map<Text, Size
     List.filled_by(sources.size, index => Size(index)).sorted_by(index => -sources[index].priority)
   target_count = sources.count(source => source.kind is :target)
   Catalog { sources, directions, by_priority, target_count, index_by_name }
+}
+
+// Returns a catalog of just the sources with these indexes, in this order.
+pub fn Catalog.subset(self, kept: [Size]) -> Catalog {
+  proved require kept.size > 0 and every index in kept { index < @sources.size }
+  proved require every i in 0..kept.size {
+    every j in 0..i { kept[i] != kept[j] }
+  }
+
+  var sources = List<Source>(), index_by_name = Map<Text, Size>()
+  for done, index in kept {
+    invariant every later in done..kept.size { not index_by_name.has(@sources[kept[later]].name) }
+
+    index_by_name[@sources[index].name] = sources.size
+    sources.push(@sources[index])
+  }
+
+  Catalog.of(sources, index_by_name)
 }
 
 pub fn Catalog.find(self, name: Str) -> Size? {

@@ -4,6 +4,7 @@ import ./angle_limit { keeps_to }
 import ./bench { Bench }
 import ./catalog { Catalog }
 import ./layout { Layout, is_cut }
+import ./nearby { sources_near }
 import ./picker { stars_in, value_of }
 import ./projection { Pose, Step }
 import ./survey { Survey }
@@ -121,7 +122,7 @@ fn destination(work: Survey, step: Step, move: Move) -> Pose {
 fn within_reach(start: Bench, step: Step) -> Catalog {
   to_corner = start.device.plate_diagonal() / 2.0
   longest_slide = step.arcseconds * F64(max_slide).hypot(F64(max_slide))
-  start.catalog.near(start.survey.pose.center, to_corner + longest_slide + 1.0)
+  sources_near(start.catalog, start.survey.pose.center, to_corner + longest_slide + 1.0)
 }
 
 // Returns none if the place is ruled out, or is no better than the best so far.
