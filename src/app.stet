@@ -2,8 +2,8 @@
 import ./bench { Bench }
 import ./camera { Camera }
 import ./catalog { Catalog, Source }
+import ./edit_check { EditCheck, EditedFile, Loaded }
 import ./instrument { Instrument }
-import ./originals { Input, Originals }
 import ./projection { Plane, Pose, Step }
 import ./search { Offer, Search }
 import ./sky { Position }
@@ -16,7 +16,7 @@ pub type Dialog = help | mark_ready | reopen | set_limit | go_to | searching(Sea
 pub type Notice =
   | marked_ready
   | unready(Unready)
-  | changed(Input)
+  | edited(EditedFile)
   | nothing_to_reopen
   | nothing_better
   | all_ruled_out
@@ -33,25 +33,25 @@ pub type App {
   pub readonly step: Step = :coarse,
   pub readonly dialog: Dialog? = none,
   pub readonly notice: Notice? = none,
-  pub entry: Text = "",  // what's been typed into the open dialog
+  pub entry: Text = "",                   // what's been typed into the open dialog
   pub readonly mistake: Mistake? = none,  // why that was last refused
-  files: Frozen<Originals?>,  // what the catalog and the instrument were read from, if anything
+  check: Frozen<EditCheck>,
 }
 
 // With no saved survey, the plate starts in the middle of the field.
 pub fn App.new(
-  take sources: Catalog,
-  device: Instrument,
+  take sources: Loaded<Catalog>,
+  take device: Loaded<Instrument>,
   take saved: Survey?,
-  take files: Originals? = none,
 ) -> App {
-  claim result.bench.device == device
+  claim result.bench.device == device.value
   claim if saved is some(earlier) { result.bench.survey.carries_on(earlier) }
 
-  work = saved else Survey.new(Pose { center: sources.most_central().position })
+  check = Frozen.of(EditCheck { catalog: sources.snapshot, instrument: device.snapshot })
+  work = saved else Survey.new(Pose { center: sources.value.most_central().position })
   camera = Camera.new(work.pose.center)
-  started = Bench.new(sources, device, work)
-  App { list: Frozen.of(list_order(started)), bench: started, camera, files: Frozen.of(files) }
+  started = Bench.new(sources.value, device.value, work)
+  App { list: Frozen.of(list_order(started)), bench: started, camera, check }
 }
 
 pub fn App.selected(self) -> Size { @list[@line] }
@@ -102,8 +102,8 @@ pub fn App.unpin_broken(edit self) {
 pub fn App.open_help(edit self) { @dialog = :help }
 
 pub fn App.ask_to_mark_ready(edit self) {
-  if @changed_input() is some(input) {
-    @notice = :changed(input)
+  if @check.first_edited() is some(file) {
+    @notice = :edited(file)
   } else if @bench.why_unready() is some(reason) {
     @notice = :unready(reason)
   } else {
@@ -168,14 +168,12 @@ pub fn App.dismiss(edit self) { (@dialog, @notice) = (none, none) }
 
 fn App.ask_for_line(edit self, dialog: Dialog) { (@dialog, @entry, @mistake) = (dialog, "", none) }
 
-fn App.changed_input(self) -> Input? { (try @files.value).first_changed() }
-
 // She may have edited a file while the question was open.
 fn App.mark_ready(edit self) {
-  claim before Bench.mark_ready(_) { last App.changed_input returned none }
+  claim before Bench.mark_ready(_) { last EditCheck.first_edited returned none }
 
-  if @changed_input() is some(input) {
-    @notice = :changed(input)
+  if @check.first_edited() is some(file) {
+    @notice = :edited(file)
     return
   }
 

@@ -8,8 +8,8 @@
 import io
 import json
 import ./cutting_list
+import ./edit_check { Loaded, Snapshot }
 import ./instrument { Instrument }
-import ./originals { Original }
 import ./survey { Plate, Survey }
 
 // Only one Archive may use a folder at a time. See `lock`.
@@ -52,19 +52,19 @@ pub fn Archive.open(folder: Path) -> (Archive, Survey?) {
 
 // The instrument is kept with the survey, so that a later run can't forget to name it. If its file
 // is missing, it's the last ready plate's, or with none, the usual one for the observer to edit.
-pub fn Archive.load_instrument(self, work: Survey?) -> (Instrument, Original) {
+pub fn Archive.load_instrument(self, work: Survey?) -> Loaded<Instrument> {
   path: Path = "{@folder}/instrument.json"
   if not io.exists(path) {
     device = work?.plates.last()?.device else Instrument {}
     io.save_new(path, json.pretty(json.encode(device)) + "\n")
   }
 
-  file = Original.read(path)
-  device = json.decode_strict<Instrument>(file.contents) catch e {
+  snapshot = Snapshot.read(path)
+  device = json.decode_strict<Instrument>(snapshot.contents) catch e {
     fail Refusal.damaged("instrument.json", e)
   }
 
-  (device, file)
+  Loaded { value: device, snapshot }
 }
 
 pub fn Archive.holds(self, work: Survey) -> Bool { @saved is some(saved) and saved == work }

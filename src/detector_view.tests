@@ -1,7 +1,9 @@
+import system { FakeDisk }
 import ./catalog_csv
-import ./samples { field, middle }
-import ./survey { Survey }
 import ./projection
+import ./samples { app_for, field }
+
+with Fs, Disk, FileInfo, FileControl = FakeDisk.new()
 
 fn drawn(state: App) -> Frame {
   var frame = Frame.new((12, 16))
@@ -10,7 +12,7 @@ fn drawn(state: App) -> Frame {
 }
 
 test "each stripe is at its slit's height, beside its mark" {
-  var state = App.new(catalog_csv.parse(field), Instrument {}, Survey.new(middle))
+  var state = app_for(field)
   state.toggle_pin()
   expect drawn(state).text().lines()[5..11].map(line => line.trim_end()) == [
     "▸◆▀▀▀▀▀▀▀▀▀▀",

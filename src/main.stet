@@ -12,14 +12,14 @@ import ./app { App }
 import ./archive { Archive }
 import ./catalog { Catalog }
 import ./catalog_csv
+import ./edit_check { EditCheck, Loaded, Snapshot }
 import ./instrument { Instrument }
-import ./originals { Original, Originals }
 import ./pacing { Autosave, PacedApp }
 import ./survey { Survey }
 import ./view
 
 // Once the folder is open, only `Archive.save` changes it, so its order of writes always holds.
-claim never uses files except [load_catalog, open_folder, Archive.save, Originals.first_changed]
+claim never uses files except [load_catalog, open_folder, Archive.save, EditCheck.first_edited]
 
 // Every plate is marked ready by `App.mark_ready`, which first looks for edits to the files.
 claim never uses Survey.mark_ready except [App.mark_ready]
@@ -31,26 +31,29 @@ Options is cli.Cli { targets as "TARGETS", folder as "FOLDER" }
 
 type Failure { message: Text }
 
+// No other run can use the folder for as long as this holds its lock.
+type OpenFolder { lock: io.Lock, archive: Archive, device: Loaded<Instrument>, saved: Survey? }
+
 type State { app: PacedApp, autosave: Autosave }
 
 // How long the program has to finish after a signal such as SIGTERM.
 const time_to_stop = 5s
 
-fn load_catalog(path: Path) -> (Catalog, Original) {
-  file = Original.read(path) catch e { fail Failure { message: "{e.unquoted()}" } }
-  sources = catalog_csv.parse(file.contents) catch e {
+fn load_catalog(path: Path) -> Loaded<Catalog> {
+  snapshot = Snapshot.read(path) catch e { fail Failure { message: "{e.unquoted()}" } }
+  sources = catalog_csv.parse(snapshot.contents) catch e {
     fail Failure { message: "{path.display()}: {e.message}" }
   }
 
-  (sources, file)
+  Loaded { value: sources, snapshot }
 }
 
-fn open_folder(folder: Path) -> (io.Lock, Archive, Instrument, Original, Survey?) {
+fn open_folder(folder: Path) -> OpenFolder {
   {
     lock = archive.lock(folder)
     (opened, saved) = Archive.open(folder)
-    (device, file) = opened.load_instrument(saved)
-    (lock, opened, device, file, saved)
+    device = opened.load_instrument(saved)
+    OpenFolder { lock, archive: opened, device, saved }
   } catch e {
     message = match e {
       io.Error(problem) => "{problem.unquoted()}"
@@ -98,12 +101,11 @@ fn save_or_print(edit state: State) {
 }
 
 fn run(options: Options) -> ui.Ending {
-  (sources, catalog_file) = load_catalog(options.targets.path())
-  (_lock, opened, device, instrument_file, saved) = open_folder(options.folder.path())
-  files = Originals { catalog: catalog_file, instrument: instrument_file }
+  sources = load_catalog(options.targets.path())
+  folder = open_folder(options.folder.path())
   var state = State {
-    app: PacedApp.new(App.new(sources, device, saved, files)),
-    autosave: Autosave.new(opened),
+    app: PacedApp.new(App.new(sources, folder.device, folder.saved)),
+    autosave: Autosave.new(folder.archive),
   }
 
   ending = run_on_screen(edit state) catch e {

@@ -1,5 +1,9 @@
 // Small fields for the tests to share. On the equator, 0.01 degrees is 36 arcseconds.
+import io
+import json
+import ./app { App }
 import ./catalog_csv
+import ./edit_check { Loaded, Snapshot }
 import ./growth
 import ./instrument { Instrument }
 import ./layout { Layout }
@@ -75,4 +79,19 @@ pub fn with_plates(count: Int) -> Survey {
   var work = Survey.new(middle)
   for _ in 0..count { mark_ready(edit work) }
   work
+}
+
+// An app looks at its files again before it marks a plate ready, so the test needs a FakeDisk.
+pub fn app_for(
+  text: Str,
+  device: Instrument = Instrument {},
+  work: Survey = Survey.new(middle),
+) -> App {
+  io.save("field.csv", text)
+  io.save("instrument.json", json.encode(device))
+  App.new(
+    Loaded { value: catalog_csv.parse(text), snapshot: Snapshot.read("field.csv") },
+    Loaded { value: device, snapshot: Snapshot.read("instrument.json") },
+    work,
+  )
 }

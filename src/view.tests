@@ -1,11 +1,13 @@
 import csv
+import system { FakeDisk }
 import extra/tui { Frame }
-import ./catalog_csv
 import ./instrument { Instrument }
-import ./samples { field, middle, names_in, toggle_pin }
+import ./samples { app_for, field, middle, names_in, toggle_pin }
 import ./sky_view
 import ./survey { Survey }
 import ./units { Band }
+
+with Fs, Disk, FileInfo, FileControl = FakeDisk.new()
 
 const up = "\x1b[A"
 const right = "\x1b[C"
@@ -15,9 +17,7 @@ const backspace = "\x7f"
 const end = "\x1b[F"
 
 // The list starts as north, s1, rival, best, s2, s3, far.
-fn fresh() -> App {
-  App.new(catalog_csv.parse(field), Instrument {}, Survey.new(middle))
-}
+fn fresh() -> App { app_for(field) }
 
 fn type_into(edit state: App, keys: Str, size: (Int, Int) = (80, 24)) -> Frame {
   var session = ui.Session.new(size), app = PacedApp.new(state)
@@ -94,19 +94,19 @@ test "each reason why a pin can't be cut is put in its own words" {
   )
   var work = Survey.new(middle)
   toggle_pin(edit work, "best")
-  var state = App.new(catalog_csv.parse(field), device, work)
+  var state = app_for(field, device, work)
   expect type_into(edit state, "").text().contains("Pin not held (u unpins): best {why}.")
 }
 
 test "a spare star and a target with no priority say why they have no slit" {
-  sources = catalog_csv.parse("name,ra,dec,priority,kind\nidle,150,0.01,0,\nguide,150,0,,star")
-  var state = App.new(sources, Instrument { required_stars: 0 }, Survey.new(middle))
+  sources = "name,ra,dec,priority,kind\nidle,150,0.01,0,\nguide,150,0,,star"
+  var state = app_for(sources, Instrument { required_stars: 0 })
   expect type_into(edit state, "").text().contains("idle is cut only if it's pinned.")
   expect type_into(edit state, "j").text().contains("guide is a spare star.")
 }
 
 fn with_extra_sky(extra_sky_arcsec: instrument.ExtraSky, sources: Str = field) -> App {
-  App.new(catalog_csv.parse(sources), Instrument { extra_sky_arcsec }, Survey.new(middle))
+  app_for(sources, Instrument { extra_sky_arcsec })
 }
 
 test "a slit that has grown gives its whole length, and no other does" {
@@ -122,7 +122,7 @@ test "a slit that has grown gives its whole length, and no other does" {
 test "no source is said to lose its rows to extra sky" {
   sources = "name,ra,dec,priority,kind\nidle,150,0.004,0,\na,150,0,1,\nguide,150,-0.004,,star"
   device = Instrument { required_stars: 0, extra_sky_arcsec: 20 }
-  var state = App.new(catalog_csv.parse(sources), device, Survey.new(middle))
+  var state = app_for(sources, device)
   expect type_into(edit state, "").text().contains("idle is cut only if it's pinned.")
   expect type_into(edit state, "j").text().contains(`a has rows 897-1150, and is 50" long.`)
   expect type_into(edit state, "j").text().contains("guide is a spare star.")
@@ -164,7 +164,7 @@ test "u gives up just the pin that's named" {
 test "a pin on a target that has left the catalog is announced" {
   var work = Survey.new(middle)
   toggle_pin(edit work, "gone")
-  var state = App.new(catalog_csv.parse(field), Instrument {}, work)
+  var state = app_for(field, Instrument {}, work)
   expect type_into(edit state, "").text().contains("gone is no longer in the catalog.")
 }
 
@@ -175,7 +175,7 @@ fn screen_with_pins(first: Str, second: Str, pins: [Text], keys: Str = "") -> Te
   csv.add_exact_row(edit text, [first, "150", "0.03", "1", "", "500.0001", "700.0001"], ',')
   csv.add_exact_row(edit text, [second, "150", "0.031", "1", "", "500.0001", "700.0001"], ',')
   for pin in pins { toggle_pin(edit work, pin, text) }
-  var state = App.new(catalog_csv.parse(text), Instrument {}, work)
+  var state = app_for(text, Instrument {}, work)
   squeezed(type_into(edit state, keys).text())
 }
 
@@ -210,7 +210,7 @@ test "of several pins that aren't held, each says why when it's selected" {
 test "a long slit that loses its rows to many names the first and counts the rest" {
   var text = "name,ra,dec,priority,slit_arcsec\nlong,150,0,1,300\n"
   for i in 1..=9 { text.add("g{i},150,-0.0{(i * 4).zero_pad(2)},1,\n") }
-  var state = App.new(catalog_csv.parse(text), Instrument {}, Survey.new(middle))
+  var state = app_for(text)
   expect type_into(edit state, "").text().contains("long loses its rows to g1 and 8 others.")
 }
 

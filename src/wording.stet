@@ -54,7 +54,7 @@ pub fn notice(work: Bench, what: Notice) -> Text {
       "Plate {work.survey.plates.size} is ready as {file}, and {left} over."
     }
     :unready(why) => "This plate can't be marked ready: {remedy(why)}."
-    :changed(input) => "The {input.name} has changed. Quit and start again."
+    :edited(file) => "The {file.name} has changed. Quit and start again."
     :nothing_to_reopen => "There's no ready plate to reopen."
     :nothing_better => "Nothing better nearby."
     :all_ruled_out => "No place nearby keeps your pins within the angle limit."
