@@ -1,16 +1,47 @@
 # slitmask
 
-Designs slit masks for a multi-object spectrograph, on the terminal. You slide and turn a plate over
-a field of targets. At each step the program picks the most valuable slits whose stripes of light
-fit on the detector without sharing a row, around any that you pin. When you mark a plate ready, its
-slit positions are saved, and the targets that it left out carry over to the next.
+slitmask helps an astronomer design the metal plates that let a telescope study many galaxies at once.
+It's a full-screen terminal program. You give it a catalog of targets, each with a priority, and it
+writes a *cutting list* for each plate, which tells the workshop where to cut the holes.
+
+Each target needs a narrow hole, called a *slit*. The spectrograph behind the plate spreads a slit's
+light by color into a long *stripe* across its detector, and two stripes that share a row of the
+detector spoil each other. So only some of the targets fit on one plate. A plate also needs square holes
+for a few *alignment stars*, to aim it by, and those make stripes too.
+
+You slide and turn the plate over the sky, and at each step the program picks the slits that fit and
+are worth most. If you must have a certain target or star, you *pin* it. A pin is *held* while it has its
+slit, and the screen says why when it can't be. When you mark the plate *ready*, its cutting list is
+saved, its targets count as *observed*, and the others carry over to the next plate.
+
+## Make a first plate
+Run these commands in the project's folder, in a terminal of at least 80 columns by 24 rows:
 
     stet build
     tmp/main demo/cluster.csv tmp/plates
 
-The first argument is the catalog, and the second is a folder for the work. Everything is saved as
-you go, and the same command carries on from there. The screen wants 80 by 24 or more.
+The first argument is the catalog, and the second is a folder for the work, which is made if it's
+missing. The screen shows the plate on the sky, the stripes on the detector, and the list of *sources*,
+which are the targets and the stars. Below them it says `14 targets worth 93, and 3 of 3 stars.`
 
+1. Press `f` to search for a better place. In a moment, it offers one with `18 targets worth 170`.
+2. Press `y` to move the plate there.
+3. Press Enter. It asks `Mark plate 1 ready?`
+4. Press `y`. It says `Plate 1 is ready as plate-01.csv, and 92 targets carry over.`
+5. Press `q` to quit.
+
+The cutting list has a line for each of the 18 targets and the 3 stars. This shows how it starts:
+
+    $ head -3 tmp/plates/plate-01.csv | cut -d, -f1-8
+    name,kind,x_arcsec,y_arcsec,width_arcsec,length_arcsec,first_row,last_row
+    gal-087,target,78.0173,189.2252,1.0000,10.0000,1943,1997
+    gal-064,target,57.6810,178.0740,1.0000,10.0000,1887,1941
+
+Everything is saved as you go, so running the program again carries on with plate 2. To start over,
+remove `tmp/plates`. For real plates, write a [catalog](#the-catalog) of your own, and edit
+[`instrument.json`](#the-folder) to match your spectrograph.
+
+## The keys
 | Key | What it does |
 |-|-|
 | arrows | slide the plate |
@@ -28,15 +59,23 @@ you go, and the same command carries on from there. The screen wants 80 by 24 or
 | `b` | reopen the last ready plate |
 | `?` `q` | show the keys and symbols, and quit |
 
+The program picks no spare star, and no target of priority 0, unless you pin it. Stars are used again
+on later plates. If two pins want the same rows, the earlier is held.
+
+The angle limit keeps the slits near one direction, such as the parallactic angle. `40 15` allows 25°
+to 55°, and also 205° to 235°, since a half turn leaves the slits lying the same way. You can turn the
+plate outside the limit, but can't mark it ready there. The limit stays for later plates.
+
 If you edit the catalog or `instrument.json` during a run, even by a space or a comment, no plate can
 be marked ready until you undo that, or quit and start again. Everything else still works and is saved.
 A file that's gone or unreadable doesn't stop you, and nor does one that came through a pipe.
 
 ## Finding a place
-`f` tries the 169 centers up to 6 steps east or west and 6 north or south, and at each, every angle up
-to 36 steps either way. It uses the present step, so search coarsely and then finely. A place is ruled
-out if it's outside the angle limit, or would cost a pin that's held. Of the rest, the best holds the
-most pins, then has the most of the required stars, and then is worth most. Esc stops a search.
+Pressing `f` tries the 169 centers up to 6 steps east or west and 6 north or south, and at each, every
+angle up to 36 steps either way. It uses the present step, so search coarsely and then finely. A place
+is ruled out if it's outside the angle limit, or would cost a pin that's held. Of the rest, the best
+holds the most pins, then has the most of the required stars, and then is worth most. Esc stops a
+search.
 
 A search's time goes by how many sources are behind the plate, so crowded plates take longer. Many
 pins or required stars add to it too. These times are for `stet build`'s program on one core of an
@@ -49,10 +88,6 @@ AMD EPYC server under Linux, at 80 by 24, with sources spread evenly, no pins an
 | 100,000 over a square degree | a plate 1600" square, and 8192 by 8192 pixels | 20,000 | 16 s |
 | 100,000 in a field 8.4' square | the usual one | 38,000 | 26 s |
 
-The angle limit keeps the slits near one direction, such as the parallactic angle. `40 15` allows 25°
-to 55°, and also 205° to 235°, since a half turn leaves the slits lying the same way. You can turn the
-plate outside the limit, but can't mark it ready there. The limit stays for later plates.
-
 ## Extra sky
 Set `extra_sky_arcsec` in `instrument.json` to have each target's slit grow by up to that much at each
 end, for subtracting the night sky. It's 0 to 60, with one decimal place at most, and usually 0. An
@@ -64,7 +99,7 @@ Neighbors share the rows between them. A star's box never grows. The screen and 
 the rows and the length as they'll be cut, and a ready plate keeps its own until you reopen it.
 
 ## The catalog
-A CSV file, of which only `name`, `ra`, `dec` and `priority` are needed:
+The catalog is a CSV file. It needs the columns `name`, `ra`, `dec` and `priority`, and may have four more:
 
     name,ra,dec,priority,kind,blue_nm,red_nm,slit_arcsec
     gal-1,150.1192,2.2058,10,target,500,700,14
@@ -89,7 +124,8 @@ seven places of a degree, so both limits allow a thousandth of an arcsecond more
 ## The folder
 - `plate-01.csv`, and so on, has a ready plate's slits, with its center and its angle east of north.
   x and y are arcseconds from the center. Slits run along y, and red light is bent toward +x. At an
-  angle of 0, y is north and x is west. Rows count from 0 at the bottom.
+  angle of 0, y is north and x is west. Rows count from 0 at the bottom. A list that's missing is
+  written again at the next start.
 - `instrument.json` is written at the first start. Quit, and edit it to match your spectrograph: the
   sizes of the plate, the slits and the detector, the extra sky, the scales, the filter, and the number
   of alignment stars. `central_nm` is the color that lands on the middle column from the middle of the
@@ -99,6 +135,10 @@ seven places of a degree, so both limits allow a thousandth of an arcsecond more
 ## Limits
 - The spectrograph is taken to be ideal: no distortion, straight stripes along the rows, and the same
   number of nanometers on every pixel.
+- The plate's and the detector's edges have no allowance for rounding, so a slit that would end exactly
+  on one may be ruled out.
+- If you hold Space down on a very crowded plate, the screen can fall behind, since each press picks
+  the slits afresh.
 - The lists are in arcseconds of sky, so the shop has to apply the plate scale and any mirror flip.
 - A plate's value is the sum of its priorities, so two targets of 5 beat one of 9.
 - The program never hears how the night went. A target counts as observed once a ready plate has a
@@ -118,94 +158,101 @@ seven places of a degree, so both limits allow a thousandth of an arcsecond more
   read the folder. They refuse any plate or `instrument.json` that it writes, even with no extra sky.
 
 ## What's proved
-These hold for any catalog, instrument, place and pins, from the catalog as it was read to the plate
-that's marked ready. The proofs don't say that the program never panics, and they leave out:
-- The screen and the keys. What's shown, and which key does what, is only tested.
-- The formulas for where a coordinate falls on the plate, and for whether two are within 1 arcsecond.
-  They're only tested, and the proofs take their answers as given.
+`stet prove` proves each numbered entry below for any catalog, instrument, place and pins, from the
+catalog as it was read to the plate that's marked ready. Where part of the job is left to tests, that
+part follows on a line of its own, marked *Only tested*.
 
-**Slits**
-- Every slit is for one of the catalog's sources, at the place where it falls. It has the instrument's
-  width, and the instrument's length or its target's own, plus any extra sky at both ends.
-- No two stripes share a detector row, and a stripe's rows hold all of its slit's light, extra sky
-  included.
-- Every slit is wholly on the plate, and every color that its target asks for gets through the filter
-  and lands on the detector, from every part of the slit. The filter never rules out a star.
-- With the pins that are held, no other choice of slits has more of the required stars, or as many and
-  a higher total priority. The choice is among all the sources that don't count as observed and haven't
-  moved from their pins.
+The proofs don't say that the program never panics. They don't cover the screen or the keys. They also
+take as given the formulas for where a coordinate falls on the plate, and for whether two are within
+1 arcsecond. The screen, the keys and those formulas are only tested.
 
-**Pins**
-- A pin that could be cut is, unless its source has moved or an earlier pin has its rows. A pin that
-  isn't cut is always listed as not held, with a reason that's true.
-- A source that has moved more than 1 arcsecond from its pin has no slit, and no plate is marked ready
-  unless each pin has a slit within 1 arcsecond of that pin's coordinates.
+### Slits
+1. Every slit is for one of the catalog's sources, at the place where it falls. It has the instrument's
+   width, and the instrument's length or its target's own, plus any extra sky at both ends.
+2. No two stripes share a detector row, and a stripe's rows hold all of its slit's light, extra sky
+   included.
+3. Every slit is wholly on the plate, and every color that its target asks for gets through the filter
+   and lands on the detector, from every part of the slit. The filter never rules out a star.
+4. With the pins that are held, no other choice of slits has more of the required stars, or as many and
+   a higher total priority. The choice is among all the sources that don't count as observed and haven't
+   moved from their pins.
 
-**Extra sky**
-- It never costs a pin, a required star or any value. That it doesn't change which of two equally good
-  plates is picked is only tested.
-- Growing keeps every slit that was picked, in its place and no shorter, and adds none. With 0 it
-  changes nothing. No slit grows by more than the setting, and no star's box grows.
-- A target's slit stops short of the setting only if another tenth of an arcsecond would leave the plate
-  or the detector, or meet another stripe. How neighbors share the rows between them is only tested.
+### Pins
+1. A pin that could be cut is, unless its source has moved or an earlier pin has its rows. A pin that
+   isn't cut is always listed as not held, with a reason that's true.
+2. A source that has moved more than 1 arcsecond from its pin has no slit, and no plate is marked ready
+   unless each pin has a slit within 1 arcsecond of that pin's coordinates.
 
-**Ready plates**
-- A plate can be marked ready exactly when it's within the angle limit and has the required stars,
-  all its pins and a target. It then keeps the slits, extra sky, pins, place and instrument that it was
-  designed with.
-- No plate is marked ready without first looking for edits to the catalog and `instrument.json`, and
-  finding none. That looking finds every edit is only tested.
-- A target counts as observed only if its present coordinates lie inside a ready plate's slit, as that
-  was cut, or within a thousandth of an arcsecond of its edges. It isn't cut again unless it's pinned.
-  Two things here are only tested: that a target does count once its slit is on a ready plate, and that
-  a star never counts, so later plates can use it too.
-- Moving, pinning and marking ready leave the earlier plates as they were. Reopening takes back just
-  the last, and leaves every pinned name pinned. That plate's pins get the coordinates that their
-  slits were cut for.
-- Setting the angle limit leaves the place, the pins and the ready plates as they were. Moving,
-  pinning, marking ready and reopening leave the limit as it was.
+### Growing the slits
+1. Extra sky never costs a pin, a required star or any value.
+   - *Only tested:* It doesn't change which of two equally good plates is picked.
+2. Growing keeps every slit that was picked, in its place and no shorter, and adds none. A setting of 0
+   changes nothing. No slit grows by more than the setting, and no star's box grows.
+3. A target's slit stops short of the setting only if another tenth of an arcsecond would leave the plate
+   or the detector, or meet another stripe.
+   - *Only tested:* Neighbors share the rows between them.
 
-**Searches**
-- What a search offers is the plate that moving there gives. It's within the angle limit, and holds
-  every pin that's held now. Accepting moves the plate there.
-- Of a search's 12,337 places, the best that isn't ruled out wins. It says that there's nothing better
-  only if none beats the present plate, and that there's no place only if all are ruled out. Two things
-  here are only tested: where on the sky those places are, and that it judges each the same by the
-  nearby sources alone, as it does for speed, as by the whole catalog.
+### Ready plates
+1. No plate is marked ready without first looking for edits to the catalog and `instrument.json`, and
+   finding none.
+   - *Only tested:* Looking finds every edit.
+2. Apart from that, a plate can be marked ready exactly when it's within the angle limit and has the
+   required stars, all its pins and a target. It then keeps the slits, extra sky, pins, place and
+   instrument that it was designed with.
+3. A target counts as observed only if its present coordinates lie inside a ready plate's slit, as that
+   was cut, or within a thousandth of an arcsecond of its edges. It isn't cut again unless it's pinned.
+   - *Only tested:* A target does count as observed once its slit is on a ready plate.
+   - *Only tested:* A star never counts as observed, so later plates can use it too.
+4. Moving, pinning and marking ready leave the earlier plates as they were. Reopening takes back just
+   the last, and leaves every pinned name pinned. That plate's pins get the coordinates that their
+   slits were cut for.
+5. Setting the angle limit leaves the place, the pins and the ready plates as they were. Moving,
+   pinning, marking ready and reopening leave the limit as it was.
 
-**Files**
-- A cutting list has one line for each of its plate's slits, whose cells read back as that slit's
-  name, place, width, length, rows and the rest. The columns' headings and the order of the lines
-  are only tested.
-- A save removes lists only before it writes the record. It writes lists only afterward, each from the
-  record's plate of that number. What that leaves on the disk is only tested.
+### Searches
+1. What a search offers is the plate that moving there gives. It's within the angle limit, and holds
+   every pin that's held now. Accepting moves the plate there.
+2. Of a search's 12,337 places, the best that isn't ruled out wins. It says that there's nothing better
+   only if none beats the present plate, and that there's no place only if all are ruled out.
+   - *Only tested:* Those places are where on the sky they should be.
+   - *Only tested:* For speed, a search judges each place by the nearby sources alone, and that gives the
+     same answer as the whole catalog would.
+
+### Files
+1. A cutting list has one line for each of its plate's slits, whose cells read back as that slit's
+   name, place, width, length, rows and the rest.
+   - *Only tested:* The columns have the right headings, and the lines go from the top of the plate down.
+2. A save removes lists only before it writes the record. It writes lists only afterward, each from the
+   record's plate of that number.
+   - *Only tested:* The disk is then left with just the lists of the record's plates.
 
 ## What's checked as it runs
 A plate that's read from `survey.json` is checked again for its rows, lengths, colors, pins and stars.
 Its slits' places aren't checked against their coordinates. At each start, the lists in the folder are
 compared with their plates, and the screen says if any differs.
 
-## What's only tested
-- Reading the catalog, the instrument and typed lines, and that the record reads back as it was saved.
-- That a folder from before extra sky, angle limits or pins' coordinates opens with its plates and
-  lists unchanged, and with no limit if it had none.
-- That a correction of exactly 1 arcsecond, or to a slit's very edge, is within the limit anywhere on
-  the sky, and that a hundredth of an arcsecond more isn't.
-- That a lost list or instrument is written again from the record.
-- The screen and its keys. At 80 by 24, the reason why a pin isn't held shows whole, even with very
-  long names.
-- That no spare star, and no target of priority 0, is cut unless it's pinned. Small surveys are
-  compared with a plain model after every step, for that, for each source's status and for each slit's
-  extra sky.
-- That a search agrees with moving a plate to each place by hand, on small fields, and offers the same
-  place with extra sky as without.
-- That a plate is saved at once, and a move, a pin or a limit within half a second or before Ctrl-Z.
-- That keys do the same in a burst as one at a time. With a million sources, the built program's screen
-  changes at least once a second while a key slides or turns the plate, and a pin that's pressed next
-  is shown and saved within a second.
-- That a crash, a power cut or a failing disk leaves no list without its plate, and loses no finished
-  save. That's simulated.
-- The built program's plates for 100,000 sources, on four instruments, against separate geometry and
-  a separate search.
-- That the built program searches 100,000 sources over a square degree in under half a minute, on the
-  usual instrument and with a plate 1600" square. It shows its progress, and heeds Esc and `q` meanwhile.
+## What else is only tested
+`stet test --thorough --scripts` tests the exceptions above, and these things too:
+- The catalog, the instrument and typed lines are read correctly, and the record reads back as it was saved.
+- A folder from before extra sky, angle limits or pins' coordinates opens with its plates and lists
+  unchanged, and with no limit or extra sky if it had none.
+- A correction of exactly 1 arcsecond, or to a slit's very edge, is within the limit anywhere on the sky,
+  and a hundredth of an arcsecond more isn't.
+- A lost list or instrument is written again from the record.
+- The screen shows what it should, and each key does its job. At 80 by 24, the reason why a pin isn't held
+  shows whole, even with very long names.
+- No spare star, and no target of priority 0, is cut unless it's pinned. Small surveys are compared with a
+  plain model after every step, for that, for each source's status and for each slit's extra sky.
+- A search agrees with moving a plate to each place by hand, on small fields, and offers the same place
+  with extra sky as without.
+- A plate is saved at once, and a move, a pin or a limit within half a second or before Ctrl-Z.
+- Keys do the same in a burst as one at a time. While a key that slides or turns the plate is held, the
+  screen may skip places, but it changes at least once a second and no press is lost. A pin that's pressed
+  next is shown and saved within a second. That's timed on the built program, with a million sources.
+- A crash, a power cut or a failing disk leaves no list without its plate, and loses no finished save.
+  Those faults are simulated.
+- The built program's plates for 100,000 sources, on four instruments, agree with separate geometry and a
+  separate search.
+- The built program searches 100,000 sources over a square degree in under half a minute, on the usual
+  instrument and with a plate 1600" square. It shows its progress, and heeds Esc and `q` meanwhile.
+- The steps for a first plate, above, give just what they show.
