@@ -195,21 +195,37 @@ fn App.relist(edit self) {
   @line = @list.find(selected) else panic("every source is listed")
 }
 
+type Section = behind_plate | waiting | observed
+
 // The sources behind the plate come first, from its top down as on the detector. The others follow
 // by priority, with the observed ones last.
 fn list_order(work: Bench) -> List<Size> {
   plane = Plane.at(work.survey.pose)
-  var behind = List<(Int, Size)>(), waiting = List<Size>(), done = List<Size>()
+
+  // A large catalog is read far more quickly in its own order than by priority.
+  sections = List.filled_by(work.catalog.sources.size, index => section_of(work, plane, index))
+  var behind = List<Size>(), waiting = List<Size>(), observed = List<Size>()
   for index in work.catalog.by_priority {
-    if plane.offset(work.catalog.directions[index]) is some(at) and work.device.covers(at) {
-      behind.push((at.y.units, index))
-    } else if work.observed.has(work.catalog.sources[index].name) {
-      done.push(index)
-    } else {
-      waiting.push(index)
+    match sections[index] {
+      :behind_plate => behind.push(index)
+      :waiting => waiting.push(index)
+      :observed => observed.push(index)
     }
   }
 
-  behind.sort_by_int(entry => -entry.0)
-  behind.map(entry => entry.1) + waiting + done
+  var heights = behind.map(index => {
+    at = plane.offset(work.catalog.directions[index]) else panic("it's behind the plate")
+    (at.y.units, index)
+  })
+
+  heights.sort_by_int(entry => -entry.0)
+  heights.map(entry => entry.1) + waiting + observed
+}
+
+fn section_of(work: Bench, plane: Plane, index: Int) -> Section {
+  if plane.offset(work.catalog.directions[index]) is some(at) and work.device.covers(at) {
+    return :behind_plate
+  }
+
+  if work.observed.has(work.catalog.sources[index].name) { :observed } else { :waiting }
 }
