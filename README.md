@@ -255,4 +255,6 @@ compared with their plates, and the screen says if any differs.
   separate search.
 - The built program searches 100,000 sources over a square degree in under half a minute, on the usual
   instrument and with a plate 1600" square. It shows its progress, and heeds Esc and `q` meanwhile.
+  The wide plate is timed by `slow/wide_search.py`, which has to be run by hand. A slow or busy machine
+  can miss that limit, or the one for held keys.
 - The steps for a first plate, above, give just what they show.

@@ -2,18 +2,11 @@
 """Searches 100,000 sources over a square degree with the built program.
 
 A simulated clock stands still while the program computes, so only this shows that a search is quick
-enough, and that it draws and reads keys as it goes. A wide plate has a fifth of the sources behind it.
+enough, and that it draws and reads keys as it goes. slow/wide_search.py tries a wide plate.
 """
-import time
-from terminal import WIDE_PLATE, Run, make_folder, write_square_degree
+from terminal import Run, time_search, write_square_degree
 
-ESCAPE, PAGE_DOWN = "\x1b", "\x1b[6~"
-
-
-def search(run):
-    started = time.monotonic()
-    run.press("f", "Move the plate?", 30)
-    print(f"the search took {time.monotonic() - started:.1f} s")
+ESCAPE = "\x1b"
 
 
 def get_under_way(run):
@@ -38,21 +31,6 @@ write_square_degree("field.csv", 100_000)
 with Run("field.csv", "usual") as run:
     run.press("", "q quit", 10)
     expect_escape_to_stop_a_search(run)
-    search(run)
+    time_search(run)
     run.press("y")
     expect_q_to_quit_a_search(run)
-
-make_folder("wide", **WIDE_PLATE)
-with Run("field.csv", "wide") as run:
-    run.press("", "worth 13246,")
-    search(run)
-    assert "There: 10:00:05.27 +00:01:38.3  PA 335.0°" in run.screen() and "worth 13382," in run.screen(), run.screen()
-
-# Later in a survey, each place has more to allow for: observed targets, pins and extra sky.
-make_folder("later", **WIDE_PLATE, extra_sky_arcsec=5)
-with Run("field.csv", "later") as run:
-    run.press("", "q quit")
-    run.press("\ry" * 3, "Plate 3 is ready")
-    run.press((PAGE_DOWN * 150 + " ") * 10 + "ss", 'step 0.5"')
-    search(run)
-    assert run.screen().count("10 pins held") == 2, run.screen()

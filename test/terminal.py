@@ -1,4 +1,4 @@
-"""Runs the built program, PROGRAM, on a terminal of its own, for the scripts beside this file."""
+"""Runs the built program, PROGRAM, on a terminal of its own, for the scripts in test/ and slow/."""
 import fcntl, json, os, pty, random, re, select, struct, subprocess, termios, time
 
 FRAME_END = b"\x1b[?2026l"
@@ -19,6 +19,13 @@ def write_square_degree(name, count):
         for index in range(count):
             ra, dec = 150 + (draw.random() - 0.5), draw.random() - 0.5
             print(f"s{index},{ra:.7f},{dec:.7f},{draw.randrange(1, 100)},{'' if index % 50 else 'star'}", file=file)
+
+
+def time_search(run):
+    """Presses f, and gives the search half a minute to make an offer."""
+    started = time.monotonic()
+    run.press("f", "Move the plate?", 30)
+    print(f"the search took {time.monotonic() - started:.1f} s")
 
 
 class Run:
